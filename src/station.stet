@@ -1,0 +1,52 @@
+// A weather station's daily readings.
+import time { Date, DayNumber }
+
+// Readings are exact decimals, so that a tie is always seen as one.
+pub type Degrees = Decimal(2)
+pub type Depth = Decimal(3)
+
+// The ranges hold anything measured on Earth, in either system of units.
+pub type Temperature = Degrees where -140 <= it <= 150
+pub type Rain = Depth where 0 <= it <= 2000
+
+// A reading that is none wasn't taken.
+pub data Day { high: Temperature? = none, low: Temperature? = none, rain: Rain? = none }
+
+// The two temperatures that are read each day.
+pub type Gauge = high | low
+
+pub fn Day.temperature(self, gauge: Gauge) -> Temperature? {
+  match gauge {
+    :high => @high
+    :low => @low
+  }
+}
+
+// `days` has an entry for every day from the day number `start` on, even those with no readings.
+pub type Station { start: DayNumber, days: List<Day> }
+
+pub fn Station.of(rows: Map<Date, Day>) -> Station {
+  numbers = rows.map((date, _) => date.day_number())
+  start = numbers.min() else 0
+  var days = List<Day>()
+  for date, day in rows {
+    index = date.day_number() - start
+    days.grow_to(index + 1, Day {})
+    days[index] = day
+  }
+
+  Station { start, days }
+}
+
+// Returns the readings of the day with this day number. Outside the file, they're all missing.
+pub fn Station.day(self, number: Int) -> Day {
+  if @start <= number < @start + @days.size { @days[number - @start] } else { Day {} }
+}
+
+pub fn Station.on(self, date: Date) -> Day { @day(date.day_number()) }
+
+// Returns the last date that has a high or a low.
+pub fn Station.last_date(self) -> Date? {
+  index = try @days.find_last_where(day => day.high is not none or day.low is not none)
+  Date.from_day_number(@start + index)
+}

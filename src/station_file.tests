@@ -1,0 +1,44 @@
+import ./fixtures { date }
+
+fn parse_rows(rows: Str, units: Units = :us) -> Station {
+  parse("date,high,low,rain\n{rows}", units)
+}
+
+test "rows come in any order, and a date with no row is missing" {
+  station = parse_rows("2024-03-01,50,30.5,0.25\n2024-02-28,-1,-12.25,0\n")
+  expect station.on(date("2024-02-28")) == Day { high: -1, low: -12.25, rain: 0 }
+  expect station.on(date("2024-03-01")) == Day { high: 50, low: 30.5, rain: 0.25 }
+  expect station.on(date(each("2024-02-27", "2024-02-29", "2024-03-02"))) == Day {}
+}
+
+test "a blank or M is missing, and a trace is no measurable rain" {
+  station = parse_rows("2024-01-01, 40 ,M,T\n2024-01-02,,,1\n2024-01-03,M,M,M")
+  expect station.on(date("2024-01-01")) == Day { high: 40, rain: 0 }
+  expect station.on(date("2024-01-02")) == Day { rain: 1 }
+  expect station.last_date() == date("2024-01-01")
+}
+
+test "NOAA's headings are understood, and rain is optional" {
+  station =
+    parse("\"NAME\",\"DATE\",\"TMAX\",\"TMIN\"\r\n\"A, B\",\"2024-01-01\",\"9\",\"2\"\r\n", :us)
+  expect station.on(date("2024-01-01")) == Day { high: 9, low: 2 }
+}
+
+test "a bad row is refused with its line" {
+  (row, problem) = each(
+    ("2023-02-29,1,0,0", Problem.bad_date),
+    ("2024-01-01,1,0,0", Problem.repeated_date),
+    ("2024-01-02,warm,0,0", Problem.bad_degrees),
+    ("2024-01-02,1.001,0,0", Problem.bad_degrees),
+    ("2024-01-02,1,-9999,0", Problem.impossible),
+    ("2024-01-02,1,0,-1", Problem.impossible),
+    ("2024-01-02,1,0,99.99", Problem.impossible),
+    ("2024-01-02,1,2,0", Problem.low_above_high),
+    ("2024-01-02,1,0,wet", Problem.bad_rain),
+  )
+  expect parse_rows("2024-01-01,1,0,0\n{row}") fails BadLine { line: 3, problem }
+}
+
+expect parse_rows("2024-07-01,90,70,0", :metric) fails BadLine { line: 2, problem: :impossible }
+expect parse("date,high\n", :us) fails BadLine { line: 1, problem: :missing_column }
+expect parse_rows("").last_date() is none
