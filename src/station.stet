@@ -23,7 +23,7 @@ pub fn Day.temperature(self, gauge: Gauge) -> Temperature? {
 }
 
 // `days` has an entry for every day from the day number `start` on, even those with no readings.
-pub type Station { start: DayNumber, days: List<Day> }
+pub type Station { pub readonly start: DayNumber, days: List<Day> }
 
 pub fn Station.of(rows: Map<Date, Day>) -> Station {
   numbers = rows.map((date, _) => date.day_number())
@@ -50,3 +50,5 @@ pub fn Station.last_date(self) -> Date? {
   index = try @days.find_last_where(day => day.high is not none or day.low is not none)
   Date.from_day_number(@start + index)
 }
+
+pub fn Station.first_year(self) -> Int { Date.from_day_number(@start).year }

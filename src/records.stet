@@ -1,0 +1,109 @@
+// Finds records, and says how a reading stands against one.
+import time { Date, DayNumber }
+import ./station { Degrees, Gauge, Station, Temperature }
+
+pub type Side = warm | cold
+
+// Returns how much warmer or colder `value` is than `mark`, which is negative if it falls short.
+pub fn Side.margin(self, value: Degrees, mark: Degrees) -> Degrees {
+  match self {
+    :warm => value - mark
+    :cold => mark - value
+  }
+}
+
+// What claims mean by "warmer" and "colder". It's kept apart from `margin`, which it checks.
+pub spec fn exceeds(side: Side, value: Degrees, mark: Degrees) -> Bool {
+  (side is :warm and value > mark) or (side is :cold and value < mark)
+}
+
+// The four ways that a day can stand out. A day goes by its high, and a night by its low.
+pub table Extreme | gauge: Gauge | side: Side {
+  warm_day        | :high        | :warm
+  cold_night      | :low         | :cold
+  cold_day        | :high        | :cold
+  warm_night      | :low         | :warm
+}
+
+pub data Reading { date: Date, value: Temperature }
+
+pub type Standing = breaks | ties
+
+// Returns none if `value` falls short of the record.
+pub fn standing(side: Side, value: Temperature, record: Temperature) -> Standing? {
+  claim (result == :breaks) == exceeds(side, value, record)
+  claim (result == :ties) == (value == record)
+
+  margin = side.margin(value, record)
+  if margin > 0 { :breaks } else if margin == 0 { :ties } else { none }
+}
+
+// The most extreme of `count` readings. If several tie, it's the latest.
+pub data Record { date: Date, value: Temperature, count: Int }
+
+fn updated(record: Record?, side: Side, date: Date, value: Temperature) -> Record {
+  held = record else return Record { date, value, count: 1 }
+  count = held.count + 1
+  if side.margin(value, held.value) >= 0 {
+    Record { date, value, count }
+  } else {
+    Record { ..held, count }
+  }
+}
+
+// Returns the record for the month and day of `date`, from the years before `year`.
+pub fn daily_record(station: Station, extreme: Extreme, date: Date, year: Int) -> Record? {
+  var record: Record? = none
+  for past_year in station.first_year()..year {
+    past = Date.of(past_year, date.month, date.day) else continue
+    value = station.on(past).temperature(extreme.gauge) else continue
+    record = updated(record, extreme.side, past, value)
+  }
+
+  record
+}
+
+// Returns the record among the days with the numbers `from..to`, whatever their dates.
+pub fn record_between(station: Station, extreme: Extreme, from: DayNumber, to: Int) -> Record? {
+  var record: Record? = none
+  for number in from..to {
+    value = station.day(number).temperature(extreme.gauge) else continue
+    record = updated(record, extreme.side, Date.from_day_number(number), value)
+  }
+
+  record
+}
+
+// Says that every day with a number in `from..to` has a reading, and that `value` exceeds them all.
+pub spec fn outdoes_every_day(
+  station: Station,
+  extreme: Extreme,
+  value: Degrees,
+  from: Int,
+  to: Int,
+) -> Bool {
+  every number in from..to {
+    station.day(number).temperature(extreme.gauge) is some(past)
+      and exceeds(extreme.side, value, past)
+  }
+}
+
+// Returns the last reading before `date` that was at least as extreme as `value`. It's none if
+// there never was one, or if a reading is missing on the way, since that day might have been one.
+pub fn last_match(station: Station, extreme: Extreme, date: Date, value: Temperature) -> Reading? {
+  claim if result is some(last) {
+    last.date.day_number() < date.day_number()
+      and station.on(last.date).temperature(extreme.gauge) == last.value
+      and not exceeds(extreme.side, value, last.value)
+      and outdoes_every_day(station, extreme, value, last.date.day_number() + 1, date.day_number())
+  }
+
+  for number in reverse station.start..date.day_number() {
+    past = try station.day(number).temperature(extreme.gauge)
+    if extreme.side.margin(past, value) >= 0 {
+      return Reading { date: Date.from_day_number(number), value: past }
+    }
+  }
+
+  none
+}
