@@ -22,6 +22,8 @@ pub fn Day.temperature(self, gauge: Gauge) -> Temperature? {
   }
 }
 
+pub fn Day.has_temperature(self) -> Bool { @high is not none or @low is not none }
+
 // `days` has an entry for every day from the day number `start` on, even those with no readings.
 pub type Station { pub readonly start: DayNumber, days: List<Day> }
 
@@ -47,7 +49,7 @@ pub fn Station.on(self, date: Date) -> Day { @day(date.day_number()) }
 
 // Returns the last date that has a high or a low.
 pub fn Station.last_date(self) -> Date? {
-  index = try @days.find_last_where(day => day.high is not none or day.low is not none)
+  index = try @days.find_last_where(day => day.has_temperature())
   Date.from_day_number(@start + index)
 }
 

@@ -1,0 +1,56 @@
+// This year's readings, with the history to judge them by.
+import time { Date }
+import ./calendar { new_year }
+import ./normals { Normals, Years }
+import ./station { Station }
+import ./units { Units }
+
+const normal_years = 30
+
+// The year is the one that `through` is in. No reading after that date counts for anything.
+pub data Almanac {
+  station: Station,
+  units: Units,
+  through: Date,
+  baseline: Years,
+  normals: Normals,
+}
+
+pub table Problem | message: LogLine {
+  no_readings     | "there are no temperatures for the year to be shown"
+  no_history      | "there are no earlier years to compare with"
+  late_baseline   | "the years for normals have to end before the year that's shown"
+}
+
+Problem is Shown {
+  fn text(self) -> LogLine { @message }
+}
+
+// By default, it runs through the last temperature, with normals from the thirty years before.
+pub fn Almanac.of(
+  take station: Station,
+  units: Units,
+  through: Date? = none,
+  baseline: Years? = none,
+) -> Almanac {
+  last = (through else station.last_date()) else fail Problem.no_readings
+  if not new_year(last).through(last).any(date => station.on(date).has_temperature()) {
+    fail Problem.no_readings
+  }
+
+  years = baseline_for(station, last.year, baseline)
+  normals = Normals.of(station, years)
+  Almanac { station, units, through: last, baseline: years, normals }
+}
+
+// The years are trimmed to those on file, since the picture names them.
+fn baseline_for(station: Station, year: Int, asked: Years?) -> Years {
+  first = max(asked?.first else year - normal_years, station.first_year())
+  last = asked?.last else year - 1
+  if last >= year { fail Problem.late_baseline }
+  if first > last { fail Problem.no_history }
+  Years { first, last }
+}
+
+// Returns the dates of the year so far.
+pub fn Almanac.dates(self) -> List<Date> { new_year(@through).through(@through) }
