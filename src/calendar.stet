@@ -23,5 +23,9 @@ pub fn slot_dates() -> List<Date> {
 
 pub fn new_year(date: Date) -> Date { Date { year: date.year, month: 1, day: 1 } }
 
+pub fn short_month(month: time.Month) -> Str { time.month_names[month - 1].first_bytes(3) }
+
+pub fn short_date(date: Date) -> Text { "{short_month(date.month)} {date.day}" }
+
 expect slot_dates().map(slot_of) == List.filled_by(slot_count, slot => Slot(slot))
 expect slot_of(Date { year: 2023, month: 3, day: 1 }) == 60

@@ -1,23 +1,65 @@
 // The command line. This is the only module that reads or writes anything.
 import cli
 import io
+import time { Date }
+import ./almanac { Almanac }
+import ./chart
+import ./normals { Years }
 import ./sample
+import ./station_file
+import ./units { Units }
 
 // Puts this year's weather in context.
 data Options { command: Command }
 
 type Command =
+  | chart(file: cli.FileOrDash, ChartOptions)  // draw the year as an SVG picture
   | sample(SampleOptions)  // print sixty years of invented weather, to try the other commands on
+
+data ChartOptions {
+  out: cli.File?,  // save the picture here, in place of printing it
+  title: Text = "This year against the records",  // the picture's heading
+  units: Units = :us,  // the file's units: °F and inches, or °C and millimeters
+  through: Date?,  // show that date's year, as it stood on that date
+  normals: Years?,  // the years to average, such as 1991-2020 (default: the thirty before)
+}
 
 data SampleOptions {
   seed: Int = 1,  // each number gives different weather
 }
 
 Options is cli.Cli { command as "COMMAND" }
+
+ChartOptions is cli.Cli {
+  out as "-o --out", units as "--units", through as "--through DATE", normals as "--normals YEARS"
+}
+
 SampleOptions is cli.Cli
+
+type OutputIsInput {}
+
+OutputIsInput is Shown {
+  fn text(self) -> LogLine { "--out names the station's file" }
+}
+
+fn draw_chart(file: cli.FileOrDash, options: ChartOptions) {
+  if file.path() is some(input)
+      and options.out is some(out)
+      and io.is_same_file(input, out.path()) {
+    fail OutputIsInput {}
+  }
+
+  // Only dates and numbers are read, so a station's name in another encoding does no harm.
+  text = io.reader_or_stdin(file.path()).read_all().utf8_lossy()
+  station = station_file.parse(text, options.units)
+  year = Almanac.of(station, options.units, options.through, options.normals)
+  picture = chart.draw(year, options.title)
+  io.save_or_print(options.out?.path(), add => add(picture))
+}
 
 fn run(command: Command) {
   match command {
+    :chart(file, options) => draw_chart(file, options)
     :sample(options) => io.with_stdout(add => add(sample.weather(options.seed)))
   }
 }

@@ -9,6 +9,10 @@ pub type Depth = Decimal(3)
 pub type Temperature = Degrees where -140 <= it <= 150
 pub type Rain = Depth where 0 <= it <= 2000
 
+pub fn degrees_text(degrees: Degrees) -> Text {
+  "{degrees.text().without_trailing_zeros().replace("-", "−")}°"
+}
+
 // A reading that is none wasn't taken.
 pub data Day { high: Temperature? = none, low: Temperature? = none, rain: Rain? = none }
 

@@ -1,0 +1,135 @@
+// Draws the picture.
+import markup
+import time { Date }
+import ./almanac { Almanac }
+import ./calendar { slot_of }
+import ./geometry { Point, Rect }
+import ./plot { Column, Plot, left_of, panel, slot_width }
+import ./station { Degrees }
+import ./svg { pixel }
+
+const style: Html = embed "style.html"
+const page = Rect { left: 0, top: 0, right: 2048, bottom: 1152 }
+
+pub fn draw(almanac: Almanac, title: Str) -> Text {
+  layout = Plot.of(almanac)
+  layers: List<Html> = [
+    svg.rect("sky", page),
+    heading(almanac, title),
+    legend(almanac),
+    record_range(layout),
+    normal_range(layout),
+    grid(layout),
+    bars(layout),
+  ]
+  picture: Html = """
+    <svg xmlns="http://www.w3.org/2000/svg" width="1920" height="1080" viewBox="0 0 2048 1152">
+    <title>{title}</title>
+    {style}{layers}</svg>
+
+    """
+  picture.xml()
+}
+
+fn heading(almanac: Almanac, title: Str) -> Html {
+  // A long title shrinks to fit.
+  size = min(56, 56 * panel.width() / max(svg.text_width(title, 56), 1))
+  last = almanac.through
+  subtitle = "Daily highs and lows in {almanac.units.scale}, through {calendar.short_date(last)}, {last.year}"
+  """
+    <text class="title" x="{panel.left}" y="88" font-size="{size}">{title}</text>
+    {svg.text("subtitle", panel.left, 136, subtitle)}
+    """
+}
+
+fn legend(almanac: Almanac) -> Html {
+  year = almanac.through.year
+  entries: List<(Text, Text)> = [
+    ("bar", "{year}"),
+    ("normal-range", "Normal, {almanac.baseline.first}–{almanac.baseline.last}"),
+    ("record-range", "Records, {almanac.station.first_year()}–{year - 1}"),
+  ]
+  var parts = List<Html>(), right = panel.right
+  for _, (class, words) in reverse entries {
+    left = right - svg.text_width(words, 21)
+    swatch = Rect {
+      left: left - (if class == "bar" { 14 } else { 34 }),
+      top: 116,
+      right: left - 10,
+      bottom: 140,
+    }
+
+    parts.push("{svg.rect(class, swatch)}{svg.text("key", left, 136, words)}")
+    right = swatch.left - 20
+  }
+
+  "{parts}"
+}
+
+// A date that lacks a record leaves a gap.
+fn record_range(layout: Plot) -> Html {
+  var steps = ""
+  for slot, column in layout.columns {
+    if column.record_high is some(high) and column.record_low is some(low) {
+      steps.add(
+        "M{left_of(slot)} {pixel(layout.y(high))}h{slot_width}V{pixel(layout.y(low))}h-{slot_width}z"
+      )
+    }
+  }
+
+  svg.path("record-range", steps)
+}
+
+fn normal_range(layout: Plot) -> Html {
+  var tops = List<Text>(), bottoms = List<Text>()
+  for slot, column in layout.columns {
+    middle = F64(left_of(slot)) + F64(slot_width) / 2.0
+    tops.push("{middle} {layout.y(column.normal_high).to_fixed(1)}")
+    bottoms.push("{middle} {layout.y(column.normal_low).to_fixed(1)}")
+  }
+
+  svg.path("normal-range", "M{(tops + bottoms.reversed()).join("L")}z")
+}
+
+fn grid(layout: Plot) -> Html {
+  var parts = List<Html>()
+  for tick in layout.ticks() {
+    y = pixel(layout.y(Degrees(tick)))
+    parts.push(svg.line("grid", Point { x: panel.left, y }, Point { x: panel.right, y }))
+    parts.push(svg.text("tick", panel.left - 14, y + 8, station.degrees_text(Degrees(tick))))
+  }
+
+  for first in calendar.slot_dates().filter(date => date.day == 1) {
+    x = left_of(slot_of(first))
+    middle = x + time.days_in_month(first.year, first.month) * slot_width / 2
+    parts.push(svg.line("grid", Point { x, y: panel.top }, Point { x, y: panel.bottom }))
+    parts.push(svg.text("month", middle, panel.bottom + 32, calendar.short_month(first.month)))
+  }
+
+  "{parts}"
+}
+
+// The part of a bar that's outside the normal range is colored. A lone high or low is a short dash.
+fn bars(layout: Plot) -> Html {
+  var parts = List<Html>()
+  for slot, column in layout.columns {
+    high = (column.day.high else column.day.low) else continue
+    low = column.day.low else high
+    parts.push(bar(layout, "bar", slot, high, low))
+    if high > column.normal_high {
+      parts.push(bar(layout, "warm", slot, high, max(low, column.normal_high)))
+    }
+
+    if low < column.normal_low {
+      parts.push(bar(layout, "cold", slot, min(high, column.normal_low), low))
+    }
+  }
+
+  "{parts}"
+}
+
+fn bar(layout: Plot, class: Str, slot: Int, high: Degrees, low: Degrees) -> Html {
+  top = pixel(layout.y(high))
+  bottom = max(pixel(layout.y(low)), top + 2)
+  svg.rect(class, Rect { left: left_of(slot) + 1, top, right: left_of(slot + 1) - 1, bottom })
+}

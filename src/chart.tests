@@ -1,0 +1,29 @@
+import ./fixtures { date, mild_station }
+import ./station { Day }
+
+fn picture_of(changes: [(Text, Day)], through: Str = "2024-12-31", title: Str = "Title") -> Text {
+  draw(Almanac.of(mild_station(changes), :us, date(through)), title)
+}
+
+// Returns the x of each day's bar of this class.
+fn bar_positions(picture: Str, class: Str) -> List<Int> {
+  picture.lines().filter_map(line => {
+    (x, _) = (try line.strip_prefix("<rect class='{class}' x='")).cut('\'')
+    if line.contains(" width='3'") { x.to_int() } else { none }
+  })
+}
+
+test "March 1 is drawn in the same place in a leap year and a common one" {
+  year = each("2023", "2024")
+  picture = picture_of([("{year}-03-01", Day { high: 70, low: 45 })], "{year}-12-31")
+  expect bar_positions(picture, "warm") == [431]
+  expect bar_positions(picture, "bar").has(426) == (year == "2024")
+}
+
+test "only days with a reading get a bar, up to the last date" {
+  picture = picture_of([("2024-01-02", Day {}), ("2024-01-03", Day { low: 30 })], "2024-01-04")
+  expect bar_positions(picture, "bar") == [131, 141, 146]
+  expect bar_positions(picture, "cold") == [141]
+}
+
+expect picture_of([], title: "<Rain & shine>").contains(">&lt;Rain &amp; shine&gt;</text>")

@@ -1,0 +1,75 @@
+// Where each date and temperature goes in the picture.
+import time { Date }
+import ./almanac { Almanac }
+import ./calendar { Slot, slot_count, slot_of }
+import ./geometry { Rect }
+import ./records { daily_record }
+import ./station { Day, Degrees, Temperature }
+
+pub const slot_width = 5
+pub const panel = Rect { left: 130, top: 170, right: 130 + slot_count * slot_width, bottom: 870 }
+
+// This much of the panel stays empty above and below the weather.
+const headroom = 30
+
+// All that's drawn for one date. The records are those that stood when the year began.
+pub data Column {
+  record_high: Temperature?,
+  record_low: Temperature?,
+  normal_high: Degrees,
+  normal_low: Degrees,
+  day: Day,
+}
+
+pub fn Column.temperatures(self) -> List<Degrees> {
+  var all: List<Degrees> = [@normal_high, @normal_low]
+  for reading in [@record_high, @record_low, @day.high, @day.low] {
+    if reading is some(value) { all.push(value) }
+  }
+
+  all
+}
+
+// `columns` has one entry for each slot.
+pub data Plot { columns: List<Column>, coldest: Degrees, hottest: Degrees } where coldest < hottest
+
+pub fn Plot.of(almanac: Almanac) -> Plot {
+  columns = calendar.slot_dates().map(date => column_for(almanac, date))
+  all = columns.flat_map(column => column.temperatures())
+  coldest = all.min() else panic("every date has normals")
+  hottest = all.max() else panic("every date has normals")
+  Plot { columns, coldest: coldest - 1, hottest: hottest + 1 }
+}
+
+fn column_for(almanac: Almanac, date: Date) -> Column {
+  year = almanac.through.year
+  this_year = Date.of(year, date.month, date.day)
+  Column {
+    record_high: daily_record(almanac.station, :warm_day, date, year)?.value,
+    record_low: daily_record(almanac.station, :cold_night, date, year)?.value,
+    normal_high: almanac.normals.at(:high, slot_of(date)).mean,
+    normal_low: almanac.normals.at(:low, slot_of(date)).mean,
+    day: if this_year is some(day) and day <= almanac.through {
+      almanac.station.on(day)
+    } else {
+      Day {}
+    },
+  }
+}
+
+pub fn left_of(slot: Int) -> Int { panel.left + slot * slot_width }
+
+pub fn Plot.y(self, degrees: Degrees) -> F64 {
+  share = F64(@hottest - degrees) / F64(@hottest - @coldest)
+  F64(panel.top + headroom) + share * F64(panel.height() - 2 * headroom)
+}
+
+// Returns the round temperatures that get a grid line.
+pub fn Plot.ticks(self) -> List<Int> {
+  low = @coldest.to_int(:ceiling)
+  high = @hottest.to_int(:floor)
+  step = [1, 2, 5, 10, 20].first_where(size => (high - low) / size <= 9) else 50
+  var ticks = List<Int>()
+  for tick in low.ceil_div(step) * step..=high by step { ticks.push(tick) }
+  ticks
+}
