@@ -31,12 +31,16 @@ pub fn Day.has_temperature(self) -> Bool { @high is not none or @low is not none
 // `days` has an entry for every day from the day number `start` on, even those with no readings.
 pub type Station { pub readonly start: DayNumber, days: List<Day> }
 
+// The station starts with its first temperature. Many measured only rain for decades before that,
+// and those years mustn't be counted among the years of records.
 pub fn Station.of(rows: Map<Date, Day>) -> Station {
-  numbers = rows.map((date, _) => date.day_number())
+  numbers =
+    rows.filter_map((date, day) => if day.has_temperature() { date.day_number() } else { none })
   start = numbers.min() else 0
   var days = List<Day>()
   for date, day in rows {
     index = date.day_number() - start
+    if index < 0 { continue }
     days.grow_to(index + 1, Day {})
     days[index] = day
   }

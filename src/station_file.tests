@@ -42,3 +42,4 @@ test "a bad row is refused with its line" {
 expect parse_rows("2024-07-01,90,70,0", :metric) fails BadLine { line: 2, problem: :impossible }
 expect parse("date,high\n", :us) fails BadLine { line: 1, problem: :missing_column }
 expect parse_rows("").last_date() is none
+expect parse_rows("1890-01-01,,,1\n1950-01-01,9,2,0").first_year() == 1950
