@@ -5,6 +5,7 @@ import ./almanac { Almanac }
 import ./calendar { slot_of }
 import ./geometry { Point, Rect }
 import ./plot { Column, Plot, left_of, panel, slot_width }
+import ./rain_chart
 import ./station { Degrees }
 import ./svg { pixel }
 
@@ -21,6 +22,7 @@ pub fn draw(almanac: Almanac, title: Str) -> Text {
     normal_range(layout),
     grid(layout),
     bars(layout),
+    rain_chart.draw(almanac),
   ]
   picture: Html = """
     <svg xmlns="http://www.w3.org/2000/svg" width="1920" height="1080" viewBox="0 0 2048 1152">

@@ -27,3 +27,10 @@ test "only days with a reading get a bar, up to the last date" {
 }
 
 expect picture_of([], title: "<Rain & shine>").contains(">&lt;Rain &amp; shine&gt;</text>")
+
+test "the rain panel admits to missing days" {
+  picture = picture_of([("2024-02-10", Day { high: 60 }), ("2024-03-01", Day {})], "2024-03-01")
+  for label in ["3.10", "at least 2.80", "no readings", "normal 3.00"] {
+    expect picture.contains(">{label}</text>")
+  }
+}

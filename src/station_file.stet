@@ -36,7 +36,7 @@ fn is_missing(cell: Str) -> Bool { cell == "" or cell == "M" }
 fn parse_temperature(cell: Str, units: Units) -> Temperature? {
   if is_missing(cell) { return none }
   degrees = Degrees.read(cell) else fail Problem.bad_degrees
-  if not (units.coldest <= degrees <= units.hottest) { fail Problem.impossible }
+  if not (units.limits().coldest <= degrees <= units.limits().hottest) { fail Problem.impossible }
   Temperature(degrees)
 }
 
@@ -44,7 +44,7 @@ fn parse_rain(cell: Str, units: Units) -> Rain? {
   if is_missing(cell) { return none }
   if cell == "T" { return 0 }
   depth = Depth.read(cell) else fail Problem.bad_rain
-  if not (0 <= depth <= units.wettest) { fail Problem.impossible }
+  if not (0 <= depth <= units.limits().wettest) { fail Problem.impossible }
   Rain(depth)
 }
 

@@ -1,9 +1,18 @@
 import ./station { Rain, Temperature }
 
-// The units of a file's readings. Nothing is ever converted. The limits lie just beyond the world
-// records, which keeps a code for "missing", such as -99.9 or 999, from becoming a record.
-pub table Units | scale: Str | depth: Str | coldest: Temperature | hottest: Temperature
-    | wettest: Rain {
-  us     | "°F" | "in" | -140 | 150 | 80
-  metric | "°C" | "mm" | -95  | 65  | 2000
+// The units of a file's readings. Nothing is ever converted.
+pub table Units | scale: Str | depth: Str | depth_places: Int {
+  us            | "°F"       | "in"       | 2
+  metric        | "°C"       | "mm"       | 0
+}
+
+pub data Limits { coldest: Temperature, hottest: Temperature, wettest: Rain }
+
+// These lie just beyond the world records, which keeps a code for "missing", such as -9999, from
+// becoming a record.
+pub fn Units.limits(self) -> Limits {
+  match self {
+    :us => Limits { coldest: -140, hottest: 150, wettest: 80 }
+    :metric => Limits { coldest: -95, hottest: 65, wettest: 2000 }
+  }
 }
