@@ -1,8 +1,9 @@
 // This year's readings, with the history to judge them by.
 import time { Date }
-import ./calendar { new_year }
+import ./calendar { new_year, slot_of }
 import ./normals { Normals, Years }
-import ./station { Station }
+import ./records { Extreme }
+import ./station { Degrees, Station }
 import ./units { Units }
 
 const normal_years = 30
@@ -54,3 +55,13 @@ fn baseline_for(station: Station, year: Int, asked: Years?) -> Years {
 
 // Returns the dates of the year so far.
 pub fn Almanac.dates(self) -> List<Date> { new_year(@through).through(@through) }
+
+// Returns how far a reading went past normal toward this extreme, or none if it's missing.
+pub fn Almanac.departure(self, extreme: Extreme, date: Date) -> Degrees? {
+  value = try @station.on(date).temperature(extreme.gauge)
+  extreme.side.margin(value, @normals.at(extreme.gauge, slot_of(date)).mean)
+}
+
+pub fn Almanac.is_beyond_normal(self, extreme: Extreme, date: Date) -> Bool {
+  @departure(extreme, date) is some(departure) and departure > 0
+}

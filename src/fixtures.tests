@@ -1,5 +1,7 @@
 // Helpers that the other tests share.
 import time { Date }
+import ./almanac { Almanac }
+import ./normals { Years }
 import ./station { Day, Station }
 
 pub fn date(text: Str) -> Date { Date.parse(text) else panic("a test's date is well formed") }
@@ -11,4 +13,14 @@ pub fn mild_station(changes: [(Text, Day)]) -> Station {
   var rows = Map.of(date("2000-01-01").through(date("2024-12-31")), day => (day, mild))
   for (text, day) in changes { rows[date(text)] = day }
   Station.of(rows)
+}
+
+// Returns the same change for each day from `first` through `last`.
+pub fn days(first: Str, last: Str, day: Day) -> List<(Text, Day)> {
+  date(first).through(date(last)).map(each_date => ("{each_date}", day))
+}
+
+// The normals come from 2000 and 2001, so they stay at 60 and 40 whatever happens later.
+pub fn mild_almanac(changes: [(Text, Day)], through: Str = "2024-12-31") -> Almanac {
+  Almanac.of(mild_station(changes), :us, date(through), Years { first: 2000, last: 2001 })
 }

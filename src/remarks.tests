@@ -1,0 +1,66 @@
+import ./fixtures { date, days, mild_almanac }
+import ./station { Day }
+
+fn high(value: Temperature) -> Day { Day { high: value, low: 40 } }
+
+fn facts_on(day: Str, changes: [(Text, Day)], through: Str = "2024-12-31") -> List<Fact> {
+  find(mild_almanac(changes, through))
+    .filter(remark => remark.date == date(day))
+    .map(remark => remark.fact)
+}
+
+expect find(mild_almanac([])).is_empty()
+
+test "matching a record ties it, and the least bit more breaks it" {
+  past = ("2010-07-04", high(90))
+  expect facts_on("2024-07-04", [past, ("2024-07-04", high(90))])
+    is [:all_time(:ties, _), :daily(:ties, _), :since(_), :best_of_year]
+  expect facts_on("2024-07-04", [past, ("2024-07-04", high(90.01))])
+    is [:all_time(:breaks, _), :daily(:breaks, _), :best_of_year]
+  expect facts_on("2024-07-04", [past, ("2024-07-04", high(89.99))]) is [:since(_), :best_of_year]
+}
+
+test "matching an all-time record from earlier this year only ties it" {
+  twice: List<(Text, Day)> = [("2024-07-04", high(90)), ("2024-08-01", high(90))]
+  expect facts_on("2024-07-04", twice) is [:all_time(:breaks, _), :daily(:breaks, _)]
+  expect facts_on("2024-08-01", twice) is [:all_time(:ties, _), :daily(:breaks, _)]
+}
+
+test "an all-time record is news until it's beaten" {
+  twice: List<(Text, Day)> = [("2024-07-04", high(90)), ("2024-08-01", high(95))]
+  expect facts_on("2024-07-04", twice) is [:daily(:breaks, _)]
+  expect facts_on("2024-07-04", twice, "2024-07-31") is [:all_time(:breaks, _), ..]
+}
+
+test "a gap rules out `since` and `of the year`, but not a record" {
+  cold: List<(Text, Day)> = [("2012-01-20", high(41)), ("2024-01-25", high(45))]
+  expect facts_on("2024-01-25", cold) is [:daily(:breaks, _), :since(_), :best_of_year]
+  expect facts_on("2024-01-25", cold + [("2018-06-01", Day {})]) is [:daily(..), :best_of_year]
+  expect facts_on("2024-01-25", cold + [("2024-06-01", Day {})]) is [:daily(..), :since(_)]
+}
+
+test "a short history makes no records" {
+  expect facts_on("2004-07-04", [("2004-07-04", high(90))], "2004-12-31") is [:best_of_year]
+}
+
+expect whole_years(date("2012-01-20"), date("2024-01-19")) == 11
+expect whole_years(date("2012-01-20"), date("2024-01-20")) == 12
+expect whole_years(date("2012-02-29"), date("2023-02-28")) == 10
+
+test "a streak can begin last year, and is marked on this year's most unusual day" {
+  almanac = mild_almanac(
+    days("2023-12-28", "2024-01-04", high(65))
+      + [("2023-12-30", high(80)), ("2024-01-02", high(70))]
+  )
+  streak = Streak { first: date("2023-12-28"), last: date("2024-01-04"), departure: 60 }
+  expect streaks(almanac, :warm_day)
+    == [Remark { date: date("2024-01-02"), extreme: :warm_day, value: 70, fact: :streak(streak) }]
+}
+
+test "a normal or missing day ends a streak" {
+  almanac = mild_almanac(
+    days("2024-05-01", "2024-05-14", high(50)) + [("2024-05-08", each(Day {}, high(60)))]
+  )
+  expect streaks(almanac, :cold_day).map(remark => remark.fact)
+    == [:streak(Streak { first: date("2024-05-01"), last: date("2024-05-07"), departure: 70 })]
+}
