@@ -1,0 +1,29 @@
+// Says how much a remark is worth mentioning on air.
+import ./almanac { Almanac }
+import ./calendar { slot_of }
+import ./remarks { Remark, whole_years }
+
+// A daily record scores about 50 to 70. So does a streak of two weeks, or the coldest day in five
+// years.
+pub fn score(almanac: Almanac, remark: Remark) -> F64 {
+  spread = almanac.normals.at(remark.extreme.gauge, slot_of(remark.date)).spread
+  points = match remark.fact {
+    :all_time(:breaks, _) => 300.0
+    :all_time(:ties, _) => 250.0
+    :since(last) => min(30.0 + 25.0 * F64(whole_years(last.date, remark.date)).ln(), 150.0)
+    :daily(:breaks, record) => {
+      margin = F64(remark.extreme.side.margin(remark.value, record.value))
+      min(30.0 + 6.0 * F64(record.count).ln() + 20.0 * margin / spread, 150.0)
+    }
+    :daily(:ties, record) => 18.0 + 6.0 * F64(record.count).ln()
+    :streak(streak) =>
+      min(10.0 + 1.5 * F64(streak.days()) + 1.5 * F64(streak.departure) / spread, 150.0)
+    :best_of_year => 10.0 + F64(almanac.through.day_of_year()) / 10.0
+  }
+
+  // Viewers remember hot afternoons and cold nights more than cool afternoons and mild nights.
+  match remark.extreme {
+    :warm_day | :cold_night => points
+    :cold_day | :warm_night => 0.85 * points
+  }
+}

@@ -1,0 +1,50 @@
+import ./fixtures { days, mild, mild_almanac }
+import ./station { Day }
+
+const hot = Day { high: 80, low: 55 }
+
+fn chosen_dates(changes: [(Text, Day)], limit: Size = 9) -> List<Text> {
+  almanac = mild_almanac(changes)
+  choose(almanac, remarks.find(almanac), limit).map(remark => "{remark.date}")
+}
+
+// Every day of this sets two records, and July 8 is the best.
+fn heat_wave() -> List<(Text, Day)> {
+  days("2024-07-01", "2024-07-20", hot) + [("2024-07-08", Day { high: 99, low: 56 })]
+}
+
+expect chosen_dates(heat_wave()) == ["2024-07-08"]
+
+test "a heat wave survives one cool day, missing days, and mild days with warm nights" {
+  interruption = each(
+    days("2024-07-12", "2024-07-12", mild),
+    days("2024-07-12", "2024-07-16", Day {}),
+    days("2024-07-12", "2024-07-16", Day { high: 60, low: 41 }),
+  )
+  expect chosen_dates(heat_wave() + interruption) == ["2024-07-08"]
+}
+
+test "two ordinary days end a spell" {
+  expect chosen_dates(heat_wave() + days("2024-07-15", "2024-07-16", mild))
+    == ["2024-07-08", "2024-07-20"]
+}
+
+test "a cold snap straight after a heat wave is another spell" {
+  changes = heat_wave() + [("2024-07-21", Day { high: 60, low: 20 })]
+  expect chosen_dates(changes) == ["2024-07-21", "2024-07-08"]
+  expect chosen_dates(changes, 1) == ["2024-07-21"]
+  expect chosen_dates(changes, 0).is_empty()
+}
+
+expect chosen_dates([("2024-04-01", Day { high: 90, low: 10 })]) == ["2024-04-01"]
+
+test "the coldest night in twelve years outranks a broken record, which outranks a tie" {
+  night = Day { high: 60, low: 38 }
+  expect chosen_dates([
+    ("2012-01-05", Day { high: 60, low: 0 }),
+    ("2024-01-20", Day { high: 60, low: 5 }),
+    ("2024-03-01", Day { high: 60, low: 39.9 }),
+    ("2015-05-01", night),
+    ("2024-05-01", night),
+  ]) == ["2024-01-20", "2024-03-01", "2024-05-01"]
+}
