@@ -5,9 +5,12 @@ import time { Date }
 import ./almanac { Almanac }
 import ./chart
 import ./normals { Years }
+import ./remarks
 import ./sample
+import ./shortlist
 import ./station_file
 import ./units { Units }
+import ./wording
 
 // Puts this year's weather in context.
 data Options { command: Command }
@@ -19,6 +22,8 @@ type Command =
 data ChartOptions {
   out: cli.File?,  // save the picture here, in place of printing it
   title: Text = "This year against the records",  // the picture's heading
+  callouts: Size = 6,  // the most remarks to make
+  script: Bool,  // give the remarks as text, best first, in place of the picture
   units: Units = :us,  // the file's units: °F and inches, or °C and millimeters
   through: Date?,  // show that date's year, as it stood on that date
   normals: Years?,  // the years to average, such as 1991-2020 (default: the thirty before)
@@ -53,8 +58,14 @@ fn draw_chart(file: cli.FileOrDash, options: ChartOptions) {
   text = io.reader_or_stdin(file.path()).read_all().utf8_lossy()
   station = station_file.parse(text, options.units)
   year = Almanac.of(station, options.units, options.through, options.normals)
-  picture = chart.draw(year, options.title)
-  io.save_or_print(options.out?.path(), add => add(picture))
+  best = shortlist.choose(year, remarks.find(year), options.callouts)
+  output = if options.script {
+    best.map(remark => "{wording.describe(remark, year.through).line()}\n").join("")
+  } else {
+    chart.draw(year, options.title)
+  }
+
+  io.save_or_print(options.out?.path(), add => add(output))
 }
 
 fn run(command: Command) {

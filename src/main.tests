@@ -50,3 +50,21 @@ test "a mistake is explained, and nothing is saved" with scenarios {
     expect run_command("chart in.csv --through soon").exit_code == 2
   })
 }
+
+test "the script has the best remarks in order" with scenarios {
+  with_tool(() => {
+    write_file("in.csv", mild_file([
+      ("2012-01-05", "20,10,0"),
+      ("2024-01-20", "25,10,0"),
+      ("2003-08-04", "99,40,0"),
+      ("2024-08-04", "95,40,0"),
+      ("2019-10-01", "80,40,0"),
+      ("2024-10-01", "80,40,0"),
+    ]))
+    first = "All-time record low tied. Jan 20: low of 10°. Matches 10° on Jan 5, 2012.\n"
+    second = "Warmest day in 21 years. Aug 4: high of 95°. Last as warm on Aug 4, 2003.\n"
+    third = "Daily record high tied. Oct 1: high of 80°. Matches 80° in 2019.\n"
+    expect run_command("chart in.csv --script") == CommandResult { stdout: first + second + third }
+    expect run_command("chart in.csv --script --callouts 1") == CommandResult { stdout: first }
+  })
+}

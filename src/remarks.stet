@@ -9,6 +9,7 @@ import ./station { Degrees, Temperature }
 const min_record_years = 5
 const min_years_since = 2
 const min_streak_days = 7
+const min_streak_average: Degrees = 1
 
 // Days in a row whose highs were all above normal, or all below. `departure` is their total.
 pub data Streak { first: Date, last: Date, departure: Degrees }
@@ -98,6 +99,7 @@ fn streaks(almanac: Almanac, extreme: Extreme) -> List<Remark> {
     last = run.last() else continue
     streak = streak_ending(almanac, extreme, last)
     if streak.days() < min_streak_days { continue }
+    if streak.departure < min_streak_average * streak.days() { continue }
 
     date = run.max_by(day => almanac.departure(extreme, day) else panic("it's beyond normal"))
       else panic("the run has a last day")

@@ -64,3 +64,7 @@ test "a normal or missing day ends a streak" {
   expect streaks(almanac, :cold_day).map(remark => remark.fact)
     == [:streak(Streak { first: date("2024-05-01"), last: date("2024-05-07"), departure: 70 })]
 }
+
+test "a streak that's barely off normal isn't news" {
+  expect streaks(mild_almanac(days("2024-05-01", "2024-06-30", high(59.9))), :cold_day).is_empty()
+}

@@ -1,0 +1,93 @@
+// Puts a remark into words.
+import time { Date }
+import ./calendar { short_date }
+import ./records { Extreme, Record, Standing }
+import ./remarks { Remark, Streak, whole_years }
+import ./station { degrees_text }
+
+pub data Words { headline: Text, detail: Text, context: Text }
+
+table superlative(extreme: Extreme) -> Str {
+  :warm_day   => "Warmest day"
+  :cold_night => "Coldest night"
+  :cold_day   => "Coldest day"
+  :warm_night => "Warmest night"
+}
+
+table record_name(extreme: Extreme) -> Str {
+  :warm_day   => "record high"
+  :cold_night => "record low"
+  :cold_day   => "record cold high"
+  :warm_night => "record warm low"
+}
+
+table verb(standing: Standing) -> Str {
+  :breaks => "broken"
+  :ties   => "tied"
+}
+
+fn long_date(date: Date) -> Text { "{short_date(date)}, {date.year}" }
+
+fn comparison(standing: Standing, record: Record, when: Str) -> Text {
+  match standing {
+    :breaks => "Beats {degrees_text(record.value)} {when}"
+    :ties => "Matches {degrees_text(record.value)} {when}"
+  }
+}
+
+// `through` is the last date that the picture shows.
+pub fn describe(remark: Remark, through: Date) -> Words {
+  extreme = remark.extreme
+  detail = "{short_date(remark.date)}: {extreme.gauge.name} of {degrees_text(remark.value)}"
+  match remark.fact {
+    :all_time(standing, record) => Words {
+      headline: "All-time {record_name(extreme)} {verb(standing)}",
+      detail,
+      context: comparison(standing, record, "on {long_date(record.date)}"),
+    }
+    :daily(standing, record) => Words {
+      headline: "Daily {record_name(extreme)} {verb(standing)}",
+      detail,
+      context: comparison(standing, record, "in {record.date.year}"),
+    }
+    :since(last) => Words {
+      headline: "{superlative(extreme)} in {whole_years(last.date, remark.date)} years",
+      detail,
+      context: "Last as {extreme.side.name} on {long_date(last.date)}",
+    }
+    :best_of_year => Words {
+      headline: "{superlative(extreme)} of {through.year}",
+      detail,
+      context: if through.month == 12 and through.day == 31 {
+        "For the whole year"
+      } else {
+        "So far, through {short_date(through)}"
+      },
+    }
+    :streak(streak) => describe_streak(streak, extreme)
+  }
+}
+
+fn describe_streak(streak: Streak, extreme: Extreme) -> Words {
+  (adjective, direction) = match extreme.side {
+    :warm => ("warm", "above")
+    :cold => ("cool", "below")
+  }
+
+  first = if streak.first.year == streak.last.year {
+    short_date(streak.first)
+  } else {
+    long_date(streak.first)
+  }
+
+  average =
+    streak.departure.div_to_places(streak.days(), 1, :half_up) else panic("an average is small")
+  Words {
+    headline: "{streak.days()} {adjective} days in a row",
+    detail: "{first} to {short_date(streak.last)}",
+    context: "Highs averaged {degrees_text(average)} {direction} normal",
+  }
+}
+
+// Returns the words as one line of a presenter's script.
+pub fn Words.line(self) -> Text { "{@headline}. {@detail}. {@context}." }
