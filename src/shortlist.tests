@@ -48,3 +48,12 @@ test "the coldest night in twelve years outranks a broken record, which outranks
     ("2024-05-01", night),
   ]) == ["2024-01-20", "2024-03-01", "2024-05-01"]
 }
+
+test "a second record high gives way to a slightly lesser record low" {
+  expect chosen_dates([
+    ("2023-12-01", Day { high: 99, low: 0 }),
+    ("2024-03-01", Day { high: 70, low: 40 }),
+    ("2024-05-01", Day { high: 60.9, low: 40 }),
+    ("2024-09-01", Day { high: 60, low: 39.2 }),
+  ]) == ["2024-03-01", "2024-09-01", "2024-05-01"]
+}
