@@ -1,0 +1,92 @@
+// Finds empty space for cards, each near the point that it's about.
+import ./geometry { Point, Rect, Segment }
+
+// Cards are tried at every multiple of `grid_step`, and keep `gap` away from each other.
+const grid_step = 10
+const gap = 12
+
+// A leader's cost is its length, plus these.
+const bar_crossing_cost = 25
+const leader_crossing_cost = 600
+
+// `obstacles` may never be covered. `bars` are within them, and leaders would rather not cross
+// those.
+pub data Scene { bounds: Rect, obstacles: List<Rect>, bars: List<Rect> }
+
+pub data Request { anchor: Point, width: Int, height: Int }
+
+// `request` is an index into the requests. The leader runs from the anchor to the card's edge.
+pub data Card { request: Size, area: Rect, leader: Segment, cost: Int }
+
+fn Scene.has_room(self, area: Rect) -> Bool {
+  @bounds.holds(area) and not @obstacles.any(obstacle => obstacle.meets(area))
+}
+
+pub type Layout { pub readonly scene: Scene, pub readonly cards: List<Card> = [] }
+
+// Adds the card, unless it or its leader would get in another's way.
+fn Layout.try_add(edit self, card: Card) -> Bool {
+  if @cards.any(other => clash(card, other)) or not @scene.has_room(card.area) { return false }
+  @cards.push(card)
+  true
+}
+
+fn clash(a: Card, b: Card) -> Bool {
+  a.area.grown(gap).meets(b.area)
+    or a.leader.meets(b.area.grown(gap / 2))
+    or b.leader.meets(a.area.grown(gap / 2))
+}
+
+fn Layout.cost(self) -> Int {
+  @cards.sum(
+    card => card.cost
+      + leader_crossing_cost * @cards.count(other => card.leader.crosses(other.leader)) / 2
+  )
+}
+
+// Returns every place where the card would fit if it were alone, cheapest first.
+fn choices(scene: Scene, index: Size, request: Request) -> List<Card> {
+  var found = List<Card>()
+  for left in scene.bounds.left..=scene.bounds.right - request.width by grid_step {
+    for top in scene.bounds.top..=scene.bounds.bottom - request.height by grid_step {
+      area = Rect { left, top, right: left + request.width, bottom: top + request.height }
+      if not scene.has_room(area) { continue }
+
+      // Where the leader is as short either way, a card looks best centered on it.
+      leader = Segment { from: request.anchor, to: area.nearest(request.anchor) }
+      off_center = ((area.left + area.right) / 2 - request.anchor.x).abs()
+      crossings = scene.bars.count(bar => leader.meets(bar))
+      cost = leader.length() + off_center / 4 + crossings * bar_crossing_cost
+      found.push(Card { request: index, area, leader, cost })
+    }
+  }
+
+  found.sorted_by(card => card.cost)
+}
+
+// Gives each request in `order` its cheapest choice that's still free.
+fn first_come(scene: Scene, all_choices: [List<Card>], order: [Size]) -> Layout {
+  var layout = Layout { scene }
+  for request in order {
+    for card in all_choices[request] {
+      if layout.try_add(card) { break }
+    }
+  }
+
+  layout
+}
+
+// Earlier requests matter more. One that finds no room after them is left out.
+pub fn place(scene: Scene, requests: [Request]) -> Layout {
+  all_choices = List.filled_by(requests.size, index => choices(scene, index, requests[index]))
+  var best = first_come(scene, all_choices, List.filled_by(requests.size, index => index))
+
+  // An early card can take the only good place for a later one, so let each try going first.
+  for request in best.cards.map(card => card.request) {
+    others = best.cards.map(card => card.request).filter(other => other != request)
+    trial = first_come(scene, all_choices, [request] + others)
+    if trial.cards.size == best.cards.size and trial.cost() < best.cost() { best = trial }
+  }
+
+  best
+}
