@@ -3,25 +3,33 @@ import markup
 import time { Date }
 import ./almanac { Almanac }
 import ./calendar { slot_of }
+import ./callouts
 import ./geometry { Point, Rect }
 import ./plot { Column, Plot, left_of, panel, slot_width }
 import ./rain_chart
+import ./remarks { Remark }
 import ./station { Degrees }
 import ./svg { pixel }
 
 const style: Html = embed "style.html"
 const page = Rect { left: 0, top: 0, right: 2048, bottom: 1152 }
 
-pub fn draw(almanac: Almanac, title: Str) -> Text {
-  layout = Plot.of(almanac)
+// `left_out` counts the remarks that there was no room for.
+pub data Picture { source: Text, left_out: Int }
+
+pub fn draw(almanac: Almanac, title: Str, chosen: [Remark]) -> Picture {
+  arrangement = callouts.arrange(almanac, chosen)
+  view = arrangement.plot
   layers: List<Html> = [
     svg.rect("sky", page),
     heading(almanac, title),
     legend(almanac),
-    record_range(layout),
-    normal_range(layout),
-    grid(layout),
-    bars(layout),
+    record_range(view),
+    normal_range(view),
+    grid(view),
+    callouts.draw_behind(almanac, arrangement, chosen),
+    bars(view),
+    callouts.draw(almanac, arrangement, chosen),
     rain_chart.draw(almanac),
   ]
   picture: Html = """
@@ -30,7 +38,7 @@ pub fn draw(almanac: Almanac, title: Str) -> Text {
     {style}{layers}</svg>
 
     """
-  picture.xml()
+  Picture { source: picture.xml(), left_out: chosen.size - arrangement.layout.cards.size }
 }
 
 fn heading(almanac: Almanac, title: Str) -> Html {
@@ -69,12 +77,12 @@ fn legend(almanac: Almanac) -> Html {
 }
 
 // A date that lacks a record leaves a gap.
-fn record_range(layout: Plot) -> Html {
+fn record_range(view: Plot) -> Html {
   var steps = ""
-  for slot, column in layout.columns {
+  for slot, column in view.columns {
     if column.record_high is some(high) and column.record_low is some(low) {
       steps.add(
-        "M{left_of(slot)} {pixel(layout.y(high))}h{slot_width}V{pixel(layout.y(low))}h-{slot_width}z"
+        "M{left_of(slot)} {pixel(view.y(high))}h{slot_width}V{pixel(view.y(low))}h-{slot_width}z"
       )
     }
   }
@@ -82,21 +90,21 @@ fn record_range(layout: Plot) -> Html {
   svg.path("record-range", steps)
 }
 
-fn normal_range(layout: Plot) -> Html {
+fn normal_range(view: Plot) -> Html {
   var tops = List<Text>(), bottoms = List<Text>()
-  for slot, column in layout.columns {
+  for slot, column in view.columns {
     middle = F64(left_of(slot)) + F64(slot_width) / 2.0
-    tops.push("{middle} {layout.y(column.normal_high).to_fixed(1)}")
-    bottoms.push("{middle} {layout.y(column.normal_low).to_fixed(1)}")
+    tops.push("{middle} {view.y(column.normal_high).to_fixed(1)}")
+    bottoms.push("{middle} {view.y(column.normal_low).to_fixed(1)}")
   }
 
   svg.path("normal-range", "M{(tops + bottoms.reversed()).join("L")}z")
 }
 
-fn grid(layout: Plot) -> Html {
+fn grid(view: Plot) -> Html {
   var parts = List<Html>()
-  for tick in layout.ticks() {
-    y = pixel(layout.y(Degrees(tick)))
+  for tick in view.ticks() {
+    y = pixel(view.y(Degrees(tick)))
     parts.push(svg.line("grid", Point { x: panel.left, y }, Point { x: panel.right, y }))
     parts.push(svg.text("tick", panel.left - 14, y + 8, station.degrees_text(Degrees(tick))))
   }
@@ -112,26 +120,26 @@ fn grid(layout: Plot) -> Html {
 }
 
 // The part of a bar that's outside the normal range is colored. A lone high or low is a short dash.
-fn bars(layout: Plot) -> Html {
+fn bars(view: Plot) -> Html {
   var parts = List<Html>()
-  for slot, column in layout.columns {
+  for slot, column in view.columns {
     high = (column.day.high else column.day.low) else continue
     low = column.day.low else high
-    parts.push(bar(layout, "bar", slot, high, low))
+    parts.push(bar(view, "bar", slot, high, low))
     if high > column.normal_high {
-      parts.push(bar(layout, "warm", slot, high, max(low, column.normal_high)))
+      parts.push(bar(view, "warm", slot, high, max(low, column.normal_high)))
     }
 
     if low < column.normal_low {
-      parts.push(bar(layout, "cold", slot, min(high, column.normal_low), low))
+      parts.push(bar(view, "cold", slot, min(high, column.normal_low), low))
     }
   }
 
   "{parts}"
 }
 
-fn bar(layout: Plot, class: Str, slot: Int, high: Degrees, low: Degrees) -> Html {
-  top = pixel(layout.y(high))
-  bottom = max(pixel(layout.y(low)), top + 2)
+fn bar(view: Plot, class: Str, slot: Int, high: Degrees, low: Degrees) -> Html {
+  top = pixel(view.y(high))
+  bottom = max(pixel(view.y(low)), top + 2)
   svg.rect(class, Rect { left: left_of(slot) + 1, top, right: left_of(slot + 1) - 1, bottom })
 }

@@ -1,8 +1,10 @@
-import ./fixtures { date, mild_station }
+import ./fixtures { days, mild_almanac }
+import ./shortlist
 import ./station { Day }
 
 fn picture_of(changes: [(Text, Day)], through: Str = "2024-12-31", title: Str = "Title") -> Text {
-  draw(Almanac.of(mild_station(changes), :us, date(through)), title)
+  almanac = mild_almanac(changes, through)
+  draw(almanac, title, shortlist.choose(almanac, remarks.find(almanac), 6)).source
 }
 
 // Returns the x of each day's bar of this class.
@@ -33,4 +35,18 @@ test "the rain panel admits to missing days" {
   for label in ["3.10", "at least 2.80", "no readings", "normal 3.00"] {
     expect picture.contains(">{label}</text>")
   }
+}
+
+test "a heat wave gets one card, though it sets forty records" {
+  picture = picture_of(days("2024-07-01", "2024-07-20", Day { high: 80, low: 55 }))
+  expect picture.count("class='card ") == 1
+  expect picture.contains(">All-time record high broken</text>")
+}
+
+test "room is made for a card where there are no seasons" {
+  picture = picture_of(
+    days("2010-01-01", "2010-12-31", Day { high: 70, low: 30 })
+      + [("2024-06-01", Day { high: 70, low: 40 })]
+  )
+  expect picture.contains(">All-time record high tied</text>")
 }

@@ -62,7 +62,12 @@ fn draw_chart(file: cli.FileOrDash, options: ChartOptions) {
   output = if options.script {
     best.map(remark => "{wording.describe(remark, year.through).line()}\n").join("")
   } else {
-    chart.draw(year, options.title)
+    picture = chart.draw(year, options.title, best)
+    if picture.left_out > 0 {
+      io.print_error("thisyear: no room for {picture.left_out} of the callouts")
+    }
+
+    picture.source
   }
 
   io.save_or_print(options.out?.path(), add => add(output))

@@ -6,7 +6,7 @@ const grid_step = 10
 const gap = 12
 
 // A leader's cost is its length, plus these.
-const bar_crossing_cost = 25
+const bar_crossing_cost = 15
 const leader_crossing_cost = 600
 
 // `obstacles` may never be covered. `bars` are within them, and leaders would rather not cross
@@ -37,7 +37,7 @@ fn clash(a: Card, b: Card) -> Bool {
     or b.leader.meets(a.area.grown(gap / 2))
 }
 
-fn Layout.cost(self) -> Int {
+pub fn Layout.cost(self) -> Int {
   @cards.sum(
     card => card.cost
       + leader_crossing_cost * @cards.count(other => card.leader.crosses(other.leader)) / 2

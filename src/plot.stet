@@ -2,15 +2,13 @@
 import time { Date }
 import ./almanac { Almanac }
 import ./calendar { Slot, slot_count, slot_of }
-import ./geometry { Rect }
+import ./geometry { Point, Rect }
 import ./records { daily_record }
 import ./station { Day, Degrees, Temperature }
+import ./svg { pixel }
 
 pub const slot_width = 5
 pub const panel = Rect { left: 130, top: 170, right: 130 + slot_count * slot_width, bottom: 870 }
-
-// This much of the panel stays empty above and below the weather.
-const headroom = 30
 
 // All that's drawn for one date. The records are those that stood when the year began.
 pub data Column {
@@ -21,7 +19,7 @@ pub data Column {
   day: Day,
 }
 
-pub fn Column.temperatures(self) -> List<Degrees> {
+fn Column.temperatures(self) -> List<Degrees> {
   var all: List<Degrees> = [@normal_high, @normal_low]
   for reading in [@record_high, @record_low, @day.high, @day.low] {
     if reading is some(value) { all.push(value) }
@@ -30,15 +28,16 @@ pub fn Column.temperatures(self) -> List<Degrees> {
   all
 }
 
-// `columns` has one entry for each slot.
-pub data Plot { columns: List<Column>, coldest: Degrees, hottest: Degrees } where coldest < hottest
+// `columns` has one entry for each slot. `headroom` stays empty above and below the weather.
+pub data Plot { columns: List<Column>, coldest: Degrees, hottest: Degrees, headroom: Int }
+  where coldest < hottest
 
-pub fn Plot.of(almanac: Almanac) -> Plot {
+pub fn Plot.of(almanac: Almanac, headroom: Int) -> Plot {
   columns = calendar.slot_dates().map(date => column_for(almanac, date))
   all = columns.flat_map(column => column.temperatures())
   coldest = all.min() else panic("every date has normals")
   hottest = all.max() else panic("every date has normals")
-  Plot { columns, coldest: coldest - 1, hottest: hottest + 1 }
+  Plot { columns, coldest: coldest - 1, hottest: hottest + 1, headroom }
 }
 
 fn column_for(almanac: Almanac, date: Date) -> Column {
@@ -61,7 +60,28 @@ pub fn left_of(slot: Int) -> Int { panel.left + slot * slot_width }
 
 pub fn Plot.y(self, degrees: Degrees) -> F64 {
   share = F64(@hottest - degrees) / F64(@hottest - @coldest)
-  F64(panel.top + headroom) + share * F64(panel.height() - 2 * headroom)
+  F64(panel.top + @headroom) + share * F64(panel.height() - 2 * @headroom)
+}
+
+pub fn Plot.point(self, slot: Slot, degrees: Degrees) -> Point {
+  Point { x: left_of(slot) + slot_width / 2, y: pixel(@y(degrees)) }
+}
+
+pub fn Plot.span(self, slot: Slot, high: Degrees, low: Degrees) -> Rect {
+  Rect {
+    left: left_of(slot),
+    top: pixel(@y(high)),
+    right: left_of(slot + 1),
+    bottom: pixel(@y(low)),
+  }
+}
+
+// Returns the area that holds everything that's drawn for one date.
+pub fn Plot.extent(self, slot: Slot) -> Rect {
+  all = @columns[slot].temperatures()
+  highest = all.max() else panic("every date has normals")
+  lowest = all.min() else panic("every date has normals")
+  @span(slot, highest, lowest)
 }
 
 // Returns the round temperatures that get a grid line.

@@ -24,6 +24,6 @@ pub fn score(almanac: Almanac, remark: Remark) -> F64 {
   // Viewers remember hot afternoons and cold nights more than cool afternoons and mild nights.
   match remark.extreme {
     :warm_day | :cold_night => points
-    :cold_day | :warm_night => 0.85 * points
+    :cold_day | :warm_night => 0.75 * points
   }
 }

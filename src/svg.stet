@@ -10,6 +10,10 @@ pub fn text(class: Str, x: Int, y: Int, words: Str) -> Html {
   "<text class='{class}' x='{x}' y='{y}'>{words}</text>\n"
 }
 
+pub fn circle(class: Str, center: Point, radius: Int) -> Html {
+  "<circle class='{class}' cx='{center.x}' cy='{center.y}' r='{radius}'/>\n"
+}
+
 pub fn path(class: Str, steps: Str) -> Html { "<path class='{class}' d='{steps}'/>\n" }
 
 pub fn line(class: Str, from: Point, to: Point) -> Html {

@@ -1,0 +1,101 @@
+// Turns the chosen remarks into cards on the picture.
+import markup
+import ./almanac { Almanac }
+import ./calendar { slot_of }
+import ./geometry { Point, Rect }
+import ./placement { Card, Layout, Request, Scene }
+import ./plot { Plot, left_of, panel, slot_width }
+import ./remarks { Remark }
+import ./svg { pixel, text_width }
+import ./wording { Words, describe }
+
+const headline_size = 26
+const detail_size = 20
+const padding = 14
+const card_height = 98
+
+// Cards keep this far from the weather.
+const clearance = 14
+
+// Where the seasons are strong, the arch of the year leaves room enough. Where they aren't, the
+// weather has to be squeezed, until a row of cards fits above it and below.
+const headrooms = [20, 60, card_height + clearance + 16]
+const squeeze_cost = 10
+
+pub data Arrangement { plot: Plot, layout: Layout }
+
+// Returns the arrangement with the most cards, and then the best mix of short leaders and tall
+// bars.
+pub fn arrange(almanac: Almanac, chosen: [Remark]) -> Arrangement {
+  tallest = Plot.of(almanac, 0)
+  trials = headrooms.map(headroom => arrange_on(Plot { ..copy tallest, headroom }, almanac, chosen))
+  trials.min_by(
+    trial => (-trial.layout.cards.size, trial.layout.cost() + squeeze_cost * trial.plot.headroom)
+  ) else panic("there are headrooms to try")
+}
+
+fn arrange_on(view: Plot, almanac: Almanac, chosen: [Remark]) -> Arrangement {
+  requests = chosen.map(remark => Request {
+    anchor: view.point(slot_of(remark.date), remark.value),
+    width: card_width(describe(remark, almanac.through)),
+    height: card_height,
+  })
+
+  Arrangement { plot: view, layout: placement.place(scene_of(view), requests) }
+}
+
+fn card_width(words: Words) -> Int {
+  details = max(text_width(words.detail, detail_size), text_width(words.context, detail_size))
+  max(text_width(words.headline, headline_size), details) + 2 * padding
+}
+
+fn scene_of(view: Plot) -> Scene {
+  var obstacles = List<Rect>(), bars = List<Rect>()
+  for slot, column in view.columns {
+    obstacles.push(view.extent(slot).grown(clearance))
+    if column.day.high is some(high) and column.day.low is some(low) {
+      bars.push(view.span(slot, high, low))
+    }
+  }
+
+  Scene { bounds: panel, obstacles, bars }
+}
+
+// Leaders and the shading of streaks go behind the bars, so that they hide no reading.
+pub fn draw_behind(almanac: Almanac, arrangement: Arrangement, chosen: [Remark]) -> Html {
+  var parts = List<Html>()
+  for card in arrangement.layout.cards {
+    remark = chosen[card.request]
+    parts.push(svg.line("leader", card.leader.from, card.leader.to))
+    :streak(streak) = remark.fact else continue
+    first = max(streak.first, calendar.new_year(almanac.through))
+    for slot in slot_of(first)..=slot_of(streak.last) {
+      parts.push(svg.rect("streak {remark.extreme.side.name}", arrangement.plot.extent(slot)))
+    }
+  }
+
+  "{parts}"
+}
+
+pub fn draw(almanac: Almanac, arrangement: Arrangement, chosen: [Remark]) -> Html {
+  parts = arrangement.layout.cards.map(card => {
+    remark = chosen[card.request]
+    draw_card(card, remark.extreme.side.name, describe(remark, almanac.through))
+  })
+
+  "{parts}"
+}
+
+fn draw_card(card: Card, side: Str, words: Words) -> Html {
+  x = card.area.left + padding
+  y = card.area.top
+  parts: List<Html> = [
+    svg.circle("halo", card.leader.from, 10),
+    svg.circle("anchor {side}-edge", card.leader.from, 10),
+    svg.rect("card {side}-edge", card.area),
+    svg.text("headline {side}", x, y + 33, words.headline),
+    svg.text("detail", x, y + 60, words.detail),
+    svg.text("context", x, y + 85, words.context),
+  ]
+  "<g>{parts}</g>\n"
+}
