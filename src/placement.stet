@@ -6,7 +6,7 @@ const grid_step = 10
 const gap = 12
 
 // A leader's cost is its length, plus these.
-const bar_crossing_cost = 15
+const bar_crossing_cost = 25
 const leader_crossing_cost = 600
 
 // `obstacles` may never be covered. `bars` are within them, and leaders would rather not cross
@@ -81,12 +81,18 @@ pub fn place(scene: Scene, requests: [Request]) -> Layout {
   all_choices = List.filled_by(requests.size, index => choices(scene, index, requests[index]))
   var best = first_come(scene, all_choices, List.filled_by(requests.size, index => index))
 
-  // An early card can take the only good place for a later one, so let each try going first.
-  for request in best.cards.map(card => card.request) {
-    others = best.cards.map(card => card.request).filter(other => other != request)
-    trial = first_come(scene, all_choices, [request] + others)
-    if trial.cards.size == best.cards.size and trial.cost() < best.cost() { best = trial }
+  while improved(best, all_choices) is some(better) { best = better }
+  best
+}
+
+// An early card can take the only good place for a later one, so this lets each try going first.
+fn improved(layout: Layout, all_choices: [List<Card>]) -> Layout? {
+  order = layout.cards.map(card => card.request)
+  for request in order {
+    trial =
+      first_come(layout.scene, all_choices, [request] + order.filter(other => other != request))
+    if trial.cards.size == order.size and trial.cost() < layout.cost() { return trial }
   }
 
-  best
+  none
 }

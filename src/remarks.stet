@@ -20,7 +20,7 @@ pub type Fact =
   | all_time(Standing, Record)
   | daily(Standing, Record)
   | since(Reading)
-  | best_of_year
+  | best_of_year(departure: Degrees)
   | streak(Streak)
 
 // A streak's remark has the date and the high of its most unusual day this year.
@@ -78,7 +78,10 @@ fn facts(
     found.push(:since(last))
   }
 
-  if is_unbeaten and is_best_of_year(almanac, extreme, date, value) { found.push(:best_of_year) }
+  if is_unbeaten and is_best_of_year(almanac, extreme, date, value) {
+    found.push(:best_of_year(almanac.departure(extreme, date) else panic("it has a reading")))
+  }
+
   found
 }
 

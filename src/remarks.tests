@@ -14,10 +14,11 @@ expect find(mild_almanac([])).is_empty()
 test "matching a record ties it, and the least bit more breaks it" {
   past = ("2010-07-04", high(90))
   expect facts_on("2024-07-04", [past, ("2024-07-04", high(90))])
-    is [:all_time(:ties, _), :daily(:ties, _), :since(_), :best_of_year]
+    is [:all_time(:ties, _), :daily(:ties, _), :since(_), :best_of_year(_)]
   expect facts_on("2024-07-04", [past, ("2024-07-04", high(90.01))])
-    is [:all_time(:breaks, _), :daily(:breaks, _), :best_of_year]
-  expect facts_on("2024-07-04", [past, ("2024-07-04", high(89.99))]) is [:since(_), :best_of_year]
+    is [:all_time(:breaks, _), :daily(:breaks, _), :best_of_year(_)]
+  expect facts_on("2024-07-04", [past, ("2024-07-04", high(89.99))])
+    is [:since(_), :best_of_year(_)]
 }
 
 test "matching an all-time record from earlier this year only ties it" {
@@ -34,13 +35,13 @@ test "an all-time record is news until it's beaten" {
 
 test "a gap rules out `since` and `of the year`, but not a record" {
   cold: List<(Text, Day)> = [("2012-01-20", high(41)), ("2024-01-25", high(45))]
-  expect facts_on("2024-01-25", cold) is [:daily(:breaks, _), :since(_), :best_of_year]
-  expect facts_on("2024-01-25", cold + [("2018-06-01", Day {})]) is [:daily(..), :best_of_year]
+  expect facts_on("2024-01-25", cold) is [:daily(:breaks, _), :since(_), :best_of_year(_)]
+  expect facts_on("2024-01-25", cold + [("2018-06-01", Day {})]) is [:daily(..), :best_of_year(_)]
   expect facts_on("2024-01-25", cold + [("2024-06-01", Day {})]) is [:daily(..), :since(_)]
 }
 
 test "a short history makes no records" {
-  expect facts_on("2004-07-04", [("2004-07-04", high(90))], "2004-12-31") is [:best_of_year]
+  expect facts_on("2004-07-04", [("2004-07-04", high(90))], "2004-12-31") is [:best_of_year(_)]
 }
 
 expect whole_years(date("2012-01-20"), date("2024-01-19")) == 11

@@ -18,7 +18,7 @@ pub fn score(almanac: Almanac, remark: Remark) -> F64 {
     :daily(:ties, record) => 18.0 + 6.0 * F64(record.count).ln()
     :streak(streak) =>
       min(10.0 + 1.5 * F64(streak.days()) + 1.5 * F64(streak.departure) / spread, 150.0)
-    :best_of_year => 10.0 + F64(almanac.through.day_of_year()) / 10.0
+    :best_of_year(_) => 10.0 + F64(almanac.through.day_of_year()) / 10.0
   }
 
   // Viewers remember hot afternoons and cold nights more than cool afternoons and mild nights.

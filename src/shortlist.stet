@@ -5,7 +5,7 @@ import ./scores { score }
 import ./spells { Spells }
 
 // A remark keeps this share of its score for each better one that sounds like it.
-const repeat_discount = 0.8
+const repeat_discount = 0.88
 
 // Returns at most `limit` remarks, best first. Of two that score the same, the later is fresher.
 pub fn choose(almanac: Almanac, found: [Remark], limit: Size) -> List<Remark> {

@@ -1,9 +1,9 @@
 // Puts a remark into words.
 import time { Date }
 import ./calendar { short_date }
-import ./records { Extreme, Record, Standing }
+import ./records { Extreme, Record, Side, Standing }
 import ./remarks { Remark, Streak, whole_years }
-import ./station { degrees_text }
+import ./station { Degrees, degrees_text }
 
 pub data Words { headline: Text, detail: Text, context: Text }
 
@@ -35,10 +35,15 @@ fn comparison(standing: Standing, record: Record, when: Str) -> Text {
   }
 }
 
+fn departure_text(departure: Degrees, side: Side) -> Text {
+  "{degrees_text(departure)} {match side { :warm => "above"; :cold => "below" }} normal"
+}
+
 // `through` is the last date that the picture shows.
 pub fn describe(remark: Remark, through: Date) -> Words {
   extreme = remark.extreme
   detail = "{short_date(remark.date)}: {extreme.gauge.name} of {degrees_text(remark.value)}"
+  is_year_over = through.month == 12 and through.day == 31
   match remark.fact {
     :all_time(standing, record) => Words {
       headline: "All-time {record_name(extreme)} {verb(standing)}",
@@ -55,23 +60,19 @@ pub fn describe(remark: Remark, through: Date) -> Words {
       detail,
       context: "Last as {extreme.side.name} on {long_date(last.date)}",
     }
-    :best_of_year => Words {
-      headline: "{superlative(extreme)} of {through.year}",
+    :best_of_year(departure) => Words {
+      headline: "{superlative(extreme)} of {through.year}{if is_year_over { "" } else { " so far" }}",
       detail,
-      context: if through.month == 12 and through.day == 31 {
-        "For the whole year"
-      } else {
-        "So far, through {short_date(through)}"
-      },
+      context: departure_text(departure, extreme.side),
     }
     :streak(streak) => describe_streak(streak, extreme)
   }
 }
 
 fn describe_streak(streak: Streak, extreme: Extreme) -> Words {
-  (adjective, direction) = match extreme.side {
-    :warm => ("warm", "above")
-    :cold => ("cool", "below")
+  adjective = match extreme.side {
+    :warm => "warm"
+    :cold => "cool"
   }
 
   first = if streak.first.year == streak.last.year {
@@ -85,7 +86,7 @@ fn describe_streak(streak: Streak, extreme: Extreme) -> Words {
   Words {
     headline: "{streak.days()} {adjective} days in a row",
     detail: "{first} to {short_date(streak.last)}",
-    context: "Highs averaged {degrees_text(average)} {direction} normal",
+    context: "Highs averaged {departure_text(average, extreme.side)}",
   }
 }
 

@@ -19,8 +19,11 @@ expect say(:cold_day, :all_time(:ties, record(-3.5)))
 expect say(:cold_day, :since(Reading { date: date("2012-01-20"), value: -9 }))
   == "Coldest day in 12 years. Jan 25: high of −3.5°. Last as cold on Jan 20, 2012."
 
-expect say(:warm_night, :best_of_year, "2024-02-01")
-  == "Warmest night of 2024. Jan 25: low of −3.5°. So far, through Feb 1."
+expect say(:warm_night, :best_of_year(12.5), "2024-02-01")
+  == "Warmest night of 2024 so far. Jan 25: low of −3.5°. 12.5° above normal."
+
+expect say(:cold_night, :best_of_year(30))
+  == "Coldest night of 2024. Jan 25: low of −3.5°. 30° below normal."
 
 expect say(:cold_day, :streak(Streak {
   first: date("2023-12-28"),
