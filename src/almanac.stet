@@ -56,10 +56,12 @@ fn baseline_for(station: Station, year: Int, asked: Years?) -> Years {
 // Returns the dates of the year so far.
 pub fn Almanac.dates(self) -> List<Date> { new_year(@through).through(@through) }
 
-// Returns how far a reading went past normal toward this extreme, or none if it's missing.
+// Returns how far a reading went past normal toward this extreme, or none if it's missing. It's in
+// tenths, since a reading that's closer than that is normal.
 pub fn Almanac.departure(self, extreme: Extreme, date: Date) -> Degrees? {
   value = try @station.on(date).temperature(extreme.gauge)
-  extreme.side.margin(value, @normals.at(extreme.gauge, slot_of(date)).mean)
+  margin = extreme.side.margin(value, @normals.at(extreme.gauge, slot_of(date)).mean)
+  some(margin.round(1, :half_up) else panic("a departure is far from overflowing"))
 }
 
 pub fn Almanac.is_beyond_normal(self, extreme: Extreme, date: Date) -> Bool {

@@ -83,13 +83,13 @@ fn curve(station: Station, gauge: Gauge, years: Years) -> List<Normal> {
 
   // Where the weather never varies, a fraction of a degree still isn't a surprise.
   List.filled_by(slot_count, slot => Normal {
-    mean: tenths(smooth_means[slot]),
+    mean: hundredths(smooth_means[slot]),
     spread: max(spreads[slot], 1.0),
   })
 }
 
-fn tenths(value: F64) -> Degrees {
-  Degrees.units(10 * ((value * 10.0).round().to_int() else panic("a normal is finite")))
+fn hundredths(value: F64) -> Degrees {
+  Degrees.units((value * 100.0).round().to_int() else panic("a normal is finite"))
 }
 
 // Keeps the first terms of a Fourier series, so December 31 runs into January 1 with no seam.

@@ -8,7 +8,7 @@ fn season(slot: Int) -> F64 { 60.0 - 25.0 * (tau * F64(slot - 20) / 366.0).cos()
 test "normals follow the seasons, and smooth away a day-to-day jitter" {
   station = Station.of(Map.of(date("2000-01-01").through(date("2019-12-31")), day => {
     jitter = if day.day_of_year() % 2 == 0 { 6.0 } else { -6.0 }
-    high = Temperature(tenths(season(slot_of(day)) + jitter))
+    high = Temperature(hundredths(season(slot_of(day)) + jitter))
     (day, Day { high, low: high - 20 })
   }))
 
