@@ -51,10 +51,54 @@ fn updated(record: Record?, side: Side, date: Date, value: Temperature) -> Recor
   }
 }
 
+// Says that the record is a real reading from an earlier year, with the month and day of `date`,
+// and that no other such reading exceeds it.
+pub spec fn is_daily_record(
+  station: Station,
+  extreme: Extreme,
+  date: Date,
+  year: Int,
+  record: Record,
+) -> Bool {
+  record.date.month == date.month
+    and record.date.day == date.day
+    and record.date.year < year
+    and station.on(record.date).temperature(extreme.gauge) == record.value
+    and every past: Date {
+      if past.month == date.month
+          and past.day == date.day
+          and past.year < year
+          and station.on(past).temperature(extreme.gauge) is some(value) {
+        not exceeds(extreme.side, value, record.value)
+      }
+    }
+}
+
+// Says that the station has no reading for the month and day of `date` in any year before `year`.
+spec fn has_no_history(station: Station, gauge: Gauge, date: Date, year: Int) -> Bool {
+  every past: Date {
+    if past.month == date.month and past.day == date.day and past.year < year {
+      station.on(past).temperature(gauge) is none
+    }
+  }
+}
+
 // Returns the record for the month and day of `date`, from the years before `year`.
 pub fn daily_record(station: Station, extreme: Extreme, date: Date, year: Int) -> Record? {
+  claim if result is some(found) {
+    is_daily_record(station, extreme, date, year, found)
+  } else {
+    has_no_history(station, extreme.gauge, date, year)
+  }
+
   var record: Record? = none
   for past_year in station.first_year()..year {
+    invariant if record is some(held) {
+      is_daily_record(station, extreme, date, past_year, held)
+    } else {
+      has_no_history(station, extreme.gauge, date, past_year)
+    }
+
     past = Date.of(past_year, date.month, date.day) else continue
     value = station.on(past).temperature(extreme.gauge) else continue
     record = updated(record, extreme.side, past, value)
@@ -63,10 +107,35 @@ pub fn daily_record(station: Station, extreme: Extreme, date: Date, year: Int) -
   record
 }
 
+// Says that the record is a real reading from the days `from..to`, and that no other exceeds it.
+pub spec fn is_record_between(
+  station: Station,
+  extreme: Extreme,
+  from: Int,
+  to: Int,
+  record: Record,
+) -> Bool {
+  from <= record.date.day_number() < to
+    and station.on(record.date).temperature(extreme.gauge) == record.value
+    and every number in from..to {
+      if station.day(number).temperature(extreme.gauge) is some(value) {
+        not exceeds(extreme.side, value, record.value)
+      }
+    }
+}
+
 // Returns the record among the days with the numbers `from..to`, whatever their dates.
 pub fn record_between(station: Station, extreme: Extreme, from: DayNumber, to: Int) -> Record? {
+  claim if result is some(found) { is_record_between(station, extreme, from, to, found) }
+
   var record: Record? = none
   for number in from..to {
+    invariant if record is some(held) {
+      is_record_between(station, extreme, from, number, held)
+    } else {
+      every past in from..number { station.day(past).temperature(extreme.gauge) is none }
+    }
+
     value = station.day(number).temperature(extreme.gauge) else continue
     record = updated(record, extreme.side, Date.from_day_number(number), value)
   }

@@ -2,7 +2,10 @@
 import time { Date }
 import ./almanac { Almanac }
 import ./calendar { new_year }
-import ./records { Extreme, Reading, Record, Standing, daily_record, record_between, standing }
+import ./records {
+  Extreme, Reading, Record, Side, Standing, daily_record, exceeds, outdoes_every_day,
+  record_between, standing,
+}
 import ./station { Degrees, Temperature }
 
 // Anything less than these isn't news.
@@ -28,7 +31,75 @@ pub data Remark { date: Date, extreme: Extreme, value: Temperature, fact: Fact }
 
 pub fn whole_years(since: Date, to: Date) -> Int { since.months_until(to) / 12 }
 
+spec fn stands(how: Standing, side: Side, value: Temperature, record: Record) -> Bool {
+  match how {
+    :breaks => exceeds(side, value, record.value)
+    :ties => value == record.value
+  }
+}
+
+// Says what each fact means, in terms of the station's readings. It says nothing about a streak.
+spec fn holds(
+  almanac: Almanac,
+  extreme: Extreme,
+  date: Date,
+  value: Temperature,
+  fact: Fact,
+) -> Bool {
+  station = almanac.station
+  today = date.day_number()
+  match fact {
+    :all_time(how, record) => stands(how, extreme.side, value, record)
+      and records.is_record_between(station, extreme, station.start, today, record)
+    :daily(how, record) => stands(how, extreme.side, value, record)
+      and records.is_daily_record(station, extreme, date, date.year, record)
+    :since(last) => last.date.day_number() < today
+      and station.on(last.date).temperature(extreme.gauge) == last.value
+      and not exceeds(extreme.side, value, last.value)
+      and outdoes_every_day(station, extreme, value, last.date.day_number() + 1, today)
+    :best_of_year(_) => outdoes_the_year(almanac, extreme, date, value)
+    :streak(_) => true
+  }
+}
+
+spec fn outdoes_the_year(
+  almanac: Almanac,
+  extreme: Extreme,
+  date: Date,
+  value: Temperature,
+) -> Bool {
+  today = date.day_number()
+  outdoes_every_day(almanac.station, extreme, value, new_year(almanac.through).day_number(), today)
+    and outdoes_every_day(
+      almanac.station,
+      extreme,
+      value,
+      today + 1,
+      almanac.through.day_number() + 1,
+    )
+}
+
+pub spec fn is_true(almanac: Almanac, remark: Remark) -> Bool {
+  almanac.station.on(remark.date).temperature(remark.extreme.gauge) == remark.value
+    and holds(almanac, remark.extreme, remark.date, remark.value, remark.fact)
+}
+
+// The harm that a slip would do: announcing a record on a day that an earlier one had matched.
+pub proof fn a_matched_record_is_never_broken(almanac: Almanac, remark: Remark, past: Date) {
+  require is_true(almanac, remark)
+  require past.day_number() < remark.date.day_number()
+  require almanac.station.on(past).temperature(remark.extreme.gauge) == remark.value
+  claim remark.fact is not :all_time(:breaks, _)
+  claim if past.month == remark.date.month and past.day == remark.date.day {
+    remark.fact is not :daily(:breaks, _)
+  }
+
+  time.epoch_day_is_monotonic(past, remark.date)
+}
+
 pub fn find(almanac: Almanac) -> List<Remark> {
+  claim every remark in result { is_true(almanac, remark) }
+
   var found = List<Remark>()
   for extreme in Extreme.all {
     best = record_between(
@@ -58,6 +129,11 @@ fn facts(
   value: Temperature,
   is_unbeaten: Bool,
 ) -> List<Fact> {
+  proved require new_year(almanac.through).day_number()
+    <= date.day_number()
+    <= almanac.through.day_number()
+  claim every fact in result { holds(almanac, extreme, date, value, fact) }
+
   station = almanac.station
   var found = List<Fact>()
   if is_unbeaten
@@ -87,7 +163,14 @@ fn facts(
 
 // This is a kind of "since", so it needs a reading for every day, and a tie doesn't count.
 fn is_best_of_year(almanac: Almanac, extreme: Extreme, date: Date, value: Temperature) -> Bool {
-  for number in new_year(date).day_number()..almanac.through.day_number() + 1 {
+  claim if result
+      and new_year(almanac.through).day_number()
+        <= date.day_number()
+        <= almanac.through.day_number() {
+    outdoes_the_year(almanac, extreme, date, value)
+  }
+
+  for number in new_year(almanac.through).day_number()..almanac.through.day_number() + 1 {
     if number == date.day_number() { continue }
     other = almanac.station.day(number).temperature(extreme.gauge) else return false
     if extreme.side.margin(value, other) <= 0 { return false }
@@ -97,6 +180,8 @@ fn is_best_of_year(almanac: Almanac, extreme: Extreme, date: Date, value: Temper
 }
 
 fn streaks(almanac: Almanac, extreme: Extreme) -> List<Remark> {
+  claim every remark in result { is_true(almanac, remark) }
+
   var found = List<Remark>()
   for run in almanac.dates().split_where(date => not almanac.is_beyond_normal(extreme, date)) {
     last = run.last() else continue

@@ -61,4 +61,18 @@ pub fn Station.last_date(self) -> Date? {
   Date.from_day_number(@start + index)
 }
 
-pub fn Station.first_year(self) -> Int { Date.from_day_number(@start).year }
+pub fn Station.first_year(self) -> Int {
+  claim every date: Date {
+    if date.year < result { date.day_number() < @start }
+  }
+
+  first = Date.from_day_number(@start)
+  prove every date: Date {
+    if date.year < first.year { date.day_number() < @start }
+  } by {
+    time.date_round_trip_from_day(@start)
+    time.epoch_day_is_monotonic(date, first)
+  }
+
+  first.year
+}
