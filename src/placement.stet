@@ -23,6 +23,24 @@ fn Scene.has_room(self, area: Rect) -> Bool {
 }
 
 pub type Layout { pub readonly scene: Scene, pub readonly cards: List<Card> = [] }
+  claim every card in @cards { is_inside(card.area, @scene.bounds) }
+  claim every card in @cards {
+    every obstacle in @scene.obstacles { are_apart(card.area, obstacle) }
+  }
+  claim every later in 0..@cards.size {
+    every earlier in 0..later { are_apart(@cards[earlier].area, @cards[later].area) }
+  }
+
+spec fn is_inside(area: Rect, bounds: Rect) -> Bool {
+  area.left >= bounds.left
+    and area.right <= bounds.right
+    and area.top >= bounds.top
+    and area.bottom <= bounds.bottom
+}
+
+spec fn are_apart(a: Rect, b: Rect) -> Bool {
+  a.right < b.left or b.right < a.left or a.bottom < b.top or b.bottom < a.top
+}
 
 // Adds the card, unless it or its leader would get in another's way.
 fn Layout.try_add(edit self, card: Card) -> Bool {

@@ -9,6 +9,10 @@ const repeat_discount = 0.88
 
 // Returns at most `limit` remarks, best first. Of two that score the same, the later is fresher.
 pub fn choose(almanac: Almanac, found: [Remark], limit: Size) -> List<Remark> {
+  claim result.size <= limit
+  claim every remark in result { found.has(remark) }
+  claim are_apart(Spells.of(almanac), result)
+
   weather = Spells.of(almanac)
   ranked = found.sorted_by(remark => (-score(almanac, remark), -remark.date.day_number()))
   leaders = one_per_spell(weather, ranked, ranked.size)
@@ -17,6 +21,8 @@ pub fn choose(almanac: Almanac, found: [Remark], limit: Size) -> List<Remark> {
 
 // Reorders the remarks, so that a year with many record highs has room for its other stories.
 fn varied(almanac: Almanac, ranked: [Remark]) -> List<Remark> {
+  claim every remark in result { ranked.has(remark) }
+
   var scored = List<(F64, Remark)>()
   for index, remark in ranked {
     repeats = ranked[..index].count(better => sound_alike(better, remark))
@@ -30,7 +36,21 @@ fn sound_alike(a: Remark, b: Remark) -> Bool {
   a.extreme == b.extreme and (a.fact, b.fact) is (:daily(..), :daily(..)) | (:streak(_), :streak(_))
 }
 
+spec fn are_apart(weather: Spells, chosen: [Remark]) -> Bool {
+  every later in 0..chosen.size {
+    every earlier in 0..later { not weather.are_same(chosen[earlier], chosen[later]) }
+  }
+}
+
 fn one_per_spell(weather: Spells, ranked: [Remark], limit: Size) -> List<Remark> {
+  claim result.size <= limit and are_apart(weather, result)
+  claim every remark in result { ranked.has(remark) }
+
+  // While there's room, every spell gets its callout.
+  claim if result.size < limit {
+    every remark in ranked { result.any(other => weather.are_same(other, remark)) }
+  }
+
   var chosen = List<Remark>()
   for remark in ranked {
     if chosen.size < limit and not chosen.any(other => weather.are_same(other, remark)) {

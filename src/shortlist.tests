@@ -57,3 +57,43 @@ test "a second record high gives way to a slightly lesser record low" {
     ("2024-09-01", Day { high: 60, low: 39.2 }),
   ]) == ["2024-03-01", "2024-09-01", "2024-05-01"]
 }
+
+table Weather | day: Day {
+  ordinary    | mild
+  missing     | Day {}
+  hot_day     | Day { high: 80, low: 40 }
+  hotter_day  | Day { high: 90, low: 50 }
+  warm_night  | Day { high: 60, low: 50 }
+  cold_day    | Day { high: 45, low: 30 }
+  wild        | Day { high: 85, low: 20 }
+}
+
+// This follows NOTES.md's definition, and calls nothing of the code's.
+fn count_spells(fortnight: [Weather], members: [Weather]) -> Int {
+  var count = 0, quiet_days = 0, is_in_spell = false
+  for weather in fortnight {
+    if members.has(weather) {
+      if not is_in_spell { count += 1 }
+      is_in_spell = true
+    }
+
+    quiet_days = if members.has(weather) or weather is :missing { 0 } else { quiet_days + 1 }
+    if quiet_days == 2 { is_in_spell = false }
+  }
+
+  count
+}
+
+test "a fortnight has a callout for each spell, and no more" (fortnight: [Weather; 14]) {
+  set_time_limit(120s)
+  changes = List.filled_by(14, index => ("2024-01-{(index + 1).zero_pad(2)}", fortnight[index].day))
+  almanac = mild_almanac(changes, "2024-01-15")
+  chosen = choose(almanac, remarks.find(almanac), 99)
+  warm = chosen.count(remark => remark.extreme.side is :warm)
+  warm_spells = count_spells(fortnight, [:hot_day, :hotter_day, :warm_night, :wild])
+  cold_spells = count_spells(fortnight, [:cold_day, :wild])
+  expect warm <= warm_spells and chosen.size - warm <= cold_spells
+
+  // A wild day's two spells may share its one callout.
+  expect chosen.size >= warm_spells + cold_spells - fortnight.count(weather => weather is :wild)
+}
