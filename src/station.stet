@@ -5,8 +5,8 @@ import time { Date, DayNumber }
 pub type Degrees = Decimal(2)
 pub type Depth = Decimal(3)
 
-// The ranges hold anything measured on Earth, in either system of units.
-pub type Temperature = Degrees where -140 <= it <= 150
+// The ranges cover the limits of both systems of units.
+pub type Temperature = Degrees where -98 <= it <= 150
 pub type Rain = Depth where 0 <= it <= 2000
 
 pub fn degrees_text(degrees: Degrees) -> Text {

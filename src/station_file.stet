@@ -9,7 +9,7 @@ pub table Problem | message: LogLine {
   bad_date        | "expected a date such as 2026-07-04"
   repeated_date   | "this date was already given"
   bad_degrees     | "expected a temperature with at most two decimal places"
-  impossible      | "no weather is that extreme: check --units, and leave missing readings blank"
+  impossible      | "a reading is out of range: check --units, and leave missing readings blank"
   low_above_high  | "the low is above the high"
   bad_rain        | "expected rainfall with at most three decimal places, or T for a trace"
 }

@@ -31,6 +31,7 @@ test "a bad row is refused with its line" {
     ("2024-01-02,warm,0,0", Problem.bad_degrees),
     ("2024-01-02,1.001,0,0", Problem.bad_degrees),
     ("2024-01-02,1,-9999,0", Problem.impossible),
+    ("2024-01-02,1,-99,0", Problem.impossible),
     ("2024-01-02,1,0,-1", Problem.impossible),
     ("2024-01-02,1,0,99.99", Problem.impossible),
     ("2024-01-02,1,2,0", Problem.low_above_high),

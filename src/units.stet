@@ -9,10 +9,10 @@ pub table Units | scale: Str | depth: Str | depth_places: Int {
 pub data Limits { coldest: Temperature, hottest: Temperature, wettest: Rain }
 
 // These lie just beyond the world records, which keeps a code for "missing", such as -9999, from
-// becoming a record.
+// becoming a record. The exception is cold in °F, where -99 is a far likelier code than a reading.
 pub fn Units.limits(self) -> Limits {
   match self {
-    :us => Limits { coldest: -140, hottest: 150, wettest: 80 }
+    :us => Limits { coldest: -98, hottest: 150, wettest: 80 }
     :metric => Limits { coldest: -95, hottest: 65, wettest: 2000 }
   }
 }
