@@ -5,3 +5,23 @@ set -eu
 "$PROGRAM" --help | grep -q usage
 "$PROGRAM" sample > sample.csv
 test "$(wc -l < sample.csv)" -eq 21916
+
+# Asking for more callouts than there's room for still gives a picture, and a warning.
+"$PROGRAM" chart sample.csv --callouts 999 -o crowded.svg 2> warning
+grep -q 'no room for' warning
+grep -q '</svg>' crowded.svg
+
+# The longest possible history: every day of the years 1 to 9999, with one hot day at each end.
+awk 'BEGIN {
+  print "date,high,low,rain"
+  split("31 28 31 30 31 30 31 31 30 31 30 31", lengths)
+  for (year = 1; year <= 9999; year++) {
+    lengths[2] = 28 + (year % 4 == 0 && (year % 100 != 0 || year % 400 == 0))
+    for (month = 1; month <= 12; month++) for (day = 1; day <= lengths[month]; day++) {
+      high = year == 1 && month == 12 && day == 31 ? 99 : year == 9999 && month == 12 && day == 31 ? 98 : 60
+      printf "%04d-%02d-%02d,%d,40,0.1\n", year, month, day, high
+    }
+  }
+}' > long.csv
+"$PROGRAM" chart long.csv -o long.svg
+grep -q 'Warmest day in 9998 years' long.svg
