@@ -93,8 +93,6 @@ pub proof fn a_matched_record_is_never_broken(almanac: Almanac, remark: Remark, 
   claim if past.month == remark.date.month and past.day == remark.date.day {
     remark.fact is not :daily(:breaks, _)
   }
-
-  time.epoch_day_is_monotonic(past, remark.date)
 }
 
 pub fn find(almanac: Almanac) -> List<Remark> {

@@ -66,13 +66,5 @@ pub fn Station.first_year(self) -> Int {
     if date.year < result { date.day_number() < @start }
   }
 
-  first = Date.from_day_number(@start)
-  prove every date: Date {
-    if date.year < first.year { date.day_number() < @start }
-  } by {
-    time.date_round_trip_from_day(@start)
-    time.epoch_day_is_monotonic(date, first)
-  }
-
-  first.year
+  Date.from_day_number(@start).year
 }
