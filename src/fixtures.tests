@@ -24,3 +24,11 @@ pub fn days(first: Str, last: Str, day: Day) -> List<(Text, Day)> {
 pub fn mild_almanac(changes: [(Text, Day)], through: Str = "2024-12-31") -> Almanac {
   Almanac.of(mild_station(changes), :us, date(through), Years { first: 2000, last: 2001 })
 }
+
+// Returns the words of a picture's texts of this class, in the order that they're drawn.
+pub fn labels(picture: Str, class: Str) -> List<Text> {
+  picture.lines().filter_map(line => {
+    (_, rest) = (try line.strip_prefix("<text class='{class}' ")).cut('>')
+    Text(try (try rest).strip_suffix("</text>"))
+  })
+}

@@ -1,6 +1,6 @@
 // These tests run the real main on a simulated machine.
 import server/scenarios { CommandResult, read_file, run_command, write_file }
-import ./fixtures { date }
+import ./fixtures { date, labels }
 import ./station_file
 
 fn with_tool(scene: fn()) { scenarios.run(main, autostart: false, scene) }
@@ -66,5 +66,72 @@ test "the script has the best remarks in order" with scenarios {
     third = "Daily record high tied. Oct 1: high of 80°. Matches 80° in 2019.\n"
     expect run_command("chart in.csv --script") == CommandResult { stdout: first + second + third }
     expect run_command("chart in.csv --script --callouts 1") == CommandResult { stdout: first }
+  })
+}
+
+// Returns a station's file for 2024 through February 2026, and for the rest of any month that's in
+// `rain`. All the other days were dry.
+fn rain_file(rain: [(Text, Text)], temperatures: Str = "60,40") -> Text {
+  var rows = Map.of(date("2024-01-01").through(date("2026-02-28")), day => (day, "0"))
+  for (text, depth) in rain {
+    month = time.YearMonth { year: date(text).year, month: date(text).month }
+    for day in month.first_day().through(month.last_day()) { _ = rows.get_or_insert(day, "0") }
+    rows[date(text)] = depth
+  }
+
+  "date,high,low,rain\n" + rows.map((day, depth) => "{day},{temperatures},{depth}\n").join("")
+}
+
+fn saved_picture(file: Str, options: Str = "") -> Text {
+  write_file("in.csv", file)
+  expect run_command("chart in.csv -o out.svg {options}") == CommandResult {}
+  read_file("out.svg") else panic("the picture was saved")
+}
+
+fn april_normal(file: Str, options: Str = "") -> Text {
+  labels(saved_picture(file, options), "rain-key")[3]
+}
+
+test "a rain normal that's just short of a half goes down" with scenarios {
+  with_tool(() => {
+    // These eleven total 33.05, and average 3.004545.
+    var aprils: List<(Text, Text)> = [("2020-04-20", "0.05")]
+    for year in 2015..=2025 { aprils.push(("{year}-04-10", "3")) }
+    expect april_normal(rain_file(aprils)) == "normal 3.00"
+
+    // A twelfth has a day missing, so it isn't counted.
+    expect april_normal(rain_file(aprils + [("2014-04-10", "9"), ("2014-04-11", "")]))
+      == "normal 3.00"
+  })
+}
+
+test "a rain normal goes up from an exact half, and no sooner" with scenarios {
+  (first, second, units, label) = each(
+    ("2", "2.01", "us", "normal 2.01"),
+    ("1.004", "1.005", "us", "normal 1.00"),
+    ("10.499", "10.5", "metric", "normal 10"),
+  )
+  with_tool(() => {
+    file = rain_file(
+      [("2024-04-10", first), ("2025-04-10", second)],
+      if units == "us" { "60,40" } else { "15,5" },
+    )
+    expect april_normal(file, "--units {units}") == label
+  })
+}
+
+test "a complete total goes to the nearest figure, and one with a gap goes down" with scenarios {
+  with_tool(() => {
+    file = rain_file([("2026-01-10", "3.455"), ("2026-02-10", "3.459"), ("2026-02-11", "")])
+    expect labels(saved_picture(file), "rain-total") == ["3.46", "at least 3.45"]
+  })
+}
+
+test "a sample's rain normals are the ones that its file gives" with scenarios {
+  with_tool(() => {
+    normals = labels(saved_picture(run_command("sample --seed 35").stdout), "rain-key")
+    expect normals[1] == "normal 1.99"  // 59.84 inches in thirty Februaries
+    expect normals[4] == "normal 3.66"  // 109.94 in thirty Mays
+    expect normals[9] == "normal 3.17"  // 95.24 in thirty Octobers
   })
 }
