@@ -4,8 +4,8 @@ import ./almanac { Almanac }
 import ./calendar { slot_of }
 import ./geometry { Point, Rect }
 import ./plot { left_of, slot_width }
-import ./rainfall { Month, Total }
-import ./station { Depth }
+import ./rainfall { Month }
+import ./station { Depth, Rain }
 import ./svg { pixel }
 import ./units { Units }
 
@@ -19,7 +19,7 @@ pub fn draw(almanac: Almanac) -> Html {
   var deepest: Depth = 0.1
   for month in months {
     deepest = max(deepest, rainfall.measured(month.readings))
-    if month.normal is some(normal) { deepest = max(deepest, normal) }
+    if month.normal is some(normal) { deepest = max(deepest, normal.depth) }
   }
 
   var parts = months.map(month => draw_month(month, deepest, almanac.units))
@@ -46,41 +46,31 @@ fn draw_month(month: Month, deepest: Depth, units: Units) -> Html {
   }
 
   if not month.readings.is_empty() {
-    parts.push(
-      svg.text(
-        "rain-total",
-        middle,
-        panel.top - 40,
-        total_text(rainfall.total(month.readings), units),
-      )
-    )
+    parts.push(svg.text("rain-total", middle, panel.top - 40, total_text(month.readings, units)))
   }
 
   if month.normal is some(normal) {
-    y = y_of(normal, deepest)
+    y = y_of(normal.depth, deepest)
     parts.push(svg.line("rain-normal", Point { x: left + 3, y }, Point { x: right - 3, y }))
     parts.push(
-      svg.text("rain-key", middle, panel.top - 15, "normal {depth_text(normal, units, :half_up)}")
+      svg.text("rain-key", middle, panel.top - 15, "normal {figure_text(normal.figure, units)}")
     )
   }
 
   "{parts}"
 }
 
-fn total_text(total: Total, units: Units) -> Text {
-  match total {
-    :exact(depth) => depth_text(depth, units, :half_up)
-    :at_least(depth) => "at least {depth_text(depth, units, :down)}"
+fn total_text(readings: [Rain?], units: Units) -> Text {
+  match rainfall.rounded_total(readings, units) {
+    :exact(figure) => figure_text(figure, units)
+    :at_least(figure) => "at least {figure_text(figure, units)}"
     :unknown => "no readings"
   }
 }
 
-fn depth_text(depth: Depth, units: Units, rounding: Round) -> Text {
-  rounded =
-    depth.round(units.depth_places, rounding) else panic("a month's rain is far from overflowing")
-  F64(rounded).to_fixed(units.depth_places)
-}
+// `figure` has already been rounded, so this only leaves off zeros.
+fn figure_text(figure: Depth, units: Units) -> Text { F64(figure).to_fixed(units.depth_places) }
 
-expect total_text(:exact(3.456), :us) == "3.46"
-expect total_text(:exact(87.5), :metric) == "88"
-expect total_text(:at_least(3.459), :us) == "at least 3.45"
+expect total_text([3.456], :us) == "3.46"
+expect total_text([87.5], :metric) == "88"
+expect total_text([3.459, none], :us) == "at least 3.45"

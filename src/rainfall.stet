@@ -1,7 +1,8 @@
-// Adds up each month's rain.
+// Adds up each month's rain, and rounds it to the figures that go on air.
 import time { YearMonth }
 import ./almanac { Almanac }
 import ./station { Depth, Rain }
+import ./units { Units }
 
 // A total is only `exact` if no day's reading is missing from it.
 pub type Total = exact(Depth) | at_least(Depth) | unknown
@@ -21,8 +22,54 @@ pub fn total(readings: [Rain?]) -> Total {
 // Returns the rain that's known to have fallen.
 pub fn measured(readings: [Rain?]) -> Depth { readings.sum(reading => Depth(reading else 0)) }
 
+// A figure is a whole number of steps, which are hundredths of an inch or whole millimeters.
+spec fn step(units: Units) -> Depth {
+  match units {
+    :us => 0.01
+    :metric => 1
+  }
+}
+
+// Says that `figure` is the nearest one to `sum` divided by `count`, where an exact half goes up.
+spec fn is_nearest(figure: Depth, sum: Depth, count: Int, units: Units) -> Bool {
+  figure % step(units) == 0
+    and (figure * 2 - step(units)) * count <= sum * 2 < (figure * 2 + step(units)) * count
+}
+
+// Returns the total as the picture gives it.
+pub fn rounded_total(readings: [Rain?], units: Units) -> Total {
+  claim (result is :exact(_)) == every reading in readings { reading is not none }
+  claim if result is :exact(figure) { is_nearest(figure, measured(readings), 1, units) }
+  claim if result is :at_least(figure) {
+    figure % step(units) == 0 and figure <= measured(readings) < figure + step(units)
+  }
+
+  match total(readings) {
+    :exact(depth) => :exact(rounded(depth, units, :half_up))
+    :at_least(depth) => :at_least(rounded(depth, units, :down))
+    :unknown => :unknown
+  }
+}
+
+fn rounded(depth: Depth, units: Units, rounding: Round) -> Depth {
+  depth.round(units.depth_places, rounding) else panic("a month's rain is far from overflowing")
+}
+
+// The picture draws a line at `depth`, and labels it with `figure`.
+pub data Normal { depth: Depth, figure: Depth }
+
+fn average(totals: [Depth], units: Units) -> Normal? {
+  proved require every depth in totals { depth >= 0 }
+  claim (result is none) == totals.is_empty()
+  claim if result is some(mean) { is_nearest(mean.figure, totals.sum(), totals.size, units) }
+
+  if totals.is_empty() { return none }
+  depth = totals.sum().div(totals.size, :half_up)
+  Normal { depth, figure: rounded(depth, units, :half_up) }
+}
+
 // `readings` has one for each day so far, so it's empty for a month that hasn't begun.
-pub data Month { dates: YearMonth, readings: List<Rain?>, normal: Depth? }
+pub data Month { dates: YearMonth, readings: List<Rain?>, normal: Normal? }
 
 pub fn months(almanac: Almanac) -> List<Month> {
   List.filled_by(12, index => {
@@ -37,7 +84,7 @@ fn readings_in(almanac: Almanac, month: YearMonth) -> List<Rain?> {
 }
 
 // A month with a missing day is left out, since it would drag the average down.
-fn normal(almanac: Almanac, month: time.Month) -> Depth? {
+fn normal(almanac: Almanac, month: time.Month) -> Normal? {
   var totals = List<Depth>()
   for year in almanac.baseline.first..=almanac.baseline.last {
     if total(readings_in(almanac, YearMonth { year, month })) is :exact(depth) {
@@ -45,5 +92,5 @@ fn normal(almanac: Almanac, month: time.Month) -> Depth? {
     }
   }
 
-  if totals.is_empty() { none } else { totals.sum().div(totals.size, :half_up) }
+  average(totals, almanac.units)
 }

@@ -5,7 +5,7 @@ test "each month starts again, and stops at the last date" {
   year = months(Almanac.of(mild_station([]), :us, date("2024-03-10")))
   expect year[..3].map(month => total(month.readings)) == [:exact(3.1), :exact(2.9), :exact(1)]
   expect year[3..].all(month => month.readings.is_empty())
-  expect year[3].normal == 3
+  expect year[3].normal == Normal { depth: 3, figure: 3 }
 }
 
 test "a missing day makes a total a lower bound, and keeps its month out of the normal" {
@@ -14,7 +14,7 @@ test "a missing day makes a total a lower bound, and keeps its month out of the 
     mild_station([("2024-01-09", gap), ("2010-01-09", gap), ("2010-01-10", Day { rain: 50 })])
   january = months(Almanac.of(station, :us))[0]
   expect total(january.readings) == :at_least(3)
-  expect january.normal == 3.1
+  expect january.normal == Normal { depth: 3.1, figure: 3.1 }
 }
 
 expect total([none, none]) == :unknown
