@@ -55,7 +55,8 @@ fn rounded(depth: Depth, units: Units, rounding: Round) -> Depth {
   depth.round(units.depth_places, rounding) else panic("a month's rain is far from overflowing")
 }
 
-// The picture draws a line at `depth`, and labels it with `figure`.
+// The picture draws a line at `depth`, and labels it with `figure`. Each is rounded from the exact
+// average, since rounding one from the other could carry it past a half.
 pub data Normal { depth: Depth, figure: Depth }
 
 fn average(totals: [Depth], units: Units) -> Normal? {
@@ -64,8 +65,10 @@ fn average(totals: [Depth], units: Units) -> Normal? {
   claim if result is some(mean) { is_nearest(mean.figure, totals.sum(), totals.size, units) }
 
   if totals.is_empty() { return none }
-  depth = totals.sum().div(totals.size, :half_up)
-  Normal { depth, figure: rounded(depth, units, :half_up) }
+  sum = totals.sum()
+  figure = sum.div_to_places(totals.size, units.depth_places, :half_up)
+    else panic("an average is far from overflowing")
+  Normal { depth: sum.div(totals.size, :half_up), figure }
 }
 
 // `readings` has one for each day so far, so it's empty for a month that hasn't begun.
