@@ -25,3 +25,7 @@ awk 'BEGIN {
 }' > long.csv
 "$PROGRAM" chart long.csv -o long.svg
 grep -q 'Warmest day in 9998 years' long.svg
+
+# The most years that a normal can average. February's is 2.8242 inches, with its leap days.
+"$PROGRAM" chart long.csv --normals 1-9998 -o long.svg
+grep -q '>normal 2.82<' long.svg
