@@ -1,13 +1,9 @@
 # Notes
 
 ## Open questions
-- **What is one spell?** SPEC.md doesn't say. Here a warm spell lasts until two days in a row have
-  neither a high nor a low above normal, and a cold spell likewise. So one mild day doesn't split a
-  heat wave, and neither do missing days.
-- **Does a record need a complete history?** Here it doesn't: a record is the most extreme reading
-  on file. Only "since", "in N years" and "of the year" need every day between.
-- **Which year is the current one?** The year of the file's last temperature, and not the clock's,
-  so a file always gives the same picture.
+- **Should rain from before the first temperature count toward a normal?** Here it's ignored. So if
+  temperatures begin in June 1996, that April's rain is left out even if it's complete, though the
+  picture names 1996 among the normal years. Someone who checks from the file might count it.
 
 ## Rules that must always hold
 1. Tying a record is never called breaking it.
@@ -17,8 +13,16 @@
 4. One spell of weather earns at most one callout.
 5. A callout never covers the weather or another callout, and never leaves the chart.
 6. A missing rain reading never passes for a dry day.
+7. Every rain normal and complete total in the picture is the figure nearest to the exact one from
+   the station's file.
+8. "At least" never claims more rain than was measured.
 
 ## Other rules
+- The current year is that of the file's last temperature, and not the clock's.
+- A spell ends after two days in a row with neither a high nor a low beyond normal on its side.
+  Missing days don't end it.
+- A record is the most extreme reading on file, and needs no complete history. Only "since", "in N
+  years" and "of the year" need every day between.
 - Normals average the thirty years before the one that's shown, or as many as there are. Each date
   needs 20 highs and 20 lows within a week of it, which is about two years, or the file is refused.
 - The record band shows the records as they stood when the year began.
@@ -33,8 +37,11 @@
 - One day gets at most one callout, even if it set both a warm and a cold record.
 - Only temperatures earn callouts. There are six by default. Any that find no room are left out of
   the picture, with a warning, but stay in the script.
-- A month with missing rain is labeled "at least", and isn't used for that month's normal. A trace
-  counts as no rain. Rain from before the first temperature is ignored.
+- A month's normal rainfall is the average of its complete months in the normal years. Normals and
+  complete totals are shown to the nearest hundredth of an inch or whole millimeter, and an exact
+  half goes up.
+- A month with missing rain is labeled "at least", and its total is rounded down. A trace counts as
+  no rain. Rain from before the first temperature is ignored.
 - A file is refused for a repeated date, a low above its high, or a reading outside −98 to 150 °F,
   −95 to 65 °C, or 0 to 80 in (2,000 mm). That keeps codes such as -99 from becoming records.
 - Temperatures may have two decimal places and rain three. More is refused, since rounding could

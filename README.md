@@ -35,9 +35,14 @@ It exits with 1 for a bad file and 2 for a bad option.
 - Callouts stay in the chart, clear of each other and of the areas reserved for the weather. That
   those areas cover what's drawn is only tested.
 - A month's rain total is treated as exact only if no day is missing from it.
+- A complete month's rain, and the average of the months that make a normal, are rounded to the
+  nearest hundredth of an inch or whole millimeter, with an exact half going up. An "at least" figure
+  is never more than was measured. Adding up a month's days, choosing the months for a normal and
+  writing the figures into the picture are only tested.
 
 ## What's only tested
-Reading the file, the normals, streaks, scores, that remarks worth making are found and placed,
-their wording (including the count of years), and the drawing. test/fact_check.py checks the words
-and cards in finished pictures against the station's file, and test/run.sh charts 9,999 years.
+Reading the file, the temperature normals, streaks, scores, that remarks worth making are found and
+placed, their wording (including the count of years), and the drawing. test/fact_check.py checks the
+words and cards in finished pictures against the station's file, src/rain_chart.tests checks the
+rain panel's figures for random stations, and test/run.sh charts 9,999 years.
 Text widths are estimated for Arial, so a much wider font could overrun a card.
