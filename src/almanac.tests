@@ -1,4 +1,5 @@
-import ./fixtures { date, mild_station }
+import ./fixtures { date, mild_almanac, mild_station }
+import ./station { Day, Temperature }
 
 test "by default the last year is shown, against the years before it" {
   almanac = Almanac.of(mild_station([]), :us)
@@ -22,4 +23,13 @@ test "a year needs readings and a past" {
     first: 2000,
     last: 2024,
   }) fails Problem.late_baseline
+}
+
+test "a departure is in tenths, so a reading within 0.05° of normal is normal" {
+  (high, low, departure): (Temperature, Temperature, Degrees) =
+    each((60.04, 39.96, 0.0), (60.05, 39.95, 0.1), (72.35, 27.65, 12.4))
+  almanac = mild_almanac([("2024-03-01", Day { high, low })])
+  extreme = each(Extreme.warm_day, Extreme.cold_night)
+  expect almanac.departure(extreme, date("2024-03-01")) == departure
+  expect almanac.is_beyond_normal(extreme, date("2024-03-01")) == (departure > 0)
 }

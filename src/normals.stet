@@ -40,6 +40,7 @@ TooFewReadings is Shown {
 pub data Normal { mean: Degrees, spread: F64 }
 
 pub type Normals { highs: List<Normal>, lows: List<Normal> }
+  claim @highs.size == slot_count and @lows.size == slot_count
 
 pub fn Normals.of(station: Station, years: Years) -> Normals {
   Normals { highs: curve(station, :high, years), lows: curve(station, :low, years) }

@@ -34,6 +34,16 @@ pub type Station { pub readonly start: DayNumber, days: List<Day> }
 // The station starts with its first temperature. Many measured only rain for decades before that,
 // and those years mustn't be counted among the years of records.
 pub fn Station.of(rows: Map<Date, Day>) -> Station {
+  // Every temperature is kept under its own date, and no reading is made up.
+  claim every date: Date {
+    result.on(date)
+      == if date.day_number() < result.start { Day {} } else { rows.get(date) else Day {} }
+  }
+
+  claim every date, day in rows {
+    if day.has_temperature() { result.start <= date.day_number() }
+  }
+
   numbers =
     rows.filter_map((date, day) => if day.has_temperature() { date.day_number() } else { none })
   start = numbers.min() else 0
