@@ -2,7 +2,7 @@
 import ./almanac { Almanac }
 import ./remarks { Remark }
 import ./scores { score }
-import ./spells { Spells }
+import ./spells { Spells, share_a_spell }
 
 // A remark keeps this share of its score for each better one that sounds like it.
 const repeat_discount = 0.88
@@ -11,7 +11,9 @@ const repeat_discount = 0.88
 pub fn choose(almanac: Almanac, found: [Remark], limit: Size) -> List<Remark> {
   claim result.size <= limit
   claim every remark in result { found.has(remark) }
-  claim are_apart(Spells.of(almanac), result)
+  claim every later in 0..result.size {
+    every earlier in 0..later { not share_a_spell(almanac, result[earlier], result[later]) }
+  }
 
   weather = Spells.of(almanac)
   ranked = found.sorted_by(remark => (-score(almanac, remark), -remark.date.day_number()))

@@ -1,12 +1,40 @@
 // Decides which remarks are about the same spell of weather.
 import time { Date }
-import ./almanac { Almanac }
+import ./almanac { Almanac, stands_out }
+import ./calendar { new_year }
 import ./records { Extreme, Side }
 import ./remarks { Remark }
+
+// These three say what claims mean by a spell. They follow NOTES.md, and are kept apart from the
+// code below, which they check.
+spec fn is_quiet(almanac: Almanac, side: Side, date: Date) -> Bool {
+  day = almanac.station.on(date)
+  (day.high is not none or day.low is not none) and match side {
+    :warm => not stands_out(almanac, :warm_day, date) and not stands_out(almanac, :warm_night, date)
+    :cold => not stands_out(almanac, :cold_day, date) and not stands_out(almanac, :cold_night, date)
+  }
+}
+
+// Says that the day with this number and the next one are both in the year so far, and both quiet.
+spec fn is_lull(almanac: Almanac, side: Side, number: Int) -> Bool {
+  new_year(almanac.through).day_number() <= number < almanac.through.day_number()
+    and is_quiet(almanac, side, Date.from_day_number(number))
+    and is_quiet(almanac, side, Date.from_day_number(number + 1))
+}
+
+pub spec fn share_a_spell(almanac: Almanac, a: Remark, b: Remark) -> Bool {
+  first = min(a.date.day_number(), b.date.day_number())
+  last = max(a.date.day_number(), b.date.day_number())
+  a.date == b.date
+    or (a.extreme.side == b.extreme.side
+      and every number in first + 1..last { not is_lull(almanac, a.extreme.side, number) })
+}
 
 // A day lets up if it has a reading, and neither its high nor its low is beyond normal on this
 // side.
 fn lets_up(almanac: Almanac, side: Side, date: Date) -> Bool {
+  claim result == is_quiet(almanac, side, date)
+
   almanac.station.on(date).has_temperature()
     and not Extreme.all.any(
       extreme => extreme.side == side and almanac.is_beyond_normal(extreme, date)
@@ -15,9 +43,17 @@ fn lets_up(almanac: Almanac, side: Side, date: Date) -> Bool {
 
 // Returns the day numbers on which the weather lets up, and does again the next day.
 fn lulls(almanac: Almanac, side: Side) -> List<Int> {
+  claim every number: Int { result.has(number) == is_lull(almanac, side, number) }
+
   dates = almanac.dates()
   var found = List<Int>()
   for index in 1..dates.size {
+    invariant every number: Int {
+      found.has(number)
+        == (is_lull(almanac, side, number)
+          and number < new_year(almanac.through).day_number() + index - 1)
+    }
+
     if lets_up(almanac, side, dates[index - 1]) and lets_up(almanac, side, dates[index]) {
       found.push(dates[index - 1].day_number())
     }
@@ -29,7 +65,15 @@ fn lulls(almanac: Almanac, side: Side) -> List<Int> {
 // Only a lull ends a spell, so neither one mild day nor any number of missing ones can.
 pub type Spells { warm_lulls: List<Int>, cold_lulls: List<Int> }
 
+pub spec fn Spells.describes(self, almanac: Almanac) -> Bool {
+  every a: Remark {
+    every b: Remark { @are_same(a, b) == share_a_spell(almanac, a, b) }
+  }
+}
+
 pub fn Spells.of(almanac: Almanac) -> Spells {
+  claim result.describes(almanac)
+
   Spells { warm_lulls: lulls(almanac, :warm), cold_lulls: lulls(almanac, :cold) }
 }
 
@@ -42,4 +86,19 @@ pub fn Spells.are_same(self, a: Remark, b: Remark) -> Bool {
     :warm => not @warm_lulls.any(lull => first < lull < last)
     :cold => not @cold_lulls.any(lull => first < lull < last)
   }
+}
+
+// The harm that a slip would do: two callouts about one heat wave. However long it is, it stays one
+// spell if each of its days has a high or a low that stands out on that side, or has no readings.
+pub proof fn an_unbroken_wave_is_one_spell(almanac: Almanac, a: Remark, b: Remark) {
+  require a.extreme.side == b.extreme.side and a.date.day_number() <= b.date.day_number()
+  require every date: Date {
+    if a.date.day_number() < date.day_number() < b.date.day_number() {
+      not almanac.station.on(date).has_temperature() or any extreme: Extreme {
+        extreme.side == a.extreme.side and stands_out(almanac, extreme, date)
+      }
+    }
+  }
+
+  claim share_a_spell(almanac, a, b) and share_a_spell(almanac, b, a)
 }
