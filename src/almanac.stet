@@ -53,6 +53,11 @@ fn baseline_for(station: Station, year: Int, asked: Years?) -> Years {
   Years { first, last }
 }
 
+// Says that the date is in the year so far.
+pub spec fn Almanac.shows(self, date: Date) -> Bool {
+  new_year(@through).day_number() <= date.day_number() <= @through.day_number()
+}
+
 // Returns the dates of the year so far.
 pub fn Almanac.dates(self) -> List<Date> { new_year(@through).through(@through) }
 

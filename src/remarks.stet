@@ -1,6 +1,6 @@
 // Finds everything true that could be said about the year. Choosing comes later.
-import time { Date }
-import ./almanac { Almanac }
+import time { Date, DayNumber }
+import ./almanac { Almanac, stands_out, tenths_past_normal }
 import ./calendar { new_year }
 import ./records {
   Extreme, Reading, Record, Side, Standing, daily_record, exceeds, outdoes_every_day,
@@ -38,7 +38,7 @@ spec fn stands(how: Standing, side: Side, value: Temperature, record: Record) ->
   }
 }
 
-// Says what each fact means, in terms of the station's readings. It says nothing about a streak.
+// Says what each fact means, in terms of the station's readings.
 spec fn holds(
   almanac: Almanac,
   extreme: Extreme,
@@ -58,8 +58,56 @@ spec fn holds(
       and not exceeds(extreme.side, value, last.value)
       and outdoes_every_day(station, extreme, value, last.date.day_number() + 1, today)
     :best_of_year(_) => outdoes_the_year(almanac, extreme, date, value)
-    :streak(_) => true
+    :streak(streak) => (extreme is :warm_day | :cold_day)
+      and is_streak(almanac, extreme, streak)
+      and is_peak(almanac, extreme, streak, date)
   }
+}
+
+// Returns the date with this day number, if there is one.
+spec fn date_at(number: Int) -> Date? { Date.from_day_number(try DayNumber.of(number)) }
+
+spec fn stands_out_on(almanac: Almanac, extreme: Extreme, number: Int) -> Bool {
+  date_at(number) is some(date) and stands_out(almanac, extreme, date)
+}
+
+spec fn tenths_on(almanac: Almanac, extreme: Extreme, number: Int) -> Int {
+  if date_at(number) is some(date) { tenths_past_normal(almanac, extreme, date) } else { 0 }
+}
+
+spec fn total_tenths(almanac: Almanac, extreme: Extreme, from: Int, to: Int) -> Int {
+  range_list(from, to).sum(number => tenths_on(almanac, extreme, number))
+}
+
+// Says that every day of the streak stands out, that the day before it doesn't, and that
+// `departure` is their total.
+spec fn is_run(almanac: Almanac, extreme: Extreme, streak: Streak) -> Bool {
+  first = streak.first.day_number()
+  last = streak.last.day_number()
+  first <= last
+    and every number in first..last + 1 { stands_out_on(almanac, extreme, number) }
+    and not stands_out_on(almanac, extreme, first - 1)
+    and streak.departure.units == 10 * total_tenths(almanac, extreme, first, last + 1)
+}
+
+// A streak is a run that isn't cut short: it goes on to the last date shown, or to a day that ends
+// it.
+spec fn is_streak(almanac: Almanac, extreme: Extreme, streak: Streak) -> Bool {
+  is_run(almanac, extreme, streak)
+    and almanac.shows(streak.last)
+    and (streak.last == almanac.through
+      or not stands_out_on(almanac, extreme, streak.last.day_number() + 1))
+}
+
+// Says that `date` is the streak's most unusual day this year, or the first of several.
+spec fn is_peak(almanac: Almanac, extreme: Extreme, streak: Streak, date: Date) -> Bool {
+  first = max(streak.first.day_number(), new_year(almanac.through).day_number())
+  last = streak.last.day_number()
+  today = date.day_number()
+  tenths = tenths_on(almanac, extreme, today)
+  first <= today <= last
+    and every number in first..today { tenths_on(almanac, extreme, number) < tenths }
+    and every number in today..last + 1 { tenths_on(almanac, extreme, number) <= tenths }
 }
 
 spec fn outdoes_the_year(
@@ -127,9 +175,7 @@ fn facts(
   value: Temperature,
   is_unbeaten: Bool,
 ) -> List<Fact> {
-  proved require new_year(almanac.through).day_number()
-    <= date.day_number()
-    <= almanac.through.day_number()
+  proved require almanac.shows(date)
   claim every fact in result { holds(almanac, extreme, date, value, fact) }
 
   station = almanac.station
@@ -161,12 +207,7 @@ fn facts(
 
 // This is a kind of "since", so it needs a reading for every day, and a tie doesn't count.
 fn is_best_of_year(almanac: Almanac, extreme: Extreme, date: Date, value: Temperature) -> Bool {
-  claim if result
-      and new_year(almanac.through).day_number()
-        <= date.day_number()
-        <= almanac.through.day_number() {
-    outdoes_the_year(almanac, extreme, date, value)
-  }
+  claim if result and almanac.shows(date) { outdoes_the_year(almanac, extreme, date, value) }
 
   for number in new_year(almanac.through).day_number()..almanac.through.day_number() + 1 {
     if number == date.day_number() { continue }
@@ -178,28 +219,43 @@ fn is_best_of_year(almanac: Almanac, extreme: Extreme, date: Date, value: Temper
 }
 
 fn streaks(almanac: Almanac, extreme: Extreme) -> List<Remark> {
+  proved require extreme is :warm_day | :cold_day
   claim every remark in result { is_true(almanac, remark) }
 
-  var found = List<Remark>()
-  for run in almanac.dates().split_where(date => not almanac.is_beyond_normal(extreme, date)) {
-    last = run.last() else continue
-    streak = streak_ending(almanac, extreme, last)
-    if streak.days() < min_streak_days { continue }
-    if streak.departure < min_streak_average * streak.days() { continue }
+  almanac.dates().filter_map(last => streak_remark(almanac, extreme, last))
+}
 
-    date = run.max_by(day => almanac.departure(extreme, day) else panic("it's beyond normal"))
-      else panic("the run has a last day")
-    value = almanac.station.on(date).temperature(extreme.gauge) else panic("it's beyond normal")
-    found.push(Remark { date, extreme, value, fact: :streak(streak) })
-  }
+// Returns the remark for the streak that ends on `last`, if one does and it's news.
+fn streak_remark(almanac: Almanac, extreme: Extreme, last: Date) -> Remark? {
+  proved require extreme is :warm_day | :cold_day
+  proved require almanac.shows(last)
+  claim if result is some(remark) { is_true(almanac, remark) }
 
-  found
+  goes_on = last.day_number() < almanac.through.day_number()
+    and almanac.is_beyond_normal(extreme, Date.from_day_number(last.day_number() + 1))
+  if goes_on or not almanac.is_beyond_normal(extreme, last) { return none }
+
+  streak = streak_ending(almanac, extreme, last)
+  if streak.days() < min_streak_days { return none }
+  if streak.departure < min_streak_average * streak.days() { return none }
+
+  date = peak(almanac, extreme, streak)
+  value = almanac.station.on(date).temperature(extreme.gauge) else panic("it's beyond normal")
+  Remark { date, extreme, value, fact: :streak(streak) }
 }
 
 // A streak may have begun last year. A missing day ends it.
 fn streak_ending(almanac: Almanac, extreme: Extreme, last: Date) -> Streak {
+  proved require stands_out(almanac, extreme, last)
+  claim result.last == last and is_run(almanac, extreme, result)
+
   var streak = Streak { first: last, last, departure: 0 }
   for number in reverse almanac.station.start..last.day_number() + 1 {
+    invariant streak.last == last and streak.first.day_number() == min(number, last.day_number())
+    invariant every day in number..last.day_number() + 1 { stands_out_on(almanac, extreme, day) }
+    invariant streak.departure.units
+      == 10 * total_tenths(almanac, extreme, number, last.day_number() + 1)
+
     date = Date.from_day_number(number)
     departure = almanac.departure(extreme, date) else break
     if departure <= 0 { break }
@@ -207,4 +263,15 @@ fn streak_ending(almanac: Almanac, extreme: Extreme, last: Date) -> Streak {
   }
 
   streak
+}
+
+fn peak(almanac: Almanac, extreme: Extreme, streak: Streak) -> Date {
+  proved require is_run(almanac, extreme, streak) and almanac.shows(streak.last)
+  claim is_peak(almanac, extreme, streak, result)
+
+  first = max(streak.first.day_number(), new_year(almanac.through).day_number())
+  Date.from_day_number(first)
+      .through(streak.last)
+      .max_by(day => almanac.departure(extreme, day) else panic("it's beyond normal"))
+    else panic("the streak has a day in this year")
 }

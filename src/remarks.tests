@@ -69,3 +69,14 @@ test "a normal or missing day ends a streak" {
 test "a streak that's barely off normal isn't news" {
   expect streaks(mild_almanac(days("2024-05-01", "2024-06-30", high(59.9))), :cold_day).is_empty()
 }
+
+test "a streak needs seven days, and a degree on average" {
+  (last, day, count) = each(("07", high(61), 1), ("06", high(70), 0), ("07", high(60.9), 0))
+  expect streaks(mild_almanac(days("2024-05-01", "2024-05-{last}", day)), :warm_day).size == count
+}
+
+test "a streak stops at the last date shown, though the file goes on" {
+  almanac = mild_almanac(days("2024-05-01", "2024-05-20", high(65)), "2024-05-10")
+  expect streaks(almanac, :warm_day).map(remark => remark.fact)
+    == [:streak(Streak { first: date("2024-05-01"), last: date("2024-05-10"), departure: 50 })]
+}
