@@ -52,7 +52,7 @@ fn updated(record: Record?, side: Side, date: Date, value: Temperature) -> Recor
 }
 
 // Says that the record is a real reading from an earlier year, with the month and day of `date`,
-// and that no other such reading exceeds it.
+// that no other such reading exceeds it or has matched it since, and that they were all counted.
 pub spec fn is_daily_record(
   station: Station,
   extreme: Extreme,
@@ -70,8 +70,18 @@ pub spec fn is_daily_record(
           and past.year < year
           and station.on(past).temperature(extreme.gauge) is some(value) {
         not exceeds(extreme.side, value, record.value)
+          and (value != record.value or past.year <= record.date.year)
       }
     }
+    and record.count == years_on_file(station, extreme.gauge, date, year)
+}
+
+// Counts the years before `year` that have a reading for the month and day of `date`.
+pub spec fn years_on_file(station: Station, gauge: Gauge, date: Date, year: Int) -> Int {
+  range_list(station.first_year(), year).count(
+    past_year => Date.of(past_year, date.month, date.day) is some(past)
+      and station.on(past).temperature(gauge) is not none
+  )
 }
 
 // Says that the station has no reading for the month and day of `date` in any year before `year`.
@@ -91,12 +101,18 @@ pub fn daily_record(station: Station, extreme: Extreme, date: Date, year: Int) -
     has_no_history(station, extreme.gauge, date, year)
   }
 
+  // No other record fits that description.
+  claim every other: Record {
+    if is_daily_record(station, extreme, date, year, other) { result == other }
+  }
+
   var record: Record? = none
   for past_year in station.first_year()..year {
     invariant if record is some(held) {
       is_daily_record(station, extreme, date, past_year, held)
     } else {
       has_no_history(station, extreme.gauge, date, past_year)
+        and years_on_file(station, extreme.gauge, date, past_year) == 0
     }
 
     past = Date.of(past_year, date.month, date.day) else continue
@@ -107,7 +123,8 @@ pub fn daily_record(station: Station, extreme: Extreme, date: Date, year: Int) -
   record
 }
 
-// Says that the record is a real reading from the days `from..to`, and that no other exceeds it.
+// Says that the record is a real reading from the days `from..to`, that no other exceeds it or
+// has matched it since, and that they were all counted.
 pub spec fn is_record_between(
   station: Station,
   extreme: Extreme,
@@ -120,13 +137,28 @@ pub spec fn is_record_between(
     and every number in from..to {
       if station.day(number).temperature(extreme.gauge) is some(value) {
         not exceeds(extreme.side, value, record.value)
+          and (value != record.value or number <= record.date.day_number())
       }
     }
+    and record.count == days_on_file(station, extreme.gauge, from, to)
+}
+
+spec fn days_on_file(station: Station, gauge: Gauge, from: Int, to: Int) -> Int {
+  range_list(from, to).count(number => station.day(number).temperature(gauge) is not none)
 }
 
 // Returns the record among the days with the numbers `from..to`, whatever their dates.
 pub fn record_between(station: Station, extreme: Extreme, from: DayNumber, to: Int) -> Record? {
-  claim if result is some(found) { is_record_between(station, extreme, from, to, found) }
+  claim if result is some(found) {
+    is_record_between(station, extreme, from, to, found)
+  } else {
+    every number in from..to { station.day(number).temperature(extreme.gauge) is none }
+  }
+
+  // No other record fits that description.
+  claim every other: Record {
+    if is_record_between(station, extreme, from, to, other) { result == other }
+  }
 
   var record: Record? = none
   for number in from..to {
@@ -134,6 +166,7 @@ pub fn record_between(station: Station, extreme: Extreme, from: DayNumber, to: I
       is_record_between(station, extreme, from, number, held)
     } else {
       every past in from..number { station.day(past).temperature(extreme.gauge) is none }
+        and days_on_file(station, extreme.gauge, from, number) == 0
     }
 
     value = station.day(number).temperature(extreme.gauge) else continue
@@ -157,14 +190,26 @@ pub spec fn outdoes_every_day(
   }
 }
 
+// Says that `last` is a real reading that was as extreme as `value`, and that every day between it
+// and `date` has one that wasn't.
+pub spec fn is_last_match(
+  station: Station,
+  extreme: Extreme,
+  date: Date,
+  value: Temperature,
+  last: Reading,
+) -> Bool {
+  last.date.day_number() < date.day_number()
+    and station.on(last.date).temperature(extreme.gauge) == last.value
+    and not exceeds(extreme.side, value, last.value)
+    and outdoes_every_day(station, extreme, value, last.date.day_number() + 1, date.day_number())
+}
+
 // Returns the last reading before `date` that was at least as extreme as `value`. It's none if
 // there never was one, or if a reading is missing on the way, since that day might have been one.
 pub fn last_match(station: Station, extreme: Extreme, date: Date, value: Temperature) -> Reading? {
-  claim if result is some(last) {
-    last.date.day_number() < date.day_number()
-      and station.on(last.date).temperature(extreme.gauge) == last.value
-      and not exceeds(extreme.side, value, last.value)
-      and outdoes_every_day(station, extreme, value, last.date.day_number() + 1, date.day_number())
+  claim every last: Reading {
+    (result == last) == is_last_match(station, extreme, date, value, last)
   }
 
   for number in reverse station.start..date.day_number() {

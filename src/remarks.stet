@@ -29,7 +29,17 @@ pub type Fact =
 // A streak's remark has the date and the high of its most unusual day this year.
 pub data Remark { date: Date, extreme: Extreme, value: Temperature, fact: Fact }
 
-pub fn whole_years(since: Date, to: Date) -> Int { since.months_until(to) / 12 }
+// Counts years as birthdays do. In a common year, February 29's comes on March 1.
+spec fn anniversaries(since: Date, to: Date) -> Int {
+  is_early = to.month < since.month or (to.month == since.month and to.day < since.day)
+  to.year - since.year - (if is_early { 1 } else { 0 })
+}
+
+pub fn whole_years(since: Date, to: Date) -> Int {
+  claim if since.day_number() <= to.day_number() { result == anniversaries(since, to) }
+
+  since.months_until(to) / 12
+}
 
 spec fn stands(how: Standing, side: Side, value: Temperature, record: Record) -> Bool {
   match how {
@@ -53,11 +63,9 @@ spec fn holds(
       and records.is_record_between(station, extreme, station.start, today, record)
     :daily(how, record) => stands(how, extreme.side, value, record)
       and records.is_daily_record(station, extreme, date, date.year, record)
-    :since(last) => last.date.day_number() < today
-      and station.on(last.date).temperature(extreme.gauge) == last.value
-      and not exceeds(extreme.side, value, last.value)
-      and outdoes_every_day(station, extreme, value, last.date.day_number() + 1, today)
-    :best_of_year(_) => outdoes_the_year(almanac, extreme, date, value)
+    :since(last) => records.is_last_match(station, extreme, date, value, last)
+    :best_of_year(departure) => outdoes_the_year(almanac, extreme, date, value)
+      and departure.units == 10 * tenths_past_normal(almanac, extreme, date)
     :streak(streak) => (extreme is :warm_day | :cold_day)
       and is_streak(almanac, extreme, streak)
       and is_peak(almanac, extreme, streak, date)
@@ -175,7 +183,7 @@ fn facts(
   value: Temperature,
   is_unbeaten: Bool,
 ) -> List<Fact> {
-  proved require almanac.shows(date)
+  proved require almanac.shows(date) and stands_out(almanac, extreme, date)
   claim every fact in result { holds(almanac, extreme, date, value, fact) }
 
   station = almanac.station
