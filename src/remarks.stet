@@ -140,6 +140,45 @@ pub spec fn is_true(almanac: Almanac, remark: Remark) -> Bool {
     and holds(almanac, remark.extreme, remark.date, remark.value, remark.fact)
 }
 
+// Says that no day of the year so far went further than `value`.
+spec fn is_unsurpassed(almanac: Almanac, extreme: Extreme, value: Temperature) -> Bool {
+  every number in new_year(almanac.through).day_number()..almanac.through.day_number() + 1 {
+    if almanac.station.day(number).temperature(extreme.gauge) is some(other) {
+      not exceeds(extreme.side, other, value)
+    }
+  }
+}
+
+// Says which true remarks are worth making. The numbers are from NOTES.md, and not from the
+// constants above, which they check.
+spec fn is_news(almanac: Almanac, remark: Remark) -> Bool {
+  if not almanac.shows(remark.date) { return false }
+  if not stands_out(almanac, remark.extreme, remark.date) { return false }
+  match remark.fact {
+    :all_time(_, record) =>
+      record.count >= 1825 and is_unsurpassed(almanac, remark.extreme, remark.value)
+    :daily(_, record) => record.count >= 5
+    :since(last) => anniversaries(last.date, remark.date) >= 2
+    :best_of_year(_) => true
+    :streak(streak) => {
+      days = streak.last.day_number() - streak.first.day_number() + 1
+      days >= 7 and streak.departure.units >= 100 * days
+    }
+  }
+}
+
+spec fn is_worth_making(almanac: Almanac, remark: Remark) -> Bool {
+  is_true(almanac, remark) and is_news(almanac, remark)
+}
+
+spec fn is_day_remark(almanac: Almanac, extreme: Extreme, remark: Remark) -> Bool {
+  remark.extreme == extreme and remark.fact is not :streak(_) and is_worth_making(almanac, remark)
+}
+
+spec fn is_streak_remark(almanac: Almanac, extreme: Extreme, remark: Remark) -> Bool {
+  remark.extreme == extreme and remark.fact is :streak(_) and is_worth_making(almanac, remark)
+}
+
 // The harm that a slip would do: announcing a record on a day that an earlier one had matched.
 pub proof fn a_matched_record_is_never_broken(almanac: Almanac, remark: Remark, past: Date) {
   require is_true(almanac, remark)
@@ -152,26 +191,52 @@ pub proof fn a_matched_record_is_never_broken(almanac: Almanac, remark: Remark, 
 }
 
 pub fn find(almanac: Almanac) -> List<Remark> {
-  claim every remark in result { is_true(almanac, remark) }
+  claim every remark in result { is_true(almanac, remark) and is_news(almanac, remark) }
+  claim every remark: Remark {
+    if is_worth_making(almanac, remark) { result.has(remark) }
+  }
 
   var found = List<Remark>()
-  for extreme in Extreme.all {
-    best = record_between(
-      almanac.station,
-      extreme,
-      new_year(almanac.through).day_number(),
-      almanac.through.day_number() + 1,
-    )
-    for date in almanac.dates() {
-      if not almanac.is_beyond_normal(extreme, date) { continue }
-      value = almanac.station.on(date).temperature(extreme.gauge) else panic("it's beyond normal")
-      for fact in facts(almanac, extreme, date, value, value == best?.value) {
-        found.push(Remark { date, extreme, value, fact })
-      }
+  for index, extreme in Extreme.all {
+    invariant every remark: Remark {
+      found.has(remark)
+        == (Int(remark.extreme) < index
+          and remark.fact is not :streak(_)
+          and is_worth_making(almanac, remark))
     }
+
+    found.append(single_days(almanac, extreme))
   }
 
   found + streaks(almanac, :warm_day) + streaks(almanac, :cold_day)
+}
+
+fn single_days(almanac: Almanac, extreme: Extreme) -> List<Remark> {
+  claim every remark: Remark {
+    result.has(remark) == is_day_remark(almanac, extreme, remark)
+  }
+
+  best = record_between(
+    almanac.station,
+    extreme,
+    new_year(almanac.through).day_number(),
+    almanac.through.day_number() + 1,
+  )
+  var found = List<Remark>()
+  for index, date in almanac.dates() {
+    invariant every remark: Remark {
+      found.has(remark)
+        == (is_day_remark(almanac, extreme, remark)
+          and remark.date.day_number() < new_year(almanac.through).day_number() + index)
+    }
+
+    if not almanac.is_beyond_normal(extreme, date) { continue }
+    value = almanac.station.on(date).temperature(extreme.gauge) else panic("it's beyond normal")
+    todays = facts(almanac, extreme, date, value, value == best?.value)
+    found.append(todays.map(fact => Remark { date, extreme, value, fact }))
+  }
+
+  found
 }
 
 // `is_unbeaten` says that no day this year went further. An all-time record that has already
@@ -184,7 +249,13 @@ fn facts(
   is_unbeaten: Bool,
 ) -> List<Fact> {
   proved require almanac.shows(date) and stands_out(almanac, extreme, date)
-  claim every fact in result { holds(almanac, extreme, date, value, fact) }
+  proved require almanac.station.on(date).temperature(extreme.gauge) == value
+  proved require is_unbeaten == is_unsurpassed(almanac, extreme, value)
+  claim every fact: Fact {
+    result.has(fact)
+      == (fact is not :streak(_)
+        and is_worth_making(almanac, Remark { date, extreme, value, fact }))
+  }
 
   station = almanac.station
   var found = List<Fact>()
@@ -215,7 +286,7 @@ fn facts(
 
 // This is a kind of "since", so it needs a reading for every day, and a tie doesn't count.
 fn is_best_of_year(almanac: Almanac, extreme: Extreme, date: Date, value: Temperature) -> Bool {
-  claim if result and almanac.shows(date) { outdoes_the_year(almanac, extreme, date, value) }
+  claim if almanac.shows(date) { result == outdoes_the_year(almanac, extreme, date, value) }
 
   for number in new_year(almanac.through).day_number()..almanac.through.day_number() + 1 {
     if number == date.day_number() { continue }
@@ -228,16 +299,37 @@ fn is_best_of_year(almanac: Almanac, extreme: Extreme, date: Date, value: Temper
 
 fn streaks(almanac: Almanac, extreme: Extreme) -> List<Remark> {
   proved require extreme is :warm_day | :cold_day
-  claim every remark in result { is_true(almanac, remark) }
+  claim every remark: Remark {
+    result.has(remark) == is_streak_remark(almanac, extreme, remark)
+  }
 
-  almanac.dates().filter_map(last => streak_remark(almanac, extreme, last))
+  var found = List<Remark>()
+  for index, last in almanac.dates() {
+    invariant every remark: Remark {
+      found.has(remark)
+        == (remark.extreme == extreme
+          and remark.fact is :streak(streak)
+          and is_worth_making(almanac, remark)
+          and streak.last.day_number() < new_year(almanac.through).day_number() + index)
+    }
+
+    if streak_remark(almanac, extreme, last) is some(remark) { found.push(remark) }
+  }
+
+  found
 }
 
 // Returns the remark for the streak that ends on `last`, if one does and it's news.
 fn streak_remark(almanac: Almanac, extreme: Extreme, last: Date) -> Remark? {
   proved require extreme is :warm_day | :cold_day
   proved require almanac.shows(last)
-  claim if result is some(remark) { is_true(almanac, remark) }
+  claim every remark: Remark {
+    (result == remark)
+      == (remark.extreme == extreme
+        and remark.fact is :streak(found)
+        and found.last == last
+        and is_worth_making(almanac, remark))
+  }
 
   goes_on = last.day_number() < almanac.through.day_number()
     and almanac.is_beyond_normal(extreme, Date.from_day_number(last.day_number() + 1))
