@@ -1,4 +1,6 @@
 // Finds everything true that could be said about the year. Choosing comes later.
+part remark_rules
+
 import time { Date, DayNumber }
 import ./almanac { Almanac, stands_out, tenths_past_normal }
 import ./calendar { new_year }
@@ -29,165 +31,10 @@ pub type Fact =
 // A streak's remark has the date and the high of its most unusual day this year.
 pub data Remark { date: Date, extreme: Extreme, value: Temperature, fact: Fact }
 
-// Counts years as birthdays do. In a common year, February 29's comes on March 1.
-spec fn anniversaries(since: Date, to: Date) -> Int {
-  is_early = to.month < since.month or (to.month == since.month and to.day < since.day)
-  to.year - since.year - (if is_early { 1 } else { 0 })
-}
-
 pub fn whole_years(since: Date, to: Date) -> Int {
   claim if since.day_number() <= to.day_number() { result == anniversaries(since, to) }
 
   since.months_until(to) / 12
-}
-
-spec fn stands(how: Standing, side: Side, value: Temperature, record: Record) -> Bool {
-  match how {
-    :breaks => exceeds(side, value, record.value)
-    :ties => value == record.value
-  }
-}
-
-// Says what each fact means, in terms of the station's readings.
-spec fn holds(
-  almanac: Almanac,
-  extreme: Extreme,
-  date: Date,
-  value: Temperature,
-  fact: Fact,
-) -> Bool {
-  station = almanac.station
-  today = date.day_number()
-  match fact {
-    :all_time(how, record) => stands(how, extreme.side, value, record)
-      and records.is_record_between(station, extreme, station.start, today, record)
-    :daily(how, record) => stands(how, extreme.side, value, record)
-      and records.is_daily_record(station, extreme, date, date.year, record)
-    :since(last) => records.is_last_match(station, extreme, date, value, last)
-    :best_of_year(departure) => outdoes_the_year(almanac, extreme, date, value)
-      and departure.units == 10 * tenths_past_normal(almanac, extreme, date)
-    :streak(streak) => (extreme is :warm_day | :cold_day)
-      and is_streak(almanac, extreme, streak)
-      and is_peak(almanac, extreme, streak, date)
-  }
-}
-
-// Returns the date with this day number, if there is one.
-spec fn date_at(number: Int) -> Date? { Date.from_day_number(try DayNumber.of(number)) }
-
-spec fn stands_out_on(almanac: Almanac, extreme: Extreme, number: Int) -> Bool {
-  date_at(number) is some(date) and stands_out(almanac, extreme, date)
-}
-
-spec fn tenths_on(almanac: Almanac, extreme: Extreme, number: Int) -> Int {
-  if date_at(number) is some(date) { tenths_past_normal(almanac, extreme, date) } else { 0 }
-}
-
-spec fn total_tenths(almanac: Almanac, extreme: Extreme, from: Int, to: Int) -> Int {
-  range_list(from, to).sum(number => tenths_on(almanac, extreme, number))
-}
-
-// Says that every day of the streak stands out, that the day before it doesn't, and that
-// `departure` is their total.
-spec fn is_run(almanac: Almanac, extreme: Extreme, streak: Streak) -> Bool {
-  first = streak.first.day_number()
-  last = streak.last.day_number()
-  first <= last
-    and every number in first..last + 1 { stands_out_on(almanac, extreme, number) }
-    and not stands_out_on(almanac, extreme, first - 1)
-    and streak.departure.units == 10 * total_tenths(almanac, extreme, first, last + 1)
-}
-
-// A streak is a run that isn't cut short: it goes on to the last date shown, or to a day that ends
-// it.
-spec fn is_streak(almanac: Almanac, extreme: Extreme, streak: Streak) -> Bool {
-  is_run(almanac, extreme, streak)
-    and almanac.shows(streak.last)
-    and (streak.last == almanac.through
-      or not stands_out_on(almanac, extreme, streak.last.day_number() + 1))
-}
-
-// Says that `date` is the streak's most unusual day this year, or the first of several.
-spec fn is_peak(almanac: Almanac, extreme: Extreme, streak: Streak, date: Date) -> Bool {
-  first = max(streak.first.day_number(), new_year(almanac.through).day_number())
-  last = streak.last.day_number()
-  today = date.day_number()
-  tenths = tenths_on(almanac, extreme, today)
-  first <= today <= last
-    and every number in first..today { tenths_on(almanac, extreme, number) < tenths }
-    and every number in today..last + 1 { tenths_on(almanac, extreme, number) <= tenths }
-}
-
-spec fn outdoes_the_year(
-  almanac: Almanac,
-  extreme: Extreme,
-  date: Date,
-  value: Temperature,
-) -> Bool {
-  today = date.day_number()
-  outdoes_every_day(almanac.station, extreme, value, new_year(almanac.through).day_number(), today)
-    and outdoes_every_day(
-      almanac.station,
-      extreme,
-      value,
-      today + 1,
-      almanac.through.day_number() + 1,
-    )
-}
-
-pub spec fn is_true(almanac: Almanac, remark: Remark) -> Bool {
-  almanac.station.on(remark.date).temperature(remark.extreme.gauge) == remark.value
-    and holds(almanac, remark.extreme, remark.date, remark.value, remark.fact)
-}
-
-// Says that no day of the year so far went further than `value`.
-spec fn is_unsurpassed(almanac: Almanac, extreme: Extreme, value: Temperature) -> Bool {
-  every number in new_year(almanac.through).day_number()..almanac.through.day_number() + 1 {
-    if almanac.station.day(number).temperature(extreme.gauge) is some(other) {
-      not exceeds(extreme.side, other, value)
-    }
-  }
-}
-
-// Says which true remarks are worth making. The numbers are from NOTES.md, and not from the
-// constants above, which they check.
-spec fn is_news(almanac: Almanac, remark: Remark) -> Bool {
-  if not almanac.shows(remark.date) { return false }
-  if not stands_out(almanac, remark.extreme, remark.date) { return false }
-  match remark.fact {
-    :all_time(_, record) =>
-      record.count >= 1825 and is_unsurpassed(almanac, remark.extreme, remark.value)
-    :daily(_, record) => record.count >= 5
-    :since(last) => anniversaries(last.date, remark.date) >= 2
-    :best_of_year(_) => true
-    :streak(streak) => {
-      days = streak.last.day_number() - streak.first.day_number() + 1
-      days >= 7 and streak.departure.units >= 100 * days
-    }
-  }
-}
-
-spec fn is_worth_making(almanac: Almanac, remark: Remark) -> Bool {
-  is_true(almanac, remark) and is_news(almanac, remark)
-}
-
-spec fn is_day_remark(almanac: Almanac, extreme: Extreme, remark: Remark) -> Bool {
-  remark.extreme == extreme and remark.fact is not :streak(_) and is_worth_making(almanac, remark)
-}
-
-spec fn is_streak_remark(almanac: Almanac, extreme: Extreme, remark: Remark) -> Bool {
-  remark.extreme == extreme and remark.fact is :streak(_) and is_worth_making(almanac, remark)
-}
-
-// The harm that a slip would do: announcing a record on a day that an earlier one had matched.
-pub proof fn a_matched_record_is_never_broken(almanac: Almanac, remark: Remark, past: Date) {
-  require is_true(almanac, remark)
-  require past.day_number() < remark.date.day_number()
-  require almanac.station.on(past).temperature(remark.extreme.gauge) == remark.value
-  claim remark.fact is not :all_time(:breaks, _)
-  claim if past.month == remark.date.month and past.day == remark.date.day {
-    remark.fact is not :daily(:breaks, _)
-  }
 }
 
 pub fn find(almanac: Almanac) -> List<Remark> {
