@@ -7,26 +7,108 @@ import ./spells { Spells, share_a_spell }
 // A remark keeps this share of its score for each better one that sounds like it.
 const repeat_discount = 0.88
 
-// Returns at most `limit` remarks, best first. Of two that score the same, the later is fresher.
+spec fn are_apart(almanac: Almanac, chosen: [Remark]) -> Bool {
+  every later in 0..chosen.size {
+    every earlier in 0..later { not share_a_spell(almanac, chosen[earlier], chosen[later]) }
+  }
+}
+
+// Says that one of `chosen` is from the remark's spell, and that the remark doesn't outscore it.
+spec fn is_spoken_for(almanac: Almanac, chosen: [Remark], remark: Remark) -> Bool {
+  any other in chosen {
+    share_a_spell(almanac, other, remark) and not outscores(almanac, remark, other)
+  }
+}
+
+spec fn outscores(almanac: Almanac, a: Remark, b: Remark) -> Bool {
+  score(almanac, a) > score(almanac, b)
+}
+
+// Returns the score of `ranked[index]`, less 12% for each remark before it that's also a daily
+// record, or also a streak, of the same extreme.
+spec fn discounted(almanac: Almanac, ranked: [Remark], index: Int) -> F64 {
+  remark = ranked.get(index) else return 0.0
+  repeats = ranked[..index].count(
+    other => other.extreme == remark.extreme
+      and ((other.fact is :daily(..) and remark.fact is :daily(..))
+        or (other.fact is :streak(_) and remark.fact is :streak(_)))
+  )
+  score(almanac, remark) * 0.88.pow(F64(repeats))
+}
+
+// Says that whatever in `ranked` has a better discounted score than a chosen remark was chosen too,
+// and comes before it.
+spec fn has_the_best(almanac: Almanac, ranked: [Remark], chosen: [Remark]) -> Bool {
+  every place, remark in chosen {
+    every worse in 0..ranked.size {
+      every better in 0..ranked.size {
+        if ranked[worse] == remark
+            and discounted(almanac, ranked, better) > discounted(almanac, ranked, worse) {
+          chosen[..place].has(ranked[better])
+        }
+      }
+    }
+  }
+}
+
+// Returns at most `limit` remarks, best first.
 pub fn choose(almanac: Almanac, found: [Remark], limit: Size) -> List<Remark> {
-  claim result.size <= limit
+  claim result.size <= limit and are_apart(almanac, result)
   claim every remark in result { found.has(remark) }
+
+  // While there's room, a remark only gives way to one from its own spell that's at least as good.
+  claim if result.size < limit {
+    every remark in found { is_spoken_for(almanac, result, remark) }
+  }
+
+  // When there isn't, it's the spells with the lowest discounted scores that miss out.
+  claim result.size == min(limit, leaders(almanac, found).size)
+  claim every remark in result { leaders(almanac, found).has(remark) }
+  claim has_the_best(almanac, leaders(almanac, found), result)
+
+  varied(almanac, leaders(almanac, found)).first_items(limit)
+}
+
+// Returns the best remark of each spell, best first. Of two that score the same, the later is
+// fresher.
+fn leaders(almanac: Almanac, found: [Remark]) -> List<Remark> {
+  claim are_apart(almanac, result)
+  claim every remark in result { found.has(remark) }
+  claim every remark in found { is_spoken_for(almanac, result, remark) }
   claim every later in 0..result.size {
-    every earlier in 0..later { not share_a_spell(almanac, result[earlier], result[later]) }
+    every earlier in 0..later { not outscores(almanac, result[later], result[earlier]) }
   }
 
   weather = Spells.of(almanac)
   ranked = found.sorted_by(remark => (-score(almanac, remark), -remark.date.day_number()))
-  leaders = one_per_spell(weather, ranked, ranked.size)
-  one_per_spell(weather, varied(almanac, leaders), limit)
+  prove every later in 0..ranked.size {
+    every earlier in 0..later { not outscores(almanac, ranked[later], ranked[earlier]) }
+  }
+
+  var chosen = List<Remark>()
+  for index, remark in ranked {
+    invariant every other in chosen { ranked[..index].has(other) }
+    invariant every done in ranked[..index] { is_spoken_for(almanac, chosen, done) }
+
+    if not chosen.any(other => weather.are_same(other, remark)) { chosen.push(remark) }
+  }
+
+  chosen
 }
 
 // Reorders the remarks, so that a year with many record highs has room for its other stories.
 fn varied(almanac: Almanac, ranked: [Remark]) -> List<Remark> {
-  claim every remark in result { ranked.has(remark) }
+  proved require are_apart(almanac, ranked)
+  claim is_permutation(result, ranked)
+  claim has_the_best(almanac, ranked, result)
 
   var scored = List<(F64, Remark)>()
   for index, remark in ranked {
+    invariant scored.size == index
+    invariant every done in 0..index {
+      identical(scored[done], (discounted(almanac, ranked, done), ranked[done]))
+    }
+
     repeats = ranked[..index].count(better => sound_alike(better, remark))
     scored.push((score(almanac, remark) * repeat_discount.pow(F64(repeats)), remark))
   }
@@ -36,29 +118,4 @@ fn varied(almanac: Almanac, ranked: [Remark]) -> List<Remark> {
 
 fn sound_alike(a: Remark, b: Remark) -> Bool {
   a.extreme == b.extreme and (a.fact, b.fact) is (:daily(..), :daily(..)) | (:streak(_), :streak(_))
-}
-
-spec fn are_apart(weather: Spells, chosen: [Remark]) -> Bool {
-  every later in 0..chosen.size {
-    every earlier in 0..later { not weather.are_same(chosen[earlier], chosen[later]) }
-  }
-}
-
-fn one_per_spell(weather: Spells, ranked: [Remark], limit: Size) -> List<Remark> {
-  claim result.size <= limit and are_apart(weather, result)
-  claim every remark in result { ranked.has(remark) }
-
-  // While there's room, every spell gets its callout.
-  claim if result.size < limit {
-    every remark in ranked { result.any(other => weather.are_same(other, remark)) }
-  }
-
-  var chosen = List<Remark>()
-  for remark in ranked {
-    if chosen.size < limit and not chosen.any(other => weather.are_same(other, remark)) {
-      chosen.push(remark)
-    }
-  }
-
-  chosen
 }
