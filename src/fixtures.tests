@@ -1,8 +1,10 @@
 // Helpers that the other tests share.
+import math { tau }
+import random
 import time { Date }
 import ./almanac { Almanac }
 import ./normals { Years }
-import ./station { Day, Station }
+import ./station { Day, Degrees, Station, Temperature }
 
 pub fn date(text: Str) -> Date { Date.parse(text) else panic("a test's date is well formed") }
 
@@ -23,6 +25,33 @@ pub fn days(first: Str, last: Str, day: Day) -> List<(Text, Day)> {
 // The normals come from 2000 and 2001, so they stay at 60 and 40 whatever happens later.
 pub fn mild_almanac(changes: [(Text, Day)], through: Str = "2024-12-31") -> Almanac {
   Almanac.of(mild_station(changes), :us, date(through), Years { first: 2000, last: 2001 })
+}
+
+// Returns six or seven years of seasons and lingering weather, in half degrees so that there are
+// ties. The last, which is a leap year or a common one, has gaps and may not be over.
+pub fn drawn_almanac(seed: Int) -> Almanac {
+  var rng = random.new(seed), rows = Map<Date, Day>(), air_mass = 0.0
+  year = 2023 + rng.below(2)
+  gaps = if rng.chance(0.5) { 0.0 } else { 0.08 }
+  for day in date("2017-01-01").through(date("{year}-12-31")) {
+    air_mass = 0.75 * air_mass + 4.0 * rng.normal()
+    mean = 50.0 - 25.0 * (tau * F64(day.day_of_year()) / 365.25).cos() + air_mass
+    high = half_degrees(mean + 4.0 + 8.0 * rng.float())
+    low = half_degrees(mean - 4.0 - 8.0 * rng.float())
+    may_be_missing = day.year == year and day.day_of_year() > 1
+    if may_be_missing and rng.chance(gaps) { continue }
+    rows[day] = Day {
+      high: if may_be_missing and rng.chance(gaps) { none } else { high },
+      low: if may_be_missing and rng.chance(gaps) { none } else { low },
+    }
+  }
+
+  last = date("{year}-12-31").day_number() - (if rng.chance(0.5) { 0 } else { rng.below(365) })
+  Almanac.of(Station.of(rows), :us, Date.from_day_number(last))
+}
+
+fn half_degrees(value: F64) -> Temperature {
+  Temperature(Degrees.units(50 * (value * 2.0).to_int_clamped(-180, 280)))
 }
 
 // Returns the words of a picture's texts of this class, in the order that they're drawn.

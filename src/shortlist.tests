@@ -1,5 +1,7 @@
-import ./fixtures { days, mild, mild_almanac }
-import ./station { Day }
+import ./calendar { slot_of }
+import ./fixtures { days, drawn_almanac, mild, mild_almanac }
+import ./records { Side }
+import ./station { Day, Gauge }
 
 const hot = Day { high: 80, low: 55 }
 
@@ -96,4 +98,49 @@ test "a fortnight has a callout for each spell, and no more" (fortnight: [Weathe
 
   // A wild day's two spells may share its one callout.
   expect chosen.size >= warm_spells + cold_spells - fortnight.count(weather => weather is :wild)
+}
+
+// Numbers the spells on one side, by walking through the year. Each day gets the latest number.
+fn spell_numbers(almanac: Almanac, side: Side) -> List<Int> {
+  var numbers = List<Int>(), number = 0, quiet_days = 0
+  sign = if side is :warm { 1 } else { -1 }
+  for date in almanac.dates() {
+    margins = [Gauge.high, Gauge.low].filter_map(gauge => {
+      value = try almanac.station.on(date).temperature(gauge)
+      sign * (value.units - almanac.normals.at(gauge, slot_of(date)).mean.units)
+    })
+
+    quiet_days = if margins.max() is some(margin) and margin < 5 { quiet_days + 1 } else { 0 }
+    if quiet_days == 2 { number += 1 }
+    numbers.push(number)
+  }
+
+  numbers
+}
+
+test "each spell of a seasonal year gets its best remark, and the year's best leads" (seed: Int) {
+  set_time_limit(120s)
+  almanac = drawn_almanac(seed)
+  found = remarks.find(almanac)
+  chosen = choose(almanac, found, 999)
+
+  // A score that isn't a number would meet the claims, since it's never the greater of two.
+  expect found.all(remark => 0.0 < score(almanac, remark) <= 300.0)
+  expect chosen.first().map(remark => score(almanac, remark))
+    == found.map(remark => score(almanac, remark)).max()
+
+  for side in Side.all {
+    numbers = spell_numbers(almanac, side)
+    spells = found
+      .filter(remark => remark.extreme.side == side)
+      .group_by(remark => numbers[remark.date.day_of_year() - 1])
+    for _, spell in spells {
+      // A day whose callout went to the other side can't have a second.
+      open = spell.filter(
+        remark => not chosen.any(other => other.date == remark.date and other.extreme.side != side)
+      )
+      expect spell.filter(remark => chosen.has(remark)).map(remark => score(almanac, remark))
+        == open.map(remark => score(almanac, remark)).sorted_by(points => -points).first_items(1)
+    }
+  }
 }
