@@ -3,7 +3,7 @@ import markup
 import ./almanac { Almanac }
 import ./calendar { slot_of }
 import ./geometry { Point, Rect }
-import ./placement { Card, Layout, Request, Scene }
+import ./placement { Card, Layout, Request, Scene, are_apart, is_inside }
 import ./plot { Plot, left_of, panel, slot_width }
 import ./remarks { Remark }
 import ./svg { pixel, text_width }
@@ -24,9 +24,21 @@ const squeeze_cost = 10
 
 pub data Arrangement { plot: Plot, layout: Layout }
 
+// Says that each card is in the panel, and clear of the area for every date's weather on the plot
+// that will be drawn.
+spec fn covers_nothing(arrangement: Arrangement) -> Bool {
+  every card in arrangement.layout.cards {
+    is_inside(card.area, panel) and every slot in 0..arrangement.plot.columns.size {
+      are_apart(card.area, arrangement.plot.extent(slot))
+    }
+  }
+}
+
 // Returns the arrangement with the most cards, and then the best mix of short leaders and tall
 // bars.
 pub fn arrange(almanac: Almanac, chosen: [Remark]) -> Arrangement {
+  claim covers_nothing(result)
+
   tallest = Plot.of(almanac, 0)
   trials = headrooms.map(headroom => arrange_on(Plot { ..copy tallest, headroom }, almanac, chosen))
   trials.min_by(
@@ -35,6 +47,8 @@ pub fn arrange(almanac: Almanac, chosen: [Remark]) -> Arrangement {
 }
 
 fn arrange_on(view: Plot, almanac: Almanac, chosen: [Remark]) -> Arrangement {
+  claim covers_nothing(result)
+
   requests = chosen.map(remark => Request {
     anchor: view.point(slot_of(remark.date), remark.value),
     width: card_width(describe(remark, almanac.through)),
@@ -50,6 +64,9 @@ fn card_width(words: Words) -> Int {
 }
 
 fn scene_of(view: Plot) -> Scene {
+  claim result.bounds == panel and result.obstacles.size == view.columns.size
+  claim every slot, obstacle in result.obstacles { is_inside(view.extent(slot), obstacle) }
+
   var obstacles = List<Rect>(), bars = List<Rect>()
   for slot, column in view.columns {
     obstacles.push(view.extent(slot).grown(clearance))

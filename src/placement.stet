@@ -31,15 +31,30 @@ pub type Layout { pub readonly scene: Scene, pub readonly cards: List<Card> = []
     every earlier in 0..later { are_apart(@cards[earlier].area, @cards[later].area) }
   }
 
-spec fn is_inside(area: Rect, bounds: Rect) -> Bool {
+pub spec fn is_inside(area: Rect, bounds: Rect) -> Bool {
   area.left >= bounds.left
     and area.right <= bounds.right
     and area.top >= bounds.top
     and area.bottom <= bounds.bottom
 }
 
-spec fn are_apart(a: Rect, b: Rect) -> Bool {
+pub spec fn are_apart(a: Rect, b: Rect) -> Bool {
   a.right < b.left or b.right < a.left or a.bottom < b.top or b.bottom < a.top
+}
+
+// Says that the card has the size that its request asked for, and a leader from its anchor.
+pub spec fn answers(card: Card, requests: [Request]) -> Bool {
+  requests.get(card.request) is some(request) and fits(card, request)
+}
+
+spec fn fits(card: Card, request: Request) -> Bool {
+  card.area.right - card.area.left == request.width
+    and card.area.bottom - card.area.top == request.height
+    and card.leader.from == request.anchor
+}
+
+spec fn is_offered(card: Card, all_choices: [List<Card>]) -> Bool {
+  any options in all_choices { options.has(card) }
 }
 
 // Adds the card, unless it or its leader would get in another's way.
@@ -64,6 +79,8 @@ pub fn Layout.cost(self) -> Int {
 
 // Returns every place where the card would fit if it were alone, cheapest first.
 fn choices(scene: Scene, index: Size, request: Request) -> List<Card> {
+  claim every card in result { card.request == index and fits(card, request) }
+
   var found = List<Card>()
   for left in scene.bounds.left..=scene.bounds.right - request.width by grid_step {
     for top in scene.bounds.top..=scene.bounds.bottom - request.height by grid_step {
@@ -84,6 +101,8 @@ fn choices(scene: Scene, index: Size, request: Request) -> List<Card> {
 
 // Gives each request in `order` its cheapest choice that's still free.
 fn first_come(scene: Scene, all_choices: [List<Card>], order: [Size]) -> Layout {
+  claim result.scene == scene and every card in result.cards { is_offered(card, all_choices) }
+
   var layout = Layout { scene }
   for request in order {
     for card in all_choices[request] {
@@ -96,6 +115,10 @@ fn first_come(scene: Scene, all_choices: [List<Card>], order: [Size]) -> Layout 
 
 // Earlier requests matter more. One that finds no room after them is left out.
 pub fn place(scene: Scene, requests: [Request]) -> Layout {
+  // Layout's claims are about its own scene, so that has to be the one that was given.
+  claim result.scene == scene
+  claim every card in result.cards { answers(card, requests) }
+
   all_choices = List.filled_by(requests.size, index => choices(scene, index, requests[index]))
   var best = first_come(scene, all_choices, List.filled_by(requests.size, index => index))
 
@@ -105,6 +128,12 @@ pub fn place(scene: Scene, requests: [Request]) -> Layout {
 
 // An early card can take the only good place for a later one, so this lets each try going first.
 fn improved(layout: Layout, all_choices: [List<Card>]) -> Layout? {
+  claim if result is some(better) {
+    better.scene == layout.scene
+      and better.cards.size == layout.cards.size
+      and every card in better.cards { is_offered(card, all_choices) }
+  }
+
   order = layout.cards.map(card => card.request)
   for request in order {
     trial =

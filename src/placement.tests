@@ -35,3 +35,19 @@ test "each request gets one card at most, and no leader runs under another" (
     expect layout.cards.count(other => card.leader.meets(other.area)) == 1
   }
 }
+
+test "the best remark gets a card if there's one gap that's just large enough" (
+  x: Across,
+  y: Down,
+) {
+  (left, top) = (each(0, 150, 300), each(0, 150))
+  obstacles = [
+    Rect { ..bounds, right: left - 1 },
+    Rect { ..bounds, left: left + 101 },
+    Rect { ..bounds, bottom: top - 1 },
+    Rect { ..bounds, top: top + 51 },
+  ]
+  layout = place(Scene { bounds, obstacles, bars: [] }, [request_at(x, y), request_at(left, top)])
+  expect layout.cards.map(card => (card.request, card.area))
+    == [(0, Rect { left, top, right: left + 100, bottom: top + 50 })]
+}
