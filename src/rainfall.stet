@@ -20,7 +20,12 @@ pub fn total(readings: [Rain?]) -> Total {
 }
 
 // Returns the rain that's known to have fallen.
-pub fn measured(readings: [Rain?]) -> Depth { readings.sum(reading => Depth(reading else 0)) }
+pub fn measured(readings: [Rain?]) -> Depth {
+  claim result.units
+    == readings.sum(reading => if reading is some(depth) { depth.units } else { 0 })
+
+  readings.sum(reading => Depth(reading else 0))
+}
 
 // A figure is a whole number of steps, which are hundredths of an inch or whole millimeters.
 spec fn step(units: Units) -> Depth {
@@ -74,7 +79,23 @@ fn average(totals: [Depth], units: Units) -> Normal? {
 // `readings` has one for each day so far, so it's empty for a month that hasn't begun.
 pub data Month { dates: YearMonth, readings: List<Rain?>, normal: Normal? }
 
+// Says that `readings` has the station's own reading, or its lack of one, for each day of the month
+// up to the last date shown.
+spec fn are_readings_of(almanac: Almanac, month: YearMonth, readings: [Rain?]) -> Bool {
+  first = month.first_day().day_number()
+  last = min(month.last_day().day_number(), almanac.through.day_number())
+  readings.size == max(last - first + 1, 0)
+    and every index, reading in readings { reading == almanac.station.day(first + index).rain }
+}
+
 pub fn months(almanac: Almanac) -> List<Month> {
+  claim result.size == 12
+  claim every index, month in result {
+    month.dates.year == almanac.through.year
+      and month.dates.month == index + 1
+      and are_readings_of(almanac, month.dates, month.readings)
+  }
+
   List.filled_by(12, index => {
     dates = YearMonth { year: almanac.through.year, month: index + 1 }
     Month { dates, readings: readings_in(almanac, dates), normal: normal(almanac, dates.month) }
@@ -82,7 +103,9 @@ pub fn months(almanac: Almanac) -> List<Month> {
 }
 
 fn readings_in(almanac: Almanac, month: YearMonth) -> List<Rain?> {
-  dates = month.first_day().through(month.last_day()).filter(date => date <= almanac.through)
+  claim are_readings_of(almanac, month, result)
+
+  dates = month.first_day().through(min(month.last_day(), almanac.through))
   dates.map(date => almanac.station.on(date).rain)
 }
 

@@ -41,6 +41,15 @@ fn departure_text(departure: Degrees, side: Side) -> Text {
 
 // `through` is the last date that the picture shows.
 pub fn describe(remark: Remark, through: Date) -> Words {
+  // A tie stays one in the words that go on air.
+  claim if remark.fact is :all_time(:ties, _) | :daily(:ties, _) {
+    result.headline.ends_with(" tied") and result.context.starts_with("Matches ")
+  }
+
+  claim if remark.fact is :all_time(:breaks, _) | :daily(:breaks, _) {
+    result.headline.ends_with(" broken") and result.context.starts_with("Beats ")
+  }
+
   extreme = remark.extreme
   detail = "{short_date(remark.date)}: {extreme.gauge.name} of {degrees_text(remark.value)}"
   is_year_over = through.month == 12 and through.day == 31
