@@ -35,16 +35,19 @@ spec fn step(units: Units) -> Depth {
   }
 }
 
-// Says that `figure` is the nearest one to `sum` divided by `count`, where an exact half goes up.
-spec fn is_nearest(figure: Depth, sum: Depth, count: Int, units: Units) -> Bool {
+// Says that `figure` is the nearest one to `sum` thousandths divided by `count`, where an exact
+// half goes up.
+spec fn is_nearest(figure: Depth, sum: Int, count: Int, units: Units) -> Bool {
   figure % step(units) == 0
-    and (figure * 2 - step(units)) * count <= sum * 2 < (figure * 2 + step(units)) * count
+    and (figure * 2 - step(units)).units * count
+      <= sum * 2
+      < (figure * 2 + step(units)).units * count
 }
 
 // Returns the total as the picture gives it.
 pub fn rounded_total(readings: [Rain?], units: Units) -> Total {
   claim (result is :exact(_)) == every reading in readings { reading is not none }
-  claim if result is :exact(figure) { is_nearest(figure, measured(readings), 1, units) }
+  claim if result is :exact(figure) { is_nearest(figure, measured(readings).units, 1, units) }
   claim if result is :at_least(figure) {
     figure % step(units) == 0 and figure <= measured(readings) < figure + step(units)
   }
@@ -67,7 +70,9 @@ pub data Normal { depth: Depth, figure: Depth }
 fn average(totals: [Depth], units: Units) -> Normal? {
   proved require every depth in totals { depth >= 0 }
   claim (result is none) == totals.is_empty()
-  claim if result is some(mean) { is_nearest(mean.figure, totals.sum(), totals.size, units) }
+  claim if result is some(mean) {
+    is_nearest(mean.figure, totals.sum().units, totals.size, units)
+  }
 
   if totals.is_empty() { return none }
   sum = totals.sum()
@@ -94,6 +99,7 @@ pub fn months(almanac: Almanac) -> List<Month> {
     month.dates.year == almanac.through.year
       and month.dates.month == index + 1
       and are_readings_of(almanac, month.dates, month.readings)
+      and is_normal_of(almanac, month.dates.month, month.normal)
   }
 
   List.filled_by(12, index => {
@@ -109,10 +115,36 @@ fn readings_in(almanac: Almanac, month: YearMonth) -> List<Rain?> {
   dates.map(date => almanac.station.on(date).rain)
 }
 
+// Returns the month's rain in thousandths, or none if one of its days has no reading.
+spec fn complete_total(almanac: Almanac, year: Int, month: time.Month) -> Int? {
+  dates = YearMonth { year: try time.Year.of(year), month }
+  first = dates.first_day().day_number()
+  last = min(dates.last_day().day_number(), almanac.through.day_number())
+  readings = range_list(first, last + 1).map(number => almanac.station.day(number).rain)
+  if readings.any(reading => reading is none) { return none }
+  readings.sum(reading => if reading is some(depth) { depth.units } else { 0 })
+}
+
+// Says that the normal is the figure nearest to the average of the complete months in the normal
+// years, and that there's one whenever there's such a month.
+spec fn is_normal_of(almanac: Almanac, month: time.Month, found: Normal?) -> Bool {
+  years = range_list(almanac.baseline.first, almanac.baseline.last + 1)
+  count = years.count(year => complete_total(almanac, year, month) is not none)
+  sum = years.sum(year => complete_total(almanac, year, month) else 0)
+  if found is some(mean) { is_nearest(mean.figure, sum, count, almanac.units) } else { count == 0 }
+}
+
 // A month with a missing day is left out, since it would drag the average down.
 fn normal(almanac: Almanac, month: time.Month) -> Normal? {
+  claim is_normal_of(almanac, month, result)
+
   var totals = List<Depth>()
-  for year in almanac.baseline.first..=almanac.baseline.last {
+  for year in almanac.baseline.first..almanac.baseline.last + 1 {
+    invariant totals.size == range_list(almanac.baseline.first, year)
+      .count(past => complete_total(almanac, past, month) is not none)
+    invariant totals.sum().units == range_list(almanac.baseline.first, year)
+      .sum(past => complete_total(almanac, past, month) else 0)
+
     if total(readings_in(almanac, YearMonth { year, month })) is :exact(depth) {
       totals.push(depth)
     }
