@@ -1,61 +1,91 @@
 #!/usr/bin/env python3
-"""Checks the built program's pictures against their station files, sharing none of its code."""
-import os
-import random
+"""Checks the built program's remarks against their station files, sharing none of its code."""
 import re
-import subprocess
 from collections import Counter
 from datetime import date, datetime, timedelta
-from xml.etree import ElementTree
 
-SVG = "{http://www.w3.org/2000/svg}"
-YEAR = 2024
-HIGH, LOW = 0, 1
+from stations import HIGH, LOW, SVG, all_stations, dates, rounded
+
+DAY = timedelta(1)
 RECORDS = {"high": (HIGH, 1), "low": (LOW, -1), "cold high": (HIGH, -1), "warm low": (LOW, 1)}
+SIDES = {1: "above", -1: "below"}
 
 
-def run(*arguments, text=""):
-    command = [os.environ["PROGRAM"], *arguments]
-    return subprocess.run(command, input=text, capture_output=True, check=True, encoding="utf-8").stdout
+def parse_date(text, year):
+    return datetime.strptime(text if "," in text else f"{text}, {year}", "%b %d, %Y").date()
 
 
-def parse_date(text):
-    return datetime.strptime(text, "%b %d, %Y").date()
+def degrees(value):
+    return f"{value.normalize():f}°".replace("-", "−")
 
 
-def check_words(days, headline, detail, context):
-    """Returns the kind of remark, once it has been found true."""
+def check_streak(station, headline, detail, context):
+    count, adjective = re.fullmatch(r"(\d+) (warm|cool) days in a row", headline).groups()
+    sign = 1 if adjective == "warm" else -1
+    first, last = (parse_date(end, station.year) for end in detail.split(" to "))
+    departures = [station.departure(day, HIGH, sign) for day in dates(first, last)]
+    assert int(count) == len(departures) >= 7
+    assert min(departures) > 0
+    assert all(station.departure(day, HIGH, sign) <= 0 for day in (first - DAY, last + DAY))
+    average = sum(departures) / len(departures)
+    assert average >= 1
+    assert context == f"Highs averaged {degrees(rounded(average, '0.1'))} {SIDES[sign]} normal"
+    return "streak" if first.year == last.year else "streak from last year", last, sign
+
+
+def check_words(station, headline, detail, context):
+    """Returns the remark's kind, a date that it's about and its side, once it has been found true."""
     if " in a row" in headline:
-        first, last = (parse_date(end if "," in end else f"{end}, {YEAR}") for end in detail.split(" to "))
-        assert int(headline.split()[0]) == (last - first).days + 1
-        assert all(first + timedelta(n) in days for n in range((last - first).days + 1))
-        return "streak"
+        return check_streak(station, headline, detail, context)
 
-    day, gauge_name, value = re.fullmatch(r"(.*): (high|low) of (.*)°", detail).groups()
-    day, value = parse_date(f"{day}, {YEAR}"), int(value.replace("−", "-"))
-    assert days[day][HIGH if gauge_name == "high" else LOW] == value
-
-    if record := re.fullmatch(r"(Daily|All-time) record (.*) (broken|tied)", headline):
+    record = re.fullmatch(r"(Daily|All-time) record (.*) (broken|tied)", headline)
+    if record:
         gauge, sign = RECORDS[record[2]]
-        rivals = [past for past in days if past < day]
+    else:
+        gauge, sign = HIGH if " day " in headline else LOW, 1 if headline.startswith("Warmest") else -1
+
+    day, readings = parse_date(detail.split(":")[0], station.year), station.readings[gauge]
+    value = readings[day]
+    assert detail.endswith(f": {'high' if gauge == HIGH else 'low'} of {degrees(value)}")
+    assert station.departure(day, gauge, sign) > 0
+
+    if record:
+        rivals = [past for past in readings if past < day]
         if record[1] == "Daily":
             rivals = [past for past in rivals if (past.month, past.day) == (day.month, day.day)]
-        best = max(sign * days[past][gauge] for past in rivals)
-        assert sign * value > best if record[3] == "broken" else sign * value == best
-        assert int(context.split()[1].replace("−", "-").rstrip("°")) == sign * best
-        return record[3]
+        holder = max(rivals, key=lambda past: (sign * readings[past], past))
+        best = readings[holder]
+        assert sign * value > sign * best if record[3] == "broken" else value == best
+        when = f"in {holder.year}" if record[1] == "Daily" else f"on {holder:%b} {holder.day}, {holder.year}"
+        assert context == f"{'Matches' if value == best else 'Beats'} {degrees(best)} {when}"
+        return f"{record[1]} {record[3]}", day, sign
 
-    sign = 1 if headline.startswith("Warmest") else -1
-    gauge = HIGH if " day " in headline else LOW
     if years := re.search(r"in (\d+) years", headline):
-        since = parse_date(context.split(" on ")[1])
-        assert sign * days[since][gauge] >= sign * value
-        assert int(years[1]) == YEAR - since.year - ((day.month, day.day) < (since.month, since.day))
-        rivals = [since + timedelta(n) for n in range(1, (day - since).days)]
+        since = parse_date(context.removeprefix(f"Last as {'warm' if sign == 1 else 'cold'} on "), None)
+        assert sign * readings[since] >= sign * value
+        assert int(years[1]) == day.year - since.year - ((day.month, day.day) < (since.month, since.day))
+        kind, rivals = "since", dates(since + DAY, day)
     else:
-        rivals = [date(YEAR, 1, 1) + timedelta(n) for n in range(366)]
-    assert all(sign * days[past][gauge] < sign * value for past in rivals if past != day)
-    return "since" if years else "of the year"
+        is_over = station.through == date(station.year, 12, 31)
+        assert headline.endswith(f" of {station.year}" if is_over else f" of {station.year} so far")
+        assert context == f"{degrees(station.departure(day, gauge, sign))} {SIDES[sign]} normal"
+        kind, rivals = "of the year" if is_over else "so far", dates(date(station.year, 1, 1), station.through)
+    assert all(sign * readings[past] < sign * value for past in rivals if past != day)
+    return kind, day, sign
+
+
+def is_quiet(station, day, sign):
+    gauges = [gauge for gauge in (HIGH, LOW) if day in station.readings[gauge]]
+    return gauges and all(station.departure(day, gauge, sign) <= 0 for gauge in gauges)
+
+
+def check_spells(station, remarks):
+    """Two remarks on one side need two quiet days in a row between them."""
+    for sign in SIDES:
+        days = sorted(day for _, day, side in remarks if side == sign)
+        for earlier, later in zip(days, days[1:]):
+            quiet = [is_quiet(station, day, sign) for day in dates(earlier, later)]
+            assert any(map(all, zip(quiet, quiet[1:]))), (earlier, later)
 
 
 def edges(rect):
@@ -75,23 +105,20 @@ def check_space(picture):
 
 
 kinds = Counter()
-for seed in range(12):
-    heading, *rows = run("sample", "--seed", str(seed)).splitlines()
+for station in all_stations():
+    remarks = []
+    script = station.script("--callouts", "999")
+    for line in script:
+        print(f"{station.name}: {line}")
+        remarks.append(check_words(station, *line.rstrip(".").split(". ")))
+    check_spells(station, remarks)
+    kinds.update(kind for kind, _, _ in remarks)
 
-    # Every other station loses a few days, which has to silence some remarks.
-    rng = random.Random(seed)
-    rows = [row for row in rows if seed % 2 == 0 or rng.random() > 0.002]
-    days = {date.fromisoformat(row[:10]): [int(cell) for cell in row.split(",")[1:3]] for row in rows}
-    options = ["chart", "-", "--through", f"{YEAR}-12-31"]
-    text = "\n".join([heading, *rows])
-
-    for line in run(*options, "--script", "--callouts", "99", text=text).splitlines():
-        print(seed, line)
-        kinds[check_words(days, *line.rstrip(".").split(". "))] += 1
-
-    picture = ElementTree.fromstring(run(*options, text=text))
+    picture = station.picture()
     check_space(picture)
     cards = [" ".join(f"{words.text}." for words in card.iter(SVG + "text")) for card in picture.iter(SVG + "g")]
-    assert sorted(cards) == sorted(run(*options, "--script", text=text).splitlines())
+    assert station.script() == script[:6]
+    assert sorted(cards) == sorted(script[:6])
 
-assert set(kinds) == {"streak", "broken", "tied", "since", "of the year"}, kinds
+records = {f"{scope} {verb}" for scope in ("Daily", "All-time") for verb in ("broken", "tied")}
+assert set(kinds) == records | {"streak", "streak from last year", "since", "of the year", "so far"}, kinds

@@ -1,0 +1,123 @@
+"""Stations for the scripts to chart, and what's true of them. This shares no code with the program."""
+import cmath
+import math
+import os
+import random
+import subprocess
+from collections import namedtuple
+from datetime import date, timedelta
+from decimal import ROUND_HALF_UP, Decimal
+from xml.etree import ElementTree
+
+SVG = "{http://www.w3.org/2000/svg}"
+HIGH, LOW, RAIN = 0, 1, 2
+
+
+def run(*arguments, text=""):
+    command = [os.environ["PROGRAM"], *arguments]
+    return subprocess.run(command, input=text, capture_output=True, check=True, encoding="utf-8").stdout
+
+
+def dates(first, last):
+    return [first + timedelta(n) for n in range((last - first).days + 1)]
+
+
+def rounded(value, step):
+    return Decimal(value).quantize(Decimal(step), ROUND_HALF_UP)
+
+
+# The picture has a column for each date of a leap year.
+COLUMNS = [(day.month, day.day) for day in dates(date(2000, 1, 1), date(2000, 12, 31))]
+COLUMN_OF = {month_and_day: column for column, month_and_day in enumerate(COLUMNS)}
+
+
+def column_of(day):
+    return COLUMN_OF[day.month, day.day]
+
+
+class Station:
+    def __init__(self, name, rows, through, units="us", normal_years=None):
+        self.name, self.through, self.year, self.units = name, through, through.year, units
+        self.text = "\n".join(["date,high,low,rain", *rows])
+        self.options = ["chart", "-", "--through", str(through), "--units", units]
+        if normal_years:
+            self.options += ["--normals", "{}-{}".format(*normal_years)]
+
+        # Readings after `through` are in the file, and nothing may depend on them.
+        self.readings = [{}, {}, {}]
+        for row in rows:
+            day, *cells = row.split(",")
+            for readings, cell in zip(self.readings, cells):
+                if cell and date.fromisoformat(day) <= through:
+                    readings[date.fromisoformat(day)] = Decimal(cell)
+
+        self.first_year = min([*self.readings[HIGH], *self.readings[LOW]]).year
+        self.normal_years = normal_years or (max(self.first_year, self.year - 30), self.year - 1)
+        self.normals = [self.normal_curve(gauge) for gauge in (HIGH, LOW)]
+
+    def normal_curve(self, gauge):
+        """Averages each date with a week on either side, and keeps four cycles a year of that."""
+        pools = [[] for _ in COLUMNS]
+        for day, value in self.readings[gauge].items():
+            if self.normal_years[0] <= day.year <= self.normal_years[1]:
+                for near in range(-7, 8):
+                    pools[(column_of(day) + near) % 366].append(value)
+        means = [float(sum(pool) / len(pool)) for pool in pools]
+        waves = [[cmath.exp(1j * math.tau * cycles * n / 366) for n in range(366)] for cycles in range(-4, 5)]
+        weights = [sum(mean / turn for mean, turn in zip(means, wave)) / 366 for wave in waves]
+        return [rounded(sum(w * wave[n] for w, wave in zip(weights, waves)).real, "0.01") for n in range(366)]
+
+    def departure(self, day, gauge, sign):
+        """Returns how far a reading is past normal, to a tenth. A missing one isn't past it at all."""
+        if day not in self.readings[gauge]:
+            return 0
+        return rounded(sign * (self.readings[gauge][day] - self.normals[gauge][column_of(day)]), "0.1")
+
+    def script(self, *options):
+        return run(*self.options, "--script", *options, text=self.text).splitlines()
+
+    def picture(self):
+        return ElementTree.fromstring(run(*self.options, text=self.text))
+
+
+def sample(seed):
+    """Every other one of these loses a few days, which has to silence some remarks."""
+    rng = random.Random(seed)
+    rows = run("sample", "--seed", str(seed)).splitlines()[1:]
+    rows = [row for row in rows if seed % 2 == 0 or rng.random() > 0.002]
+    return Station(f"sample {seed}", rows, date(2024, 12, 31))
+
+
+Climate = namedtuple("Climate", "name units step mean seasons noise wetness")
+CLIMATES = [
+    Climate("plains", "us", "0.01", 50, 25, 5, 0.4),
+    Climate("tropics", "metric", "0.1", 27, 1, 0.6, 20),
+    Climate("arctic", "metric", "0.1", -12, 20, 3, 2),
+    Climate("southern desert", "us", "1", 70, -15, 3, 0),
+]
+LAST_DATES = ["2023-12-31", "2024-02-29", "2023-03-01", "2024-08-15", "2025-01-09", "2100-10-30", "2000-12-30"]
+
+
+def invented(seed):
+    """The seeds 0 to 27 pair every climate with every last date."""
+    rng, climate = random.Random(seed), CLIMATES[seed % len(CLIMATES)]
+    through = date.fromisoformat(LAST_DATES[seed % len(LAST_DATES)])
+    first = date(through.year - rng.choice([4, 7, 12, 35]), rng.randint(1, 12), 1)
+    gaps = [0, 0.001, 0.06][seed % 3]
+    rows, air_mass = [], 0
+    for day in dates(first, through + timedelta(40)):
+        air_mass = 0.8 * air_mass + rng.gauss(0, climate.noise)
+        mean = climate.mean - climate.seasons * math.cos(math.tau * column_of(day) / 366) + air_mass
+        high, low = (rounded(mean + sign * rng.uniform(0, 3 * climate.noise), climate.step) for sign in (1, -1))
+        rain = rounded(climate.wetness * max(0, rng.gauss(-0.5, 1)), "0.001")
+        if rng.random() >= gaps:
+            cells = ("" if rng.random() < gaps else str(cell + 0) for cell in (high, low, rain))
+            rows.append(",".join([str(day), *cells]))
+    rng.shuffle(rows)
+    normal_years = (first.year + 1, first.year + 3) if seed % 5 == 0 else None
+    return Station(f"{climate.name} {seed}", rows, through, climate.units, normal_years)
+
+
+def all_stations():
+    yield from map(sample, range(12))
+    yield from map(invented, range(28))
