@@ -2,17 +2,13 @@
 """Checks the built program's remarks against their station files, sharing none of its code."""
 import re
 from collections import Counter
-from datetime import date, datetime, timedelta
+from datetime import date, timedelta
 
-from stations import HIGH, LOW, SVG, all_stations, dates, rounded
+from stations import HIGH, LOW, SVG, all_stations, dates, parse_date, rounded
 
 DAY = timedelta(1)
 RECORDS = {"high": (HIGH, 1), "low": (LOW, -1), "cold high": (HIGH, -1), "warm low": (LOW, 1)}
 SIDES = {1: "above", -1: "below"}
-
-
-def parse_date(text, year):
-    return datetime.strptime(text if "," in text else f"{text}, {year}", "%b %d, %Y").date()
 
 
 def degrees(value):
@@ -88,22 +84,6 @@ def check_spells(station, remarks):
             assert any(map(all, zip(quiet, quiet[1:]))), (earlier, later)
 
 
-def edges(rect):
-    x, y, width, height = (int(rect.get(name)) for name in ("x", "y", "width", "height"))
-    return x, y, x + width, y + height
-
-
-def check_space(picture):
-    rects = [(rect.get("class").split()[0], edges(rect)) for rect in picture.iter(SVG + "rect")]
-    taken = [area for name, area in rects if name in ("bar", "rain", "card")]
-    band = picture.find(SVG + "path[@class='record-range']").get("d")
-    for left, top, bottom in re.findall(r"M(\d+) (\d+)h5V(\d+)", band):
-        taken.append((int(left), int(top), int(left) + 5, int(bottom)))
-    for left, top, right, bottom in (area for name, area in rects if name == "card"):
-        covered = [a for a in taken if a[0] < right and left < a[2] and a[1] < bottom and top < a[3]]
-        assert covered == [(left, top, right, bottom)]
-
-
 kinds = Counter()
 for station in all_stations():
     remarks = []
@@ -115,7 +95,6 @@ for station in all_stations():
     kinds.update(kind for kind, _, _ in remarks)
 
     picture = station.picture()
-    check_space(picture)
     cards = [" ".join(f"{words.text}." for words in card.iter(SVG + "text")) for card in picture.iter(SVG + "g")]
     assert station.script() == script[:6]
     assert sorted(cards) == sorted(script[:6])

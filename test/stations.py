@@ -5,7 +5,7 @@ import os
 import random
 import subprocess
 from collections import namedtuple
-from datetime import date, timedelta
+from datetime import date, datetime, timedelta
 from decimal import ROUND_HALF_UP, Decimal
 from xml.etree import ElementTree
 
@@ -20,6 +20,10 @@ def run(*arguments, text=""):
 
 def dates(first, last):
     return [first + timedelta(n) for n in range((last - first).days + 1)]
+
+
+def parse_date(text, year):
+    return datetime.strptime(text if "," in text else f"{text}, {year}", "%b %d, %Y").date()
 
 
 def rounded(value, step):
