@@ -4,12 +4,13 @@ import calendar
 import re
 from collections import defaultdict
 from datetime import date
-from decimal import Decimal
+from decimal import ROUND_DOWN, Decimal
 
-from stations import HIGH, LOW, RAIN, SVG, all_stations, column_of, dates, parse_date, rounded
+from stations import COLUMNS, HIGH, LOW, RAIN, SVG, all_stations, column_of, dates, parse_date, rounded
 
 LEFT, TOP, RIGHT, BOTTOM = 130, 170, 1960, 870
 COLUMN_WIDTH = 5
+RAIN_TOP, GROUND = 986, 1100
 
 
 def left_of(column):
@@ -154,6 +155,54 @@ def check_temperatures(station, picture):
     assert TOP <= min(heights) and max(heights) <= BOTTOM and max(heights) - min(heights) > (BOTTOM - TOP) / 2
 
 
+def days_of(year, month):
+    return [date(year, month, day + 1) for day in range(calendar.monthrange(year, month)[1])]
+
+
+def check_rain(station, picture):
+    rain, step = station.readings[RAIN], "0.01" if station.units == "us" else "1"
+    columns, normals, totals = [], [], []
+    for month in range(1, 13):
+        days, so_far = [day for day in days_of(station.year, month) if day <= station.through], Decimal(0)
+        for day in days:
+            so_far += rain.get(day, 0)
+            columns.append((day, so_far))
+        if days and all(day in rain for day in days):
+            totals.append((month, str(rounded(so_far, step))))
+        elif any(day in rain for day in days):
+            totals.append((month, f"at least {so_far.quantize(Decimal(step), ROUND_DOWN)}"))
+        elif days:
+            totals.append((month, "no readings"))
+
+        past = [days_of(year, month) for year in range(station.normal_years[0], station.normal_years[1] + 1)]
+        if complete := [sum(map(rain.get, days)) for days in past if all(day in rain for day in days)]:
+            normals.append((month, sum(complete) / len(complete)))
+
+    def month_at(x):
+        return COLUMNS[(int(x) - LEFT) // COLUMN_WIDTH][0]
+
+    def labels(name):
+        return [(month_at(label.get("x")), label.text) for label in with_class(picture, "text", name)]
+
+    assert labels("rain-total") == totals
+    assert labels("rain-key") == [(month, f"normal {rounded(depth, step)}") for month, depth in normals]
+
+    marks = [(0, GROUND)]
+    for (day, depth), rect in zip(columns, with_class(picture, "rect", "rain", "rain-missing"), strict=True):
+        left, top, right, bottom = edges(rect)
+        assert (left, right, bottom) == (left_of(column_of(day)), left + COLUMN_WIDTH, GROUND)
+        assert rect.get("class") == ("rain" if day in rain else "rain-missing")
+        marks.append((depth, top))
+    for (month, depth), line in zip(normals, with_class(picture, "path", "rain-normal"), strict=True):
+        (left, y), (right, other_y) = points(line)
+        assert month_at(left) == month_at(right) == month and y == other_y
+        marks.append((rounded(depth, "0.001"), y))
+
+    # The deepest fills the panel, unless it's a desert.
+    deepest = max(Decimal("0.1"), *(depth for depth, _ in marks))
+    one_scale(marks + [(deepest, RAIN_TOP)])
+
+
 def check_space(picture):
     cards = rects(picture, "card")
     taken = cards + [area for name in ("bar", "warm", "cold", "streak", "rain") for area in rects(picture, name)]
@@ -181,4 +230,5 @@ for station in all_stations():
     picture = station.picture()
     check_headings(station, picture)
     check_temperatures(station, picture)
+    check_rain(station, picture)
     check_space(picture)
