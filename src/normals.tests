@@ -1,4 +1,4 @@
-import ./fixtures { date, mild_station }
+import ./fixtures { date, days, mild_station }
 import ./station { Day, Temperature }
 
 const years = Years { first: 2000, last: 2019 }
@@ -31,6 +31,26 @@ test "missing days and later years don't move a normal" {
 
 test "one year isn't enough for a normal" {
   expect Normals.of(mild_station([]), Years { first: 1990, last: 2000 }) fails TooFewReadings { .. }
+}
+
+test "a date needs twenty highs and twenty lows within a week of it" {
+  // Two years have thirty of each from June 1 to 15, and this takes away ten, and then eleven.
+  gap = each(Day { high: 60 }, Day { low: 40 })
+  two_years = Years { first: 2000, last: 2001 }
+  expect Normals.of(mild_station(days("2001-06-01", "2001-06-10", gap)), two_years) succeeds
+  expect Normals.of(
+    mild_station(days("2001-06-01", "2001-06-11", gap)),
+    two_years,
+  ) fails TooFewReadings { years: two_years, near: date("2000-06-04") }
+}
+
+test "one freak reading makes no step in the spread" {
+  normals = Normals.of(mild_station([("2010-06-01", Day { high: 150, low: 40 })]), years)
+  for slot in 1..slot_count {
+    expect (normals.at(:high, slot).spread - normals.at(:high, slot - 1).spread).abs() < 0.1
+  }
+
+  expect normals.at(:high, slot_of(date("2000-06-01"))).spread > 1.5
 }
 
 expect Years.read("2000-2019") == years

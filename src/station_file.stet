@@ -41,6 +41,9 @@ fn parse_temperature(cell: Str, units: Units) -> Temperature? {
 }
 
 fn parse_rain(cell: Str, units: Units) -> Rain? {
+  // A missing reading never passes for a dry day.
+  claim if cell == "" or cell == "M" { succeeds and result is none }
+
   if is_missing(cell) { return none }
   if cell == "T" { return 0 }
   depth = Depth.read(cell) else fail Problem.bad_rain

@@ -15,6 +15,7 @@ test "a blank or M is missing, and a trace is no measurable rain" {
   station = parse_rows("2024-01-01, 40 ,M,T\n2024-01-02,,,1\n2024-01-03,M,M,M")
   expect station.on(date("2024-01-01")) == Day { high: 40, rain: 0 }
   expect station.on(date("2024-01-02")) == Day { rain: 1 }
+  expect station.on(date("2024-01-03")) == Day {}
   expect station.last_date() == date("2024-01-01")
 }
 
@@ -39,6 +40,20 @@ test "a bad row is refused with its line" {
   )
   expect parse_rows("2024-01-01,1,0,0\n{row}") fails BadLine { line: 3, problem }
 }
+
+test "a reading may be at its limit, and no further" {
+  (units, at_limits, beyond) = each(
+    (Units.us, "150,-98,80", ["150.01,0,0", "0,-98.01,0", "0,0,80.001"]),
+    (Units.metric, "65,-95,2000", ["65.01,0,0", "0,-95.01,0", "0,0,2000.001"]),
+  )
+  expect parse_rows("2024-01-01,{at_limits}\n2024-01-02,5,5,0", units) succeeds
+  for cells in beyond {
+    expect parse_rows("2024-01-01,{cells}", units) fails BadLine { line: 2, problem: :impossible }
+  }
+}
+
+expect parse("PRCP,TMIN,TMAX,DATE\n0.5,2,9,2024-01-01", :us).on(date("2024-01-01"))
+  == Day { high: 9, low: 2, rain: 0.5 }
 
 expect parse_rows("2024-07-01,90,70,0", :metric) fails BadLine { line: 2, problem: :impossible }
 expect parse("date,high\n", :us) fails BadLine { line: 1, problem: :missing_column }

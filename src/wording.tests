@@ -39,3 +39,8 @@ test "no tie is worded as a break" {
   expect line.contains(" tied. ") and line.contains("Matches")
   expect not ["broken", "Beats", "New"].any(word => line.contains(word))
 }
+
+test "a year is only over on December 31" {
+  expect say(:cold_night, :best_of_year(30), each("2024-01-31", "2024-12-30"))
+    .starts_with("Coldest night of 2024 so far.")
+}
