@@ -1,6 +1,7 @@
-import ./fixtures { days, mild_almanac }
+import ./fixtures { days, drawn_almanac, mild_almanac }
 import ./shortlist
 import ./station { Day }
+import ./wording
 
 fn picture_of(changes: [(Text, Day)], through: Str = "2024-12-31", title: Str = "Title") -> Text {
   almanac = mild_almanac(changes, through)
@@ -49,4 +50,14 @@ test "room is made for a card where there are no seasons" {
       + [("2024-06-01", Day { high: 70, low: 40 })]
   )
   expect picture.contains(">All-time record high tied</text>")
+}
+
+test "a crowded picture counts the remarks that it leaves out, and keeps the best" {
+  set_time_limit(120s)
+  almanac = drawn_almanac(3)
+  chosen = shortlist.choose(almanac, remarks.find(almanac), 24)
+  picture = draw(almanac, "Title", chosen)
+  expect picture.left_out > 0
+  expect picture.left_out + picture.source.count("class='card ") == chosen.size
+  expect picture.source.contains(wording.describe(chosen[0], almanac.through).detail)
 }

@@ -15,6 +15,10 @@ test "a card is centered on the nearest side of its anchor" {
   expect areas([request_at(200, 115)]) == [Rect { left: 150, top: 130, right: 250, bottom: 180 }]
 }
 
+test "a card that's as well off elsewhere makes way for a later one" {
+  expect areas([request_at(200, 100), request_at(200, 81)]).map(area => area.top) == [130, 20]
+}
+
 test "the last request is the one that's left out" {
   requests = [request_at(200, 85, 390), request_at(200, 115, 380), request_at(100, 85, 370)]
   expect areas(requests).map(area => area.width()) == [390, 380]
