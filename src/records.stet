@@ -162,6 +162,7 @@ pub fn record_between(station: Station, extreme: Extreme, from: DayNumber, to: I
 
   var record: Record? = none
   for number in from..to {
+    // The record so far is the record of the days so far.
     invariant if record is some(held) {
       is_record_between(station, extreme, from, number, held)
     } else {
