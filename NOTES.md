@@ -4,6 +4,11 @@
 - **Should rain from before the first temperature count toward a normal?** Here it's ignored. So if
   temperatures begin in June 1996, that April's rain is left out even if it's complete, though the
   picture names 1996 among the normal years. Someone who checks from the file might count it.
+- **Should a day with only one of its two readings help to end a spell?** Here it does, if that one
+  isn't beyond normal. So two days with ordinary lows and no highs split a heat wave, and each half
+  may get a callout. If it didn't, a year with no lows at all would be one long spell.
+- **Does rule 5 cover the ring that marks a callout's reading?** Here it's taken to be about the card.
+  The ring is drawn over the neighboring bars, and on January 1 it overhangs the chart's edge.
 
 ## Rules that must always hold
 1. Tying a record is never called breaking it.
@@ -28,6 +33,9 @@
 - The record band shows the records as they stood when the year began.
 - February 29 has its own records and its own column, which is left without a bar in a common year.
 - A day goes by its high and a night by its low, so "coldest day" means the lowest high.
+- A reading is beyond normal if it's at least 0.05° past it. Normals are kept to hundredths and
+  departures to tenths, and a streak averages those. So a figure for degrees above or below normal
+  can be a tenth off the unrounded one.
 - A remark needs a reading that's beyond normal. A daily record needs five earlier readings for the
   date, an all-time record five years of them, and "in N years" two whole years, rounded down.
 - A streak is seven days or more with highs on one side of normal, by a degree on average. It may
@@ -35,6 +43,9 @@
 - A remark is true as of its own date, but an all-time record that has fallen again isn't mentioned.
 - If several days hold a record, the latest is named.
 - One day gets at most one callout, even if it set both a warm and a cold record.
+- A spell's callout is its best-scoring remark, or the later of two that score the same. A daily
+  record or a streak then loses 12% of its score for each better one of the same kind, such as
+  another record high, so that other stories get a turn.
 - Only temperatures earn callouts. There are six by default. Any that find no room are left out of
   the picture, with a warning, but stay in the script.
 - A month's normal rainfall is the average of its complete months in the normal years. Normals and

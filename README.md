@@ -25,24 +25,54 @@ work too, and other columns are ignored. A blank, an `M` or an absent row is a m
 It exits with 1 for a bad file and 2 for a bad option.
 
 ## What's proved
+The proofs start from the rows that were read, and from the temperature normals. Unless they say
+otherwise, they end before a remark is put into words or a shape is drawn.
+
+**Remarks**
+- Every temperature is kept under its own date, and no reading is made up.
 - A remark that a record was broken has a reading beyond every earlier one on file, for that date
-  or for all time. A remark that it was tied has a reading that equals the record.
+  or for all time. A remark that it was tied has a reading that equals the record, and its words are
+  "tied" and "Matches". The record that's named is the latest of any that are equal.
 - A date's record comes only from the same month and day, and two dates share a place on the
   calendar only if they have the same month and day. So leap days shift nothing.
 - A remark of warmest or coldest since a date, or of the year, has a reading for every other day in
-  that time, and none was as warm or as cold.
-- No two chosen remarks are from the same spell. Finding where spells end is only tested.
-- Callouts stay in the chart, clear of each other and of the areas reserved for the weather. That
-  those areas cover what's drawn is only tested.
-- A month's rain total is treated as exact only if no day is missing from it.
-- A complete month's rain, and the average of the months that make a normal, are rounded to the
-  nearest hundredth of an inch or whole millimeter, with an exact half going up. An "at least" figure
-  is never more than was measured. Adding up a month's days, choosing the months for a normal and
-  writing the figures into the picture are only tested.
+  that time, and none was as warm or as cold. Years are counted as birthdays are.
+- Every day of a streak has a high beyond normal on its side, and the streak can't be extended at
+  either end. Its total departure is the sum of its days'. Dividing that for the average is only
+  tested.
+- Every true remark that meets the thresholds in NOTES.md is found, and no other.
+
+**Choosing**
+- No two chosen remarks are from the same day, or from the same spell as NOTES.md defines it.
+- If fewer are chosen than were asked for, each remark that's left out gave way to one from its own
+  day or spell that scores at least as well.
+- Otherwise the same holds of a list of candidates, and the chosen ones are those with the best
+  scores after the discount for repeats, best first. The scores themselves are only tested.
+
+**Cards**
+- Cards stay in the chart, clear of each other and of the area reserved for each date's weather. That
+  those areas cover what's drawn, and that a card finds room at all, are only tested.
+
+**Rain**
+- A blank or an `M` is read as missing, and a month's total is exact only if no day is missing.
+- A month's total adds up its own days, through the last date shown. Its normal averages all the
+  complete months in the normal years, and no others.
+- Complete totals and normals are rounded to the nearest hundredth of an inch or whole millimeter,
+  with an exact half going up. An "at least" figure is never more than was measured.
 
 ## What's only tested
-Reading the file, the temperature normals, streaks, scores, that remarks worth making are found and
-placed, their wording (including the count of years), and the drawing. test/fact_check.py checks the
-words and cards in finished pictures against the station's file, src/rain_chart.tests checks the
-rain panel's figures for random stations, and test/run.sh charts 9,999 years.
-Text widths are estimated for Arial, so a much wider font could overrun a card.
+The rest of reading the file, the choice of normal years, the temperature normals, the scores, the
+rest of the wording, and all of the drawing, including the rain's labels.
+
+- test/fact_check.py checks every remark's words, and one callout for each spell, against 40
+  stations' files. They cover both units, fractions of a degree, missing readings, leap and common
+  years, and years that aren't over.
+- test/picture_check.py reads the same stations' pictures back. Every bar, both bands, the axis, each
+  callout's anchor and the rain have to be within half a pixel, and no card may cover them.
+- src/shortlist.tests checks spells and the choice of remarks for random years, and
+  src/rain_chart.tests checks the rain panel's figures for random stations.
+- test/run.sh charts 9,999 years.
+
+It isn't proved that the program never panics: arithmetic and indexes that the compiler couldn't
+prove safe are checked at run time. Text widths are estimated for Arial, so a much wider font could
+overrun a card.
