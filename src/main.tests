@@ -51,6 +51,16 @@ test "a mistake is explained, and nothing is saved" with scenarios {
   })
 }
 
+test "a station's file that comes by standard input isn't saved over" with scenarios {
+  with_tool(() => {
+    file = mild_file([])
+    write_file("in.csv", file)
+    expect run_command("chart - -o in.csv", input: file)
+      == refusal("--out names the station's file")
+    expect read_file("in.csv") == file
+  })
+}
+
 test "the script has the best remarks in order" with scenarios {
   with_tool(() => {
     write_file("in.csv", mild_file([
