@@ -21,6 +21,7 @@
 7. Every rain normal and complete total in the picture is the figure nearest to the exact one from
    the station's file.
 8. "At least" never claims more rain than was measured.
+9. `--out` never replaces the file that was charted, or an exact copy of it.
 
 ## Other rules
 - The current year is that of the file's last temperature, and not the clock's.

@@ -47,6 +47,13 @@ OutputIsInput is Shown {
   fn text(self) -> LogLine { "--out names the station's file" }
 }
 
+fn has_contents(path: Path, contents: [u8]) -> Bool {
+  io.stat(path) is some(found)
+    and found.kind is :file
+    and found.size == contents.size
+    and io.read(path) == contents
+}
+
 fn draw_chart(file: cli.FileOrDash, options: ChartOptions) {
   if file.path() is some(input)
       and options.out is some(out)
@@ -55,8 +62,12 @@ fn draw_chart(file: cli.FileOrDash, options: ChartOptions) {
   }
 
   // Only dates and numbers are read, so a station's name in another encoding does no harm.
-  text = io.reader_or_stdin(file.path()).read_all().utf8_lossy()
-  station = station_file.parse(text, options.units)
+  contents = io.reader_or_stdin(file.path()).read_all()
+  station = station_file.parse(contents.utf8_lossy(), options.units)
+
+  // A file that came through a pipe can only be recognized by what's in it.
+  if options.out is some(out) and has_contents(out.path(), contents) { fail OutputIsInput {} }
+
   year = Almanac.of(station, options.units, options.through, options.normals)
   best = shortlist.choose(year, remarks.find(year), options.callouts)
   output = if options.script {
