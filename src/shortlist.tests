@@ -26,6 +26,15 @@ test "a heat wave survives one cool day, missing days, and mild days with warm n
   expect chosen_dates(heat_wave() + interruption) == ["2024-07-08"]
 }
 
+test "a wave survives two days that lack the reading that makes it one" {
+  (day, gap) = each(
+    (Day { high: 90, low: 40 }, Day { low: 40 }),
+    (Day { high: 60, low: 10 }, Day { high: 60 }),
+  )
+  wave = days("2024-07-01", "2024-07-20", day)
+  expect chosen_dates(wave + days("2024-07-10", "2024-07-11", gap)) == ["2024-07-01"]
+}
+
 test "two ordinary days end a spell" {
   expect chosen_dates(heat_wave() + days("2024-07-15", "2024-07-16", mild))
     == ["2024-07-08", "2024-07-20"]
