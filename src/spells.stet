@@ -4,6 +4,7 @@ import ./almanac { Almanac, stands_out }
 import ./calendar { new_year }
 import ./records { Extreme, Side }
 import ./remarks { Remark }
+import ./station { Gauge }
 
 // These three say what claims mean by a spell. They follow NOTES.md, and are kept apart from the
 // code below, which they check.
@@ -101,4 +102,23 @@ pub proof fn an_unbroken_wave_is_one_spell(almanac: Almanac, a: Remark, b: Remar
   }
 
   claim share_a_spell(almanac, a, b) and share_a_spell(almanac, b, a)
+}
+
+// The same harm, from gaps in the file. If `gappy` has lost some of the year's readings, but never
+// more than a week's highs or lows in a row, then whatever was one spell in `full` still is.
+pub proof fn short_gaps_never_split_a_spell(full: Almanac, gappy: Almanac, a: Remark, b: Remark) {
+  require gappy.normals == full.normals and gappy.through == full.through
+  require every date: Date {
+    every gauge: Gauge {
+      if gappy.station.on(date).temperature(gauge) is some(value) {
+        full.station.on(date).temperature(gauge) == value
+      } else if gappy.shows(date) {
+        any number in date.day_number() - 7..date.day_number() {
+          gappy.station.day(number).temperature(gauge) is not none
+        }
+      }
+    }
+  }
+
+  claim if share_a_spell(full, a, b) { share_a_spell(gappy, a, b) }
 }
