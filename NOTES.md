@@ -4,9 +4,9 @@
 - **Should rain from before the first temperature count toward a normal?** Here it's ignored. So if
   temperatures begin in June 1996, that April's rain is left out even if it's complete, though the
   picture names 1996 among the normal years. Someone who checks from the file might count it.
-- **Should a day with only one of its two readings help to end a spell?** Here it does, if that one
-  isn't beyond normal. So two days with ordinary lows and no highs split a heat wave, and each half
-  may get a callout. If it didn't, a year with no lows at all would be one long spell.
+- **How long should a missing high or low hold a spell open?** Here it's a week. So nine days with
+  ordinary lows and no highs split a heat wave, and each half may get a callout. With no limit, a
+  year with no lows at all would be one long spell.
 - **Does rule 5 cover the ring that marks a callout's reading?** Here it's taken to be about the card.
   The ring is drawn over the neighboring bars, and on January 1 it overhangs the chart's edge.
 
@@ -26,7 +26,8 @@
 ## Other rules
 - The current year is that of the file's last temperature, and not the clock's.
 - A spell ends after two days in a row with neither a high nor a low beyond normal on its side.
-  Missing days don't end it.
+  Missing days don't end it. Nor does a day that lacks just its high or its low, unless the seven
+  days before it lack that reading too.
 - A record is the most extreme reading on file, and needs no complete history. Only "since", "in N
   years" and "of the year" need every day between.
 - Normals average the thirty years before the one that's shown, or as many as there are. Each date

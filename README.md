@@ -44,6 +44,7 @@ otherwise, they end before a remark is put into words or a shape is drawn.
 
 **Choosing**
 - No two chosen remarks are from the same day, or from the same spell as NOTES.md defines it.
+- Losing up to a week of highs or lows in a row never splits a spell in two.
 - If fewer are chosen than were asked for, each remark that's left out gave way to one from its own
   day or spell that scores at least as well.
 - Otherwise the same holds of a list of candidates, and the chosen ones are those with the best

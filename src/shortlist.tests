@@ -1,3 +1,4 @@
+import time { Date }
 import ./calendar { slot_of }
 import ./fixtures { days, drawn_almanac, mild, mild_almanac }
 import ./records { Side }
@@ -33,6 +34,18 @@ test "a wave survives two days that lack the reading that makes it one" {
   )
   wave = days("2024-07-01", "2024-07-20", day)
   expect chosen_dates(wave + days("2024-07-10", "2024-07-11", gap)) == ["2024-07-01"]
+}
+
+test "a thermometer that has been out for over a week no longer holds a spell open" {
+  (last, count) = each(("12", 1), ("13", 2))
+  wave = days("2024-07-01", "2024-07-20", Day { high: 90, low: 40 })
+  expect chosen_dates(wave + days("2024-07-05", "2024-07-{last}", Day { low: 40 })).size == count
+}
+
+test "a year with no lows still has separate spells" {
+  year = days("2024-01-01", "2024-12-31", Day { high: 60 })
+  expect chosen_dates(year + [("2024-03-01", Day { high: 80 }), ("2024-03-04", Day { high: 90 })])
+    == ["2024-03-04", "2024-03-01"]
 }
 
 test "two ordinary days end a spell" {
@@ -119,7 +132,12 @@ fn spell_numbers(almanac: Almanac, side: Side) -> List<Int> {
       sign * (value.units - almanac.normals.at(gauge, slot_of(date)).mean.units)
     })
 
-    quiet_days = if margins.max() is some(margin) and margin < 5 { quiet_days + 1 } else { 0 }
+    week = Date.from_day_number(date.day_number() - 7).through(date)
+    in_service = [Gauge.high, Gauge.low].count(
+      gauge => week.any(day => almanac.station.on(day).temperature(gauge) is not none)
+    )
+    is_quiet = margins.size == in_service and margins.max() is some(margin) and margin < 5
+    quiet_days = if is_quiet { quiet_days + 1 } else { 0 }
     if quiet_days == 2 { number += 1 }
     numbers.push(number)
   }

@@ -6,11 +6,23 @@ import ./records { Extreme, Side }
 import ./remarks { Remark }
 import ./station { Gauge }
 
-// These three say what claims mean by a spell. They follow NOTES.md, and are kept apart from the
+// A thermometer that has given no reading for longer than this is taken to be out of service.
+const max_gap_days = 7
+
+// These four say what claims mean by a spell. They follow NOTES.md, and are kept apart from the
 // code below, which they check.
+spec fn is_in_gap(almanac: Almanac, gauge: Gauge, date: Date) -> Bool {
+  almanac.station.on(date).temperature(gauge) is none
+    and any number in date.day_number() - 7..date.day_number() {
+      almanac.station.day(number).temperature(gauge) is not none
+    }
+}
+
 spec fn is_quiet(almanac: Almanac, side: Side, date: Date) -> Bool {
   day = almanac.station.on(date)
-  (day.high is not none or day.low is not none) and match side {
+  if day.high is none and day.low is none { return false }
+  if is_in_gap(almanac, :high, date) or is_in_gap(almanac, :low, date) { return false }
+  match side {
     :warm => not stands_out(almanac, :warm_day, date) and not stands_out(almanac, :warm_night, date)
     :cold => not stands_out(almanac, :cold_day, date) and not stands_out(almanac, :cold_night, date)
   }
@@ -31,12 +43,30 @@ pub spec fn share_a_spell(almanac: Almanac, a: Remark, b: Remark) -> Bool {
       and every number in first + 1..last { not is_lull(almanac, a.extreme.side, number) })
 }
 
-// A day lets up if it has a reading, and neither its high nor its low is beyond normal on this
-// side.
+// Says whether the day has a reading from each thermometer that's in service, and from at least
+// one.
+fn is_fully_read(almanac: Almanac, date: Date) -> Bool {
+  claim result
+    == (almanac.station.on(date).has_temperature()
+      and not is_in_gap(almanac, :high, date)
+      and not is_in_gap(almanac, :low, date))
+
+  day = almanac.station.on(date)
+  if not day.has_temperature() { return false }
+  for number in date.day_number() - max_gap_days..date.day_number() {
+    past = almanac.station.day(number)
+    if day.high is none and past.high is not none { return false }
+    if day.low is none and past.low is not none { return false }
+  }
+
+  true
+}
+
+// A day lets up if it's known that neither its high nor its low is beyond normal on this side.
 fn lets_up(almanac: Almanac, side: Side, date: Date) -> Bool {
   claim result == is_quiet(almanac, side, date)
 
-  almanac.station.on(date).has_temperature()
+  is_fully_read(almanac, date)
     and not Extreme.all.any(
       extreme => extreme.side == side and almanac.is_beyond_normal(extreme, date)
     )

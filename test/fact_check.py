@@ -71,8 +71,9 @@ def check_words(station, headline, detail, context):
 
 
 def is_quiet(station, day, sign):
-    gauges = [gauge for gauge in (HIGH, LOW) if day in station.readings[gauge]]
-    return gauges and all(station.departure(day, gauge, sign) <= 0 for gauge in gauges)
+    """Each thermometer that was read in the past week has to be read, and not beyond normal."""
+    gauges = [gauge for gauge in (HIGH, LOW) if station.readings[gauge].keys() & dates(day - 7 * DAY, day)]
+    return gauges and all(day in station.readings[gauge] and station.departure(day, gauge, sign) <= 0 for gauge in gauges)
 
 
 def check_spells(station, remarks):
