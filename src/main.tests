@@ -130,6 +130,19 @@ test "a rain normal goes up from an exact half, and no sooner" with scenarios {
   })
 }
 
+test "a rain normal counts a month from before the first temperature" with scenarios {
+  with_tool(() => {
+    // Temperatures begin in June 2023, so the picture names 2023 among the normal years.
+    early = date("2023-04-01").through(date("2023-12-31")).map(day => {
+      "{day},{if day.month < 6 { "," } else { "60,40" }},{if day.day == 10 { 6 } else { 0 }}\n"
+    })
+
+    picture = saved_picture(rain_file([("2024-04-10", "1"), ("2025-04-10", "2")]) + early.join(""))
+    expect labels(picture, "key").has("Normal, 2023–2025")
+    expect labels(picture, "rain-key")[3] == "normal 3.00"
+  })
+}
+
 test "a complete total goes to the nearest figure, and one with a gap goes down" with scenarios {
   with_tool(() => {
     file = rain_file([("2026-01-10", "3.455"), ("2026-02-10", "3.459"), ("2026-02-11", "")])
