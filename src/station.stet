@@ -44,6 +44,11 @@ pub fn Station.of(rows: Map<Date, Day>) -> Station {
     if day.has_temperature() { result.start <= date.day_number() }
   }
 
+  // No year that the picture can name loses a reading of any kind.
+  claim every date, day in rows {
+    if date.year >= result.first_year() { result.on(date) == day }
+  }
+
   numbers =
     rows.filter_map((date, day) => if day.has_temperature() { date.day_number() } else { none })
   start = numbers.min() else 0
