@@ -1,9 +1,6 @@
 # Notes
 
 ## Open questions
-- **Should rain from before the first temperature count toward a normal?** Here it's ignored. So if
-  temperatures begin in June 1996, that April's rain is left out even if it's complete, though the
-  picture names 1996 among the normal years. Someone who checks from the file might count it.
 - **How long should a missing high or low hold a spell open?** Here it's a week. So nine days with
   ordinary lows and no highs split a heat wave, and each half may get a callout. With no limit, a
   year with no lows at all would be one long spell.
@@ -54,7 +51,7 @@
   complete totals are shown to the nearest hundredth of an inch or whole millimeter, and an exact
   half goes up.
 - A month with missing rain is labeled "at least", and its total is rounded down. A trace counts as
-  no rain. Rain from before the first temperature is ignored.
+  no rain. Rain from the years before the first temperature is ignored.
 - A file is refused for a repeated date, a low above its high, or a reading outside −98 to 150 °F,
   −95 to 65 °C, or 0 to 80 in (2,000 mm). That keeps codes such as -99 from becoming records.
 - Temperatures may have two decimal places and rain three. More is refused, since rounding could

@@ -29,7 +29,8 @@ The proofs start from the rows that were read, and from the temperature normals.
 otherwise, they end before a remark is put into words or a shape is drawn.
 
 **Remarks**
-- Every temperature is kept under its own date, and no reading is made up.
+- From the first year with a temperature on, every reading is kept under its own date. None is made
+  up.
 - A remark that a record was broken has a reading beyond every earlier one on file, for that date
   or for all time. A remark that it was tied has a reading that equals the record, and its words are
   "tied" and "Matches". The record that's named is the latest of any that are equal.

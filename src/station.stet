@@ -1,5 +1,6 @@
 // A weather station's daily readings.
 import time { Date, DayNumber }
+import ./calendar { new_year }
 
 // Readings are exact decimals, so that a tie is always seen as one.
 pub type Degrees = Decimal(2)
@@ -31,8 +32,8 @@ pub fn Day.has_temperature(self) -> Bool { @high is not none or @low is not none
 // `days` has an entry for every day from the day number `start` on, even those with no readings.
 pub type Station { pub readonly start: DayNumber, days: List<Day> }
 
-// The station starts with its first temperature. Many measured only rain for decades before that,
-// and those years mustn't be counted among the years of records.
+// The station starts with the year of its first temperature. Many measured only rain for decades
+// before that, and those years mustn't be counted among the years of records.
 pub fn Station.of(rows: Map<Date, Day>) -> Station {
   // Every temperature is kept under its own date, and no reading is made up.
   claim every date: Date {
@@ -51,7 +52,7 @@ pub fn Station.of(rows: Map<Date, Day>) -> Station {
 
   numbers =
     rows.filter_map((date, day) => if day.has_temperature() { date.day_number() } else { none })
-  start = numbers.min() else 0
+  start = new_year(Date.from_day_number(numbers.min() else 0)).day_number()
   var days = List<Day>()
   for date, day in rows {
     index = date.day_number() - start
