@@ -1,4 +1,5 @@
-import ./fixtures { days, drawn_almanac, mild_almanac }
+import ./fixtures { days, drawn_almanac, labels, mild_almanac, mild_station }
+import ./normals { Years }
 import ./shortlist
 import ./station { Day }
 import ./wording
@@ -27,6 +28,13 @@ test "only days with a reading get a bar, up to the last date" {
   picture = picture_of([("2024-01-02", Day {}), ("2024-01-03", Day { low: 30 })], "2024-01-04")
   expect bar_positions(picture, "bar") == [131, 141, 146]
   expect bar_positions(picture, "cold") == [141]
+}
+
+test "the legend doesn't begin or end with years when the station was closed" {
+  closed = days("2002-01-01", "2014-12-31", Day {}) + days("2020-01-01", "2023-12-31", Day {})
+  almanac = Almanac.of(mild_station(closed), :us, baseline: Years { first: 2005, last: 2023 })
+  expect labels(draw(almanac, "Title", []).source, "key")
+    == ["Records, 2000–2019", "Normal, 2015–2019", "2024"]
 }
 
 expect picture_of([], title: "<Rain & shine>").contains(">&lt;Rain &amp; shine&gt;</text>")
