@@ -66,9 +66,9 @@ otherwise, they end before a remark is put into words or a shape is drawn.
 The rest of reading the file, the choice of normal years, the temperature normals, the scores, the
 rest of the wording, and all of the drawing, including the rain's labels.
 
-- test/fact_check.py checks every remark's words, and one callout for each spell, against 40
-  stations' files. They cover both units, fractions of a degree, missing readings, leap and common
-  years, and years that aren't over.
+- test/fact_check.py checks every remark's words, and one callout for each spell, against 46
+  stations' files. They cover both units, fractions of a degree, missing readings, years of closure,
+  leap and common years, and years that aren't over.
 - test/picture_check.py reads the same stations' pictures back. Every bar, both bands, the axis, each
   callout's anchor and the rain have to be within half a pixel, and no card may cover them.
 - src/shortlist.tests checks spells and the choice of remarks for random years, and

@@ -219,7 +219,7 @@ def check_headings(station, picture):
     scale, last = "°F" if station.units == "us" else "°C", station.through
     assert [words.text for words in with_class(picture, "text", "subtitle", "key")] == [
         f"Daily highs and lows in {scale}, through {last:%b} {last.day}, {last.year}",
-        f"Records, {station.first_year}–{station.year - 1}",
+        "Records, {}–{}".format(*station.record_years),
         "Normal, {}–{}".format(*station.normal_years),
         str(station.year),
     ]

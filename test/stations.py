@@ -55,9 +55,14 @@ class Station:
                 if cell and date.fromisoformat(day) <= through:
                     readings[date.fromisoformat(day)] = Decimal(cell)
 
-        self.first_year = min([*self.readings[HIGH], *self.readings[LOW]]).year
-        self.normal_years = normal_years or (max(self.first_year, self.year - 30), self.year - 1)
+        self.record_years = self.years_on_file(1, self.year - 1)
+        self.normal_years = self.years_on_file(*(normal_years or (self.year - 30, self.year - 1)))
         self.normals = [self.normal_curve(gauge) for gauge in (HIGH, LOW)]
+
+    def years_on_file(self, first, last):
+        """Returns the first and the last of these years that have a temperature."""
+        years = {day.year for gauge in (HIGH, LOW) for day in self.readings[gauge] if first <= day.year <= last}
+        return min(years), max(years)
 
     def normal_curve(self, gauge):
         """Averages each date with a week on either side, and keeps four cycles a year of that."""
@@ -122,6 +127,22 @@ def invented(seed):
     return Station(f"{climate.name} {seed}", rows, through, climate.units, normal_years)
 
 
+def interrupted(seed):
+    """For two runs of years, this measured nothing or only rain. It may open in the middle of a year."""
+    rng = random.Random(seed)
+    closed = {*range(rng.randint(1970, 1994), rng.randint(1994, 2005)), *range(rng.randint(2018, 2024), 2024)}
+    opened = str(date(1967, rng.randint(1, 12), 1))
+    rows = []
+    for row in run("sample", "--seed", str(seed)).splitlines()[1:]:
+        day, _, _, rain = row.split(",")
+        if day >= opened and int(day[:4]) not in closed:
+            rows.append(row)
+        elif seed % 2:
+            rows.append(f"{day},,,{rain}")
+    return Station(f"interrupted {seed}", rows, date(2024, 12, 31), normal_years=[None, (1991, 2020), (1961, 1990)][seed % 3])
+
+
 def all_stations():
     yield from map(sample, range(12))
     yield from map(invented, range(28))
+    yield from map(interrupted, range(6))
