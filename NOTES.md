@@ -29,6 +29,8 @@
   years" and "of the year" need every day between.
 - Normals average the thirty years before the one that's shown, or as many as there are. Each date
   needs 20 highs and 20 lows within a week of it, which is about two years, or the file is refused.
+- The normal years, and the years of records in the legend, begin and end with a year that has a
+  temperature. Rain normals use the same years. A break in the middle isn't shown.
 - The record band shows the records as they stood when the year began.
 - February 29 has its own records and its own column, which is left without a bar in a common year.
 - A day goes by its high and a night by its low, so "coldest day" means the lowest high.

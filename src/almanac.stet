@@ -9,10 +9,12 @@ import ./units { Units }
 const normal_years = 30
 
 // The year is the one that `through` is in. No reading after that date counts for anything.
+// `history` has the years that the records come from, and `baseline` those that the normals do.
 pub data Almanac {
   station: Station,
   units: Units,
   through: Date,
+  history: Years,
   baseline: Years,
   normals: Normals,
 }
@@ -41,16 +43,30 @@ pub fn Almanac.of(
 
   years = baseline_for(station, last.year, baseline)
   normals = Normals.of(station, years)
-  Almanac { station, units, through: last, baseline: years, normals }
+  history = trimmed(station, Years { first: station.first_year(), last: last.year - 1 })
+  Almanac { station, units, through: last, history, baseline: years, normals }
 }
 
-// The years are trimmed to those on file, since the picture names them.
 fn baseline_for(station: Station, year: Int, asked: Years?) -> Years {
   first = max(asked?.first else year - normal_years, station.first_year())
   last = asked?.last else year - 1
   if last >= year { fail Problem.late_baseline }
   if first > last { fail Problem.no_history }
-  Years { first, last }
+  trimmed(station, Years { first, last })
+}
+
+// Leaves off the years at either end that have no temperature, since the picture names the ends.
+// If none of them has one they all stay, so that the refusal for too few readings can name them.
+fn trimmed(station: Station, years: Years) -> Years {
+  var found: Years? = none
+  for year in years.first..=years.last {
+    dates = Date { year, month: 1, day: 1 }.through(Date { year, month: 12, day: 31 })
+    if dates.any(date => station.on(date).has_temperature()) {
+      found = Years { first: found?.first else year, last: year }
+    }
+  }
+
+  found else years
 }
 
 // Says that the date is in the year so far.

@@ -8,10 +8,19 @@ test "by default the last year is shown, against the years before it" {
 }
 
 test "normals come from thirty years at most, unless others are asked for" {
-  station = mild_station([("1950-01-01", fixtures.mild)])
+  station = mild_station(fixtures.days("1950-01-01", "1999-12-31", fixtures.mild))
   expect Almanac.of(station, :us, date("2021-02-01")).baseline == Years { first: 1991, last: 2020 }
   asked = Years { first: 1960, last: 2010 }
   expect Almanac.of(station, :us, baseline: asked).baseline == asked
+}
+
+test "normal years with no temperatures at all are refused by name" {
+  station = mild_station([("1950-01-01", fixtures.mild)])
+  years = Years { first: 1961, last: 1990 }
+  expect Almanac.of(station, :us, baseline: years) fails normals.TooFewReadings {
+    years,
+    near: date("2000-01-01"),
+  }
 }
 
 test "a year needs readings and a past" {

@@ -57,7 +57,7 @@ fn legend(almanac: Almanac) -> Html {
   entries: List<(Text, Text)> = [
     ("bar", "{year}"),
     ("normal-range", "Normal, {almanac.baseline.first}–{almanac.baseline.last}"),
-    ("record-range", "Records, {almanac.station.first_year()}–{year - 1}"),
+    ("record-range", "Records, {almanac.history.first}–{almanac.history.last}"),
   ]
   var parts = List<Html>(), right = panel.right
   for _, (class, words) in reverse entries {
