@@ -25,6 +25,11 @@ test "NOAA's headings are understood, and rain is optional" {
   expect station.on(date("2024-01-01")) == Day { high: 9, low: 2 }
 }
 
+test "columns that aren't read may share a name" {
+  station = parse("DATE,TMAX,Quality Flag,TMIN,Quality Flag\n2024-01-01,9,,2,\n", :us)
+  expect station.on(date("2024-01-01")) == Day { high: 9, low: 2 }
+}
+
 test "a bad row is refused with its line" {
   (row, problem) = each(
     ("2023-02-29,1,0,0", Problem.bad_date),
