@@ -1,3 +1,4 @@
+import random
 import ./fixtures { date }
 
 fn parse_rows(rows: Str, units: Units = :us) -> Station {
@@ -28,6 +29,25 @@ test "NOAA's headings are understood, and rain is optional" {
 test "columns that aren't read may share a name" {
   station = parse("DATE,TMAX,Quality Flag,TMIN,Quality Flag\n2024-01-01,9,,2,\n", :us)
   expect station.on(date("2024-01-01")) == Day { high: 9, low: 2 }
+}
+
+test "no other columns change what's read, wherever they are" (seed: Int) {
+  var rng = random.new(seed)
+  var columns: List<(Text, Text)> = [
+    ("date", "2024-01-01"),
+    ("TMAX", "9"),
+    (" Low", "2"),
+    ("rain", "0.5"),
+  ]
+  headings: List<Text> = ["", "flag", "Flag ", "TMAX_ATTRIBUTES", "high flag", "\"a, date\""]
+  cells: List<Text> = ["", "7", "M", "2020-02-02", "\",,7,\"", "\"two\nlines\""]
+  for _ in 0..rng.below(7) {
+    columns.push((headings[rng.below(headings.size)], cells[rng.below(cells.size)]))
+  }
+
+  rng.shuffle(edit columns)
+  text = "{columns.map(column => column.0).join(",")}\n{columns.map(column => column.1).join(",")}"
+  expect parse(text, :us).on(date("2024-01-01")) == Day { high: 9, low: 2, rain: 0.5 }
 }
 
 test "a bad row is refused with its line" {
