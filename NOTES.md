@@ -56,5 +56,6 @@
   no rain. Rain from the years before the first temperature is ignored.
 - A file is refused for a repeated date, a low above its high, or a reading outside −98 to 150 °F,
   −95 to 65 °C, or 0 to 80 in (2,000 mm). That keeps codes such as -99 from becoming records.
+- It's refused too for two date, high, low or rain columns, or a row with too many or too few cells.
 - Temperatures may have two decimal places and rain three. More is refused, since rounding could
   make or unmake a tie.

@@ -6,6 +6,8 @@ import ./units { Units }
 
 pub table Problem | message: LogLine {
   missing_column  | "expected columns named date, high and low"
+  repeated_column | "two columns are for the same thing, as high and TMAX would be"
+  bad_cell_count  | "expected one cell for each column"
   bad_date        | "expected a date such as 2026-07-04"
   repeated_date   | "this date was already given"
   bad_degrees     | "expected a temperature with at most two decimal places"
@@ -31,6 +33,25 @@ fn column_name(heading: Str) -> Text {
   }
 }
 
+// Says where each reading is in a row of `count` cells.
+data Columns { count: Size, date: Size, high: Size, low: Size, rain: Size? }
+
+// Only a column that's read needs a name of its own.
+fn find_column(headings: [Text], name: Str) -> Size? {
+  if headings.count(heading => column_name(heading) == name) > 1 { fail Problem.repeated_column }
+  headings.find_where(heading => column_name(heading) == name)
+}
+
+fn Columns.of(headings: [Text]) -> Columns {
+  Columns {
+    count: headings.size,
+    date: find_column(headings, "date") else fail Problem.missing_column,
+    high: find_column(headings, "high") else fail Problem.missing_column,
+    low: find_column(headings, "low") else fail Problem.missing_column,
+    rain: find_column(headings, "rain"),
+  }
+}
+
 fn is_missing(cell: Str) -> Bool { cell == "" or cell == "M" }
 
 fn parse_temperature(cell: Str, units: Units) -> Temperature? {
@@ -51,17 +72,15 @@ fn parse_rain(cell: Str, units: Units) -> Rain? {
   Rain(depth)
 }
 
-// Only the rain column can be absent, and then all of its readings are missing.
-fn cell_in(reader: csv.Reader, column: Str) -> Str { (reader.get(column) else "").trim() }
-
-fn add_row(edit rows: Map<Date, Day>, reader: csv.Reader, units: Units) {
-  date = Date.parse(cell_in(reader, "date")) else fail Problem.bad_date
+fn add_row(edit rows: Map<Date, Day>, cells: [Text], columns: Columns, units: Units) {
+  if cells.size != columns.count { fail Problem.bad_cell_count }
+  date = Date.parse(cells[columns.date].trim()) else fail Problem.bad_date
   if rows.has(date) { fail Problem.repeated_date }
 
   day = Day {
-    high: parse_temperature(cell_in(reader, "high"), units),
-    low: parse_temperature(cell_in(reader, "low"), units),
-    rain: parse_rain(cell_in(reader, "rain"), units),
+    high: parse_temperature(cells[columns.high].trim(), units),
+    low: parse_temperature(cells[columns.low].trim(), units),
+    rain: if columns.rain is some(rain) { parse_rain(cells[rain].trim(), units) } else { none },
   }
 
   if day.high is some(high) and day.low is some(low) and low > high { fail Problem.low_above_high }
@@ -70,15 +89,15 @@ fn add_row(edit rows: Map<Date, Day>, reader: csv.Reader, units: Units) {
 
 // The rows may come in any order, and a date with no row has no readings.
 pub fn parse(text: Str, units: Units) -> Station {
-  var reader = csv.named_reader(text, ',')
-  reader.rename_columns(column_name)
-  if not ["date", "high", "low"].all(name => reader.names.has(name)) {
-    fail BadLine { line: 1, problem: :missing_column }
-  }
+  var reader = csv.reader(text, ',')
+  if not reader.next() { fail BadLine { line: 1, problem: :missing_column } }
+  columns = Columns.of(reader.row) catch problem { fail BadLine { line: reader.line, problem } }
 
   var rows = Map<Date, Day>()
   while reader.next() {
-    add_row(edit rows, reader, units) catch problem { fail BadLine { line: reader.line, problem } }
+    add_row(edit rows, reader.row, columns, units) catch problem {
+      fail BadLine { line: reader.line, problem }
+    }
   }
 
   Station.of(rows)

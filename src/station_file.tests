@@ -54,6 +54,8 @@ test "a bad row is refused with its line" {
   (row, problem) = each(
     ("2023-02-29,1,0,0", Problem.bad_date),
     ("2024-01-01,1,0,0", Problem.repeated_date),
+    ("2024-01-02,1,0", Problem.bad_cell_count),
+    ("2024-01-02,1,0,0,5", Problem.bad_cell_count),
     ("2024-01-02,warm,0,0", Problem.bad_degrees),
     ("2024-01-02,1.001,0,0", Problem.bad_degrees),
     ("2024-01-02,1,-9999,0", Problem.impossible),
@@ -82,5 +84,13 @@ expect parse("PRCP,TMIN,TMAX,DATE\n0.5,2,9,2024-01-01", :us).on(date("2024-01-01
 
 expect parse_rows("2024-07-01,90,70,0", :metric) fails BadLine { line: 2, problem: :impossible }
 expect parse("date,high\n", :us) fails BadLine { line: 1, problem: :missing_column }
+expect parse("", :us) fails BadLine { line: 1, problem: :missing_column }
+
+expect parse("date,high,low,rain,{each("date", "TMAX", "Low", "PRCP")}\n", :us) fails BadLine {
+  line: 1,
+  problem: :repeated_column,
+}
+
+expect parse("\u{feff}date,high,low\n\n2024-01-01,9,2\n\n", :us).last_date() == date("2024-01-01")
 expect parse_rows("").last_date() is none
 expect parse_rows("1890-01-01,,,1\n1950-01-01,9,2,0").first_year() == 1950
