@@ -4,8 +4,15 @@
 - **How long should a missing high or low hold a spell open?** Here it's a week. So nine days with
   ordinary lows and no highs split a heat wave, and each half may get a callout. With no limit, a
   year with no lows at all would be one long spell.
+- **Should a file be refused if its last line has no line ending?** Here it isn't, since that's valid
+  CSV. But a download that's cut off in its last cell looks the same: a low of 59 becomes 5, and is
+  called a record.
 - **Does rule 5 cover the ring that marks a callout's reading?** Here it's taken to be about the card.
-  The ring is drawn over the neighboring bars, and on January 1 it overhangs the chart's edge.
+  In most pictures a ring hides the end of a neighboring bar, even the year's lowest, and on January 1
+  it overhangs the chart's edge. Drawn behind the bars, it's hard to see where they're crowded.
+- **Should a streak's average be rounded just once, as rain is?** Here each day's departure is first
+  rounded to a tenth. About one streak in twelve is then a tenth off, nearly always too high, as in
+  "6° above normal" for 5.949.
 
 ## Rules that must always hold
 1. Tying a record is never called breaking it.

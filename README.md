@@ -22,7 +22,7 @@ A station's file is CSV, in °F and inches, or with `--units metric` in °C and 
 
 Rows come in any order, and the rain column is optional. NOAA's headings (DATE, TMAX, TMIN, PRCP)
 work too, and other columns are ignored. A blank, an `M` or an absent row is a missing reading.
-It exits with 1 for a bad file and 2 for a bad option.
+It exits with 1 for a bad file, or options that don't suit it, and 2 for a malformed option.
 
 ## What's proved
 The proofs start from the rows that were read, and from the temperature normals. Unless they say
@@ -45,15 +45,18 @@ otherwise, they end before a remark is put into words or a shape is drawn.
 
 **Choosing**
 - No two chosen remarks are from the same day, or from the same spell as NOTES.md defines it.
-- Losing up to a week of highs or lows in a row never splits a spell in two.
-- If fewer are chosen than were asked for, each remark that's left out gave way to one from its own
-  day or spell that scores at least as well.
-- Otherwise the same holds of a list of candidates, and the chosen ones are those with the best
-  scores after the discount for repeats, best first. The scores themselves are only tested.
+- Missing readings can't split a spell in two, in a year that never lacks highs or lows for more than
+  a week in a row.
+- Every remark makes a shortlist, or gives way to one from its own day or spell that scores at least
+  as well.
+- As many as were asked for are chosen from the shortlist, or all of it if it has fewer. They're those
+  with the best scores after the discount for repeats, best first. The scores themselves are only
+  tested.
 
 **Cards**
 - Cards stay in the chart, clear of each other and of the area reserved for each date's weather. That
-  those areas cover what's drawn, and that a card finds room at all, are only tested.
+  those areas cover what's drawn, and that a card finds room at all, are only tested. This doesn't
+  cover a card's dotted line or its ring, which can overlap the weather.
 
 **Rain**
 - A blank or an `M` is read as missing, and a month's total is exact only if no day is missing.
@@ -73,6 +76,7 @@ rest of the wording, and all of the drawing, including the rain's labels.
   callout's anchor and the rain have to be within half a pixel, and no card may cover them.
 - src/shortlist.tests checks spells and the choice of remarks for random years, and
   src/rain_chart.tests checks the rain panel's figures for random stations.
+- test/overwrite.sh checks that `--out` can't replace the station's file, however either is named.
 - test/run.sh charts 9,999 years.
 
 It isn't proved that the program never panics: arithmetic and indexes that the compiler couldn't
