@@ -54,6 +54,17 @@ fn half_degrees(value: F64) -> Temperature {
   Temperature(Degrees.units(50 * (value * 2.0).to_int_clamped(-180, 280)))
 }
 
+// Returns a station's file with the same high from 2025 through January 2, 2027, which is then the
+// normal, and then one day for each of `highs`, which has commas between them.
+pub fn steady_file(normal: Str, highs: Str, low: Str = "40") -> Text {
+  var rows = date("2025-01-01").through(date("2027-01-02")).map(day => "{day},{normal},{low}\n")
+  for index, high in highs.split(',').list() {
+    rows.push("{Date.from_day_number(date("2027-01-03").day_number() + index)},{high},{low}\n")
+  }
+
+  "date,high,low\n" + rows.join("")
+}
+
 // Returns the words of a picture's texts of this class, in the order that they're drawn.
 pub fn labels(picture: Str, class: Str) -> List<Text> {
   picture.lines().filter_map(line => {

@@ -1,6 +1,6 @@
 // These tests run the real main on a simulated machine.
 import server/scenarios { CommandResult, read_file, run_command, write_file }
-import ./fixtures { date, labels }
+import ./fixtures { date, labels, steady_file }
 import ./station_file
 
 fn with_tool(scene: fn()) { scenarios.run(main, autostart: false, scene) }
@@ -156,5 +156,57 @@ test "a sample's rain normals are the ones that its file gives" with scenarios {
     expect normals[1] == "normal 1.99"  // 59.84 inches in thirty Februaries
     expect normals[4] == "normal 3.66"  // 109.94 in thirty Mays
     expect normals[9] == "normal 3.17"  // 95.24 in thirty Octobers
+  })
+}
+
+fn script_of(file: Str, options: Str = "") -> Text {
+  write_file("in.csv", file)
+  result = run_command("chart in.csv --script {options}")
+  expect result.exit_code == 0 and result.stderr == ""
+  result.stdout
+}
+
+test "a streak's average is rounded once, on the card and in the script" with scenarios {
+  (file, units, opening, average) = each(
+    // These average 6.236 above normal, 6.369 below, and exactly 2.05 below.
+    (
+      steady_file("60.05", "66,67,66,66,67,66,66,60.05,60.05"),
+      "us",
+      "7 warm days in a row. Jan 3 to Jan 9",
+      "6.2° above",
+    ),
+    (
+      steady_file("59.94", "54,53,54,53,54,53,54,59.94,59.94"),
+      "us",
+      "7 cool days in a row. Jan 3 to Jan 9",
+      "6.4° below",
+    ),
+    (
+      steady_file("15", "12.96,12.96,12.92,12.92,12.96,12.96,12.96,12.96,15,15", low: "5"),
+      "metric",
+      "8 cool days in a row. Jan 3 to Jan 10",
+      "2.1° below",
+    ),
+  )
+  with_tool(() => {
+    expect script_of(file, "--units {units}") == "{opening}. Highs averaged {average} normal.\n"
+    expect labels(saved_picture(file, "--units {units}"), "context")
+      == ["Highs averaged {average} normal"]
+  })
+}
+
+test "an average of 0.95° is no streak, and one of exactly 1° is" with scenarios {
+  with_tool(() => {
+    expect script_of(steady_file("60.05", "61,61,61,61,61,61,61,60.05,60.05")) == ""
+    expect script_of(steady_file("59.96", "61,61,61,60.72,61,61,61,59.96,59.96"))
+      == "7 warm days in a row. Jan 3 to Jan 9. Highs averaged 1° above normal.\n"
+  })
+}
+
+test "a sample's streak isn't exaggerated" with scenarios {
+  with_tool(() => {
+    // These highs average 7.03° above normal.
+    expect script_of(run_command("sample --seed 82").stdout)
+      .contains("14 warm days in a row. Jul 12 to Jul 25. Highs averaged 7° above normal.\n")
   })
 }

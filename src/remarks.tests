@@ -80,3 +80,8 @@ test "a streak stops at the last date shown, though the file goes on" {
   expect streaks(almanac, :warm_day).map(remark => remark.fact)
     == [:streak(Streak { first: date("2024-05-01"), last: date("2024-05-10"), departure: 50 })]
 }
+
+test "a hundredth of a degree decides which day of a streak is its most unusual" {
+  almanac = mild_almanac(days("2024-05-01", "2024-05-07", high(65)) + [("2024-05-04", high(65.01))])
+  expect streaks(almanac, :warm_day).map(remark => remark.date) == [date("2024-05-04")]
+}

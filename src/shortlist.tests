@@ -82,6 +82,15 @@ test "a second record high gives way to a slightly lesser record low" {
   ]) == ["2024-03-01", "2024-09-01", "2024-05-01"]
 }
 
+test "a hundredth of a degree decides which of two streaks scores better" {
+  almanac = mild_almanac(
+    days("2024-03-01", "2024-03-07", Day { high: 65.01, low: 40 })
+      + days("2024-05-01", "2024-05-07", Day { high: 65, low: 40 })
+  )
+  streaks = remarks.find(almanac).filter(remark => remark.fact is :streak(_))
+  expect choose(almanac, streaks, 9).map(remark => "{remark.date}") == ["2024-03-01", "2024-05-01"]
+}
+
 table Weather | day: Day {
   ordinary    | mild
   missing     | Day {}
