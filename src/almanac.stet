@@ -78,7 +78,7 @@ pub spec fn Almanac.shows(self, date: Date) -> Bool {
 pub fn Almanac.dates(self) -> List<Date> { new_year(@through).through(@through) }
 
 // Returns how many hundredths of a degree a reading went past normal, or none if it's missing.
-spec fn exact_departure(almanac: Almanac, extreme: Extreme, date: Date) -> Int? {
+pub spec fn exact_departure(almanac: Almanac, extreme: Extreme, date: Date) -> Int? {
   value = try almanac.station.on(date).temperature(extreme.gauge)
   normal = almanac.normals.at(extreme.gauge, slot_of(date)).mean
   if extreme.side is :warm { value.units - normal.units } else { normal.units - value.units }
@@ -89,18 +89,10 @@ pub spec fn stands_out(almanac: Almanac, extreme: Extreme, date: Date) -> Bool {
   exact_departure(almanac, extreme, date) is some(hundredths) and hundredths >= 5
 }
 
-// For a reading that stands out, returns its departure to the nearest tenth. A half goes up.
-pub spec fn tenths_past_normal(almanac: Almanac, extreme: Extreme, date: Date) -> Int {
-  ((exact_departure(almanac, extreme, date) else 0) + 5) / 10
-}
-
 // Returns how far a reading went past normal toward this extreme, or none if it's missing. It's in
 // tenths, since a reading that's closer than that is normal.
 pub fn Almanac.departure(self, extreme: Extreme, date: Date) -> Degrees? {
-  claim (result is some(departure) and departure > 0) == stands_out(self, extreme, date)
-  claim if result is some(departure) and departure > 0 {
-    departure.units == 10 * tenths_past_normal(self, extreme, date)
-  }
+  claim result?.units == exact_departure(self, extreme, date)
 
   value = try @station.on(date).temperature(extreme.gauge)
   margin = extreme.side.margin(value, @normals.at(extreme.gauge, slot_of(date)).mean)

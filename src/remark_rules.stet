@@ -32,7 +32,7 @@ spec fn holds(
       and records.is_daily_record(station, extreme, date, date.year, record)
     :since(last) => records.is_last_match(station, extreme, date, value, last)
     :best_of_year(departure) => outdoes_the_year(almanac, extreme, date, value)
-      and departure.units == 10 * tenths_past_normal(almanac, extreme, date)
+      and exact_departure(almanac, extreme, date) == departure.units
     :streak(streak) => (extreme is :warm_day | :cold_day)
       and is_streak(almanac, extreme, streak)
       and is_peak(almanac, extreme, streak, date)
@@ -46,23 +46,23 @@ spec fn stands_out_on(almanac: Almanac, extreme: Extreme, number: Int) -> Bool {
   date_at(number) is some(date) and stands_out(almanac, extreme, date)
 }
 
-spec fn tenths_on(almanac: Almanac, extreme: Extreme, number: Int) -> Int {
-  if date_at(number) is some(date) { tenths_past_normal(almanac, extreme, date) } else { 0 }
+spec fn hundredths_on(almanac: Almanac, extreme: Extreme, number: Int) -> Int {
+  if date_at(number) is some(date) { exact_departure(almanac, extreme, date) else 0 } else { 0 }
 }
 
-spec fn total_tenths(almanac: Almanac, extreme: Extreme, from: Int, to: Int) -> Int {
-  range_list(from, to).sum(number => tenths_on(almanac, extreme, number))
+spec fn total_hundredths(almanac: Almanac, extreme: Extreme, from: Int, to: Int) -> Int {
+  range_list(from, to).sum(number => hundredths_on(almanac, extreme, number))
 }
 
 // Says that every day of the streak stands out, that the day before it doesn't, and that
-// `departure` is their total.
+// `departure` is their exact total.
 spec fn is_run(almanac: Almanac, extreme: Extreme, streak: Streak) -> Bool {
   first = streak.first.day_number()
   last = streak.last.day_number()
   first <= last
     and every number in first..last + 1 { stands_out_on(almanac, extreme, number) }
     and not stands_out_on(almanac, extreme, first - 1)
-    and streak.departure.units == 10 * total_tenths(almanac, extreme, first, last + 1)
+    and streak.departure.units == total_hundredths(almanac, extreme, first, last + 1)
 }
 
 // A streak is a run that isn't cut short: it goes on to the last date shown, or to a day that ends
@@ -79,10 +79,10 @@ spec fn is_peak(almanac: Almanac, extreme: Extreme, streak: Streak, date: Date) 
   first = max(streak.first.day_number(), new_year(almanac.through).day_number())
   last = streak.last.day_number()
   today = date.day_number()
-  tenths = tenths_on(almanac, extreme, today)
+  hundredths = hundredths_on(almanac, extreme, today)
   first <= today <= last
-    and every number in first..today { tenths_on(almanac, extreme, number) < tenths }
-    and every number in today..last + 1 { tenths_on(almanac, extreme, number) <= tenths }
+    and every number in first..today { hundredths_on(almanac, extreme, number) < hundredths }
+    and every number in today..last + 1 { hundredths_on(almanac, extreme, number) <= hundredths }
 }
 
 spec fn outdoes_the_year(

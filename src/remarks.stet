@@ -2,7 +2,7 @@
 part remark_rules
 
 import time { Date, DayNumber }
-import ./almanac { Almanac, stands_out, tenths_past_normal }
+import ./almanac { Almanac, exact_departure, stands_out }
 import ./calendar { new_year }
 import ./records {
   Extreme, Reading, Record, Side, Standing, daily_record, exceeds, outdoes_every_day,
@@ -201,7 +201,7 @@ fn streak_ending(almanac: Almanac, extreme: Extreme, last: Date) -> Streak {
     invariant streak.last == last and streak.first.day_number() == min(number, last.day_number())
     invariant every day in number..last.day_number() + 1 { stands_out_on(almanac, extreme, day) }
     invariant streak.departure.units
-      == 10 * total_tenths(almanac, extreme, number, last.day_number() + 1)
+      == total_hundredths(almanac, extreme, number, last.day_number() + 1)
 
     date = Date.from_day_number(number)
     departure = almanac.departure(extreme, date) else break

@@ -39,6 +39,12 @@ fn departure_text(departure: Degrees, side: Side) -> Text {
   "{degrees_text(departure)} {match side { :warm => "above"; :cold => "below" }} normal"
 }
 
+// Says that `figure` is the nearest tenth of a degree to `total` divided by `days`, where an exact
+// half goes to the larger figure.
+spec fn is_nearest_tenth(figure: Degrees, total: Degrees, days: Int) -> Bool {
+  figure.units % 10 == 0 and (figure.units - 5) * days <= total.units < (figure.units + 5) * days
+}
+
 // `through` is the last date that the picture shows.
 pub fn describe(remark: Remark, through: Date) -> Words {
   // A tie stays one in the words that go on air.
@@ -48,6 +54,23 @@ pub fn describe(remark: Remark, through: Date) -> Words {
 
   claim if remark.fact is :all_time(:breaks, _) | :daily(:breaks, _) {
     result.headline.ends_with(" broken") and result.context.starts_with("Beats ")
+  }
+
+  // A figure for degrees above or below normal is the nearest tenth to the exact one.
+  claim every figure: Degrees {
+    if remark.fact is :best_of_year(departure)
+        and departure > 0
+        and is_nearest_tenth(figure, departure, 1) {
+      result.context == departure_text(figure, remark.extreme.side)
+    }
+  }
+
+  claim every figure: Degrees {
+    if remark.fact is :streak(streak)
+        and streak.departure > 0
+        and is_nearest_tenth(figure, streak.departure, streak.days()) {
+      result.context == "Highs averaged {departure_text(figure, remark.extreme.side)}"
+    }
   }
 
   extreme = remark.extreme

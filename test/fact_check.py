@@ -21,8 +21,8 @@ def check_streak(station, headline, detail, context):
     first, last = (parse_date(end, station.year) for end in detail.split(" to "))
     departures = [station.departure(day, HIGH, sign) for day in dates(first, last)]
     assert int(count) == len(departures) >= 7
-    assert min(departures) > 0
-    assert all(station.departure(day, HIGH, sign) <= 0 for day in (first - DAY, last + DAY))
+    assert all(station.is_beyond_normal(day, HIGH, sign) for day in dates(first, last))
+    assert not any(station.is_beyond_normal(day, HIGH, sign) for day in (first - DAY, last + DAY))
     average = sum(departures) / len(departures)
     assert average >= 1
     assert context == f"Highs averaged {degrees(rounded(average, '0.1'))} {SIDES[sign]} normal"
@@ -43,7 +43,7 @@ def check_words(station, headline, detail, context):
     day, readings = parse_date(detail.split(":")[0], station.year), station.readings[gauge]
     value = readings[day]
     assert detail.endswith(f": {'high' if gauge == HIGH else 'low'} of {degrees(value)}")
-    assert station.departure(day, gauge, sign) > 0
+    assert station.is_beyond_normal(day, gauge, sign)
 
     if record:
         rivals = [past for past in readings if past < day]
@@ -64,7 +64,7 @@ def check_words(station, headline, detail, context):
     else:
         is_over = station.through == date(station.year, 12, 31)
         assert headline.endswith(f" of {station.year}" if is_over else f" of {station.year} so far")
-        assert context == f"{degrees(station.departure(day, gauge, sign))} {SIDES[sign]} normal"
+        assert context == f"{degrees(rounded(station.departure(day, gauge, sign), '0.1'))} {SIDES[sign]} normal"
         kind, rivals = "of the year" if is_over else "so far", dates(date(station.year, 1, 1), station.through)
     assert all(sign * readings[past] < sign * value for past in rivals if past != day)
     return kind, day, sign
@@ -73,7 +73,7 @@ def check_words(station, headline, detail, context):
 def is_quiet(station, day, sign):
     """Each thermometer that was read in the past week has to be read, and not beyond normal."""
     gauges = [gauge for gauge in (HIGH, LOW) if station.readings[gauge].keys() & dates(day - 7 * DAY, day)]
-    return gauges and all(day in station.readings[gauge] and station.departure(day, gauge, sign) <= 0 for gauge in gauges)
+    return gauges and all(day in station.readings[gauge] and not station.is_beyond_normal(day, gauge, sign) for gauge in gauges)
 
 
 def check_spells(station, remarks):

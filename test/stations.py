@@ -77,10 +77,13 @@ class Station:
         return [rounded(sum(w * wave[n] for w, wave in zip(weights, waves)).real, "0.01") for n in range(366)]
 
     def departure(self, day, gauge, sign):
-        """Returns how far a reading is past normal, to a tenth. A missing one isn't past it at all."""
+        """Returns how far a reading is past normal, exactly. A missing one isn't past it at all."""
         if day not in self.readings[gauge]:
             return 0
-        return rounded(sign * (self.readings[gauge][day] - self.normals[gauge][column_of(day)]), "0.1")
+        return sign * (self.readings[gauge][day] - self.normals[gauge][column_of(day)])
+
+    def is_beyond_normal(self, day, gauge, sign):
+        return self.departure(day, gauge, sign) >= Decimal("0.05")
 
     def script(self, *options):
         return run(*self.options, "--script", *options, text=self.text).splitlines()
