@@ -10,9 +10,6 @@
 - **Does rule 5 cover the ring that marks a callout's reading?** Here it's taken to be about the card.
   In most pictures a ring hides the end of a neighboring bar, even the year's lowest, and on January 1
   it overhangs the chart's edge. Drawn behind the bars, it's hard to see where they're crowded.
-- **Should a streak's average be rounded just once, as rain is?** Here each day's departure is first
-  rounded to a tenth. About one streak in twelve is then a tenth off, nearly always too high, as in
-  "6° above normal" for 5.949.
 
 ## Rules that must always hold
 1. Tying a record is never called breaking it.
@@ -26,6 +23,7 @@
    the station's file.
 8. "At least" never claims more rain than was measured.
 9. `--out` never replaces the file that was charted, or an exact copy of it.
+10. Every figure for degrees above or below normal is the nearest tenth to the exact one.
 
 ## Other rules
 - The current year is that of the file's last temperature, and not the clock's.
@@ -41,13 +39,16 @@
 - The record band shows the records as they stood when the year began.
 - February 29 has its own records and its own column, which is left without a bar in a common year.
 - A day goes by its high and a night by its low, so "coldest day" means the lowest high.
-- A reading is beyond normal if it's at least 0.05° past it. Normals are kept to hundredths and
-  departures to tenths, and a streak averages those. So a figure for degrees above or below normal
-  can be a tenth off the unrounded one.
+- A date's normal is kept to hundredths, and a day's departure is the exact difference from it. A
+  reading is beyond normal if it's at least 0.05° past it.
+- A departure, or the exact average of a streak's, is rounded once, when it's put into words. An
+  exact half goes to the larger figure, both above and below normal.
 - A remark needs a reading that's beyond normal. A daily record needs five earlier readings for the
   date, an all-time record five years of them, and "in N years" two whole years, rounded down.
-- A streak is seven days or more with highs on one side of normal, by a degree on average. It may
-  begin in the year before, and a missing day ends it.
+- A streak is seven days or more with highs beyond normal on one side, by a full degree on average.
+  It may begin in the year before, and a missing day ends it. Its ring marks its most unusual day
+  this year, or the first of several. That day, the full degree and the streak's score all go by
+  unrounded departures, so an average of 0.95° is no streak.
 - A remark is true as of its own date, but an all-time record that has fallen again isn't mentioned.
 - If several days hold a record, the latest is named.
 - One day gets at most one callout, even if it set both a warm and a cold record.

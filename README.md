@@ -39,8 +39,11 @@ otherwise, they end before a remark is put into words or a shape is drawn.
 - A remark of warmest or coldest since a date, or of the year, has a reading for every other day in
   that time, and none was as warm or as cold. Years are counted as birthdays are.
 - Every day of a streak has a high beyond normal on its side, and the streak can't be extended at
-  either end. Its total departure is the sum of its days'. Dividing that for the average is only
-  tested.
+  either end. Its total departure is the exact sum of its days', and its date is the one this year
+  that's furthest from normal.
+- The figure in "6.2° above normal", for a day or for a streak's average, is the nearest tenth to the
+  exact one, with a half going to the larger. Writing out its digits, and "above" or "below", is
+  only tested.
 - Every true remark that meets the thresholds in NOTES.md is found, and no other.
 
 **Choosing**

@@ -8,6 +8,9 @@ import ./units { Units }
 
 const normal_years = 30
 
+// A reading that's closer than this to normal is normal.
+const min_departure: Degrees = 0.05
+
 // The year is the one that `through` is in. No reading after that date counts for anything.
 // `history` has the years that the records come from, and `baseline` those that the normals do.
 pub data Almanac {
@@ -89,18 +92,16 @@ pub spec fn stands_out(almanac: Almanac, extreme: Extreme, date: Date) -> Bool {
   exact_departure(almanac, extreme, date) is some(hundredths) and hundredths >= 5
 }
 
-// Returns how far a reading went past normal toward this extreme, or none if it's missing. It's in
-// tenths, since a reading that's closer than that is normal.
+// Returns exactly how far a reading went past normal toward this extreme, or none if it's missing.
 pub fn Almanac.departure(self, extreme: Extreme, date: Date) -> Degrees? {
   claim result?.units == exact_departure(self, extreme, date)
 
   value = try @station.on(date).temperature(extreme.gauge)
-  margin = extreme.side.margin(value, @normals.at(extreme.gauge, slot_of(date)).mean)
-  some(margin.round(1, :half_up) else panic("a departure is far from overflowing"))
+  extreme.side.margin(value, @normals.at(extreme.gauge, slot_of(date)).mean)
 }
 
 pub fn Almanac.is_beyond_normal(self, extreme: Extreme, date: Date) -> Bool {
   claim result == stands_out(self, extreme, date)
 
-  @departure(extreme, date) is some(departure) and departure > 0
+  @departure(extreme, date) is some(departure) and departure >= min_departure
 }

@@ -34,11 +34,11 @@ test "a year needs readings and a past" {
   }) fails Problem.late_baseline
 }
 
-test "a departure is in tenths, so a reading within 0.05° of normal is normal" {
-  (high, low, departure): (Temperature, Temperature, Degrees) =
-    each((60.04, 39.96, 0.0), (60.05, 39.95, 0.1), (72.35, 27.65, 12.4))
+test "a departure is exact, and a reading is beyond normal from 0.05° past it" {
+  (high, low, departure, is_beyond): (Temperature, Temperature, Degrees, Bool) =
+    each((60.04, 39.96, 0.04, false), (60.05, 39.95, 0.05, true), (72.35, 27.65, 12.35, true))
   almanac = mild_almanac([("2024-03-01", Day { high, low })])
   extreme = each(Extreme.warm_day, Extreme.cold_night)
   expect almanac.departure(extreme, date("2024-03-01")) == departure
-  expect almanac.is_beyond_normal(extreme, date("2024-03-01")) == (departure > 0)
+  expect almanac.is_beyond_normal(extreme, date("2024-03-01")) == is_beyond
 }

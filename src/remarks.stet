@@ -16,7 +16,7 @@ const min_years_since = 2
 const min_streak_days = 7
 const min_streak_average: Degrees = 1
 
-// Days in a row whose highs were all above normal, or all below. `departure` is their total.
+// Days in a row whose highs were all above normal, or all below. `departure` is their exact total.
 pub data Streak { first: Date, last: Date, departure: Degrees }
 
 pub fn Streak.days(self) -> Int { time.days_between(@first, @last) + 1 }
@@ -204,8 +204,8 @@ fn streak_ending(almanac: Almanac, extreme: Extreme, last: Date) -> Streak {
       == total_hundredths(almanac, extreme, number, last.day_number() + 1)
 
     date = Date.from_day_number(number)
-    departure = almanac.departure(extreme, date) else break
-    if departure <= 0 { break }
+    if not almanac.is_beyond_normal(extreme, date) { break }
+    departure = almanac.departure(extreme, date) else panic("it's beyond normal")
     streak = Streak { first: date, last, departure: streak.departure + departure }
   }
 

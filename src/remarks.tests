@@ -60,7 +60,8 @@ test "a streak can begin last year, and is marked on this year's most unusual da
 
 test "a normal or missing day ends a streak" {
   almanac = mild_almanac(
-    days("2024-05-01", "2024-05-14", high(50)) + [("2024-05-08", each(Day {}, high(60)))]
+    days("2024-05-01", "2024-05-14", high(50))
+      + [("2024-05-08", each(Day {}, high(60), high(59.96)))]
   )
   expect streaks(almanac, :cold_day).map(remark => remark.fact)
     == [:streak(Streak { first: date("2024-05-01"), last: date("2024-05-07"), departure: 70 })]

@@ -35,8 +35,13 @@ fn comparison(standing: Standing, record: Record, when: Str) -> Text {
   }
 }
 
-fn departure_text(departure: Degrees, side: Side) -> Text {
-  "{degrees_text(departure)} {match side { :warm => "above"; :cold => "below" }} normal"
+fn departure_text(figure: Degrees, side: Side) -> Text {
+  "{degrees_text(figure)} {match side { :warm => "above"; :cold => "below" }} normal"
+}
+
+// Departures are exact until they're put into words, and this is the one place that rounds them.
+fn average_in_tenths(total: Degrees, days: Int) -> Degrees {
+  total.div_to_places(days, 1, :half_up) else panic("an average is small")
 }
 
 // Says that `figure` is the nearest tenth of a degree to `total` divided by `days`, where an exact
@@ -95,7 +100,7 @@ pub fn describe(remark: Remark, through: Date) -> Words {
     :best_of_year(departure) => Words {
       headline: "{superlative(extreme)} of {through.year}{if is_year_over { "" } else { " so far" }}",
       detail,
-      context: departure_text(departure, extreme.side),
+      context: departure_text(average_in_tenths(departure, days: 1), extreme.side),
     }
     :streak(streak) => describe_streak(streak, extreme)
   }
@@ -113,8 +118,7 @@ fn describe_streak(streak: Streak, extreme: Extreme) -> Words {
     long_date(streak.first)
   }
 
-  average =
-    streak.departure.div_to_places(streak.days(), 1, :half_up) else panic("an average is small")
+  average = average_in_tenths(streak.departure, streak.days())
   Words {
     headline: "{streak.days()} {adjective} days in a row",
     detail: "{first} to {short_date(streak.last)}",

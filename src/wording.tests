@@ -31,6 +31,13 @@ expect say(:cold_day, :streak(Streak {
   departure: 200,
 })) == "30 cool days in a row. Dec 28, 2023 to Jan 26. Highs averaged 6.7° below normal."
 
+test "one day's departure is given to the nearest tenth, and a half goes to the larger" {
+  (departure, figure): (Degrees, Str) =
+    each((0.05, "0.1°"), (12.34, "12.3°"), (12.45, "12.5°"), (8.95, "9°"))
+  expect say(:warm_day, :best_of_year(departure)).ends_with(". {figure} above normal.")
+  expect say(:cold_night, :best_of_year(departure)).ends_with(". {figure} below normal.")
+}
+
 test "no tie is worded as a break" {
   line = say(
     each(Extreme.all),
