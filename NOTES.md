@@ -1,15 +1,7 @@
 # Notes
 
 ## Open questions
-- **How long should a missing high or low hold a spell open?** Here it's a week. So nine days with
-  ordinary lows and no highs split a heat wave, and each half may get a callout. With no limit, a
-  year with no lows at all would be one long spell.
-- **Should a file be refused if its last line has no line ending?** Here it isn't, since that's valid
-  CSV. But a download that's cut off in its last cell looks the same: a low of 59 becomes 5, and is
-  called a record.
-- **Does rule 5 cover the ring that marks a callout's reading?** Here it's taken to be about the card.
-  In most pictures a ring hides the end of a neighboring bar, even the year's lowest, and on January 1
-  it overhangs the chart's edge. Drawn behind the bars, it's hard to see where they're crowded.
+None.
 
 ## Rules that must always hold
 1. Tying a record is never called breaking it.
@@ -17,19 +9,22 @@
 3. "Warmest since" or "coldest since" is said only if every day between has a reading, and none of
    them was as warm or as cold.
 4. One spell of weather earns at most one callout.
-5. A callout never covers the weather or another callout, and never leaves the chart.
+5. A callout's card and its words never cover the weather or another card, and never leave the
+   chart. Its ring and its dotted line have to reach the reading, so they may overlap the weather.
 6. A missing rain reading never passes for a dry day.
 7. Every rain normal and complete total in the picture is the figure nearest to the exact one from
    the station's file.
 8. "At least" never claims more rain than was measured.
 9. `--out` never replaces the file that was charted, or an exact copy of it.
 10. Every figure for degrees above or below normal is the nearest tenth to the exact one.
+11. Nothing but a callout's ring is drawn over this year's bars.
 
 ## Other rules
 - The current year is that of the file's last temperature, and not the clock's.
 - A spell ends after two days in a row with neither a high nor a low beyond normal on its side.
-  Missing days don't end it. Nor does a day that lacks just its high or its low, unless the seven
-  days before it lack that reading too.
+  Days with no readings don't end it.
+- A missing high or low holds a spell open for a week. After that, a day goes by the reading that it
+  has. So eight days with ordinary lows and no highs don't split a heat wave, and nine do.
 - A record is the most extreme reading on file, and needs no complete history. Only "since", "in N
   years" and "of the year" need every day between.
 - Normals average the thirty years before the one that's shown, or as many as there are. Each date
@@ -65,5 +60,6 @@
 - A file is refused for a repeated date, a low above its high, or a reading outside −98 to 150 °F,
   −95 to 65 °C, or 0 to 80 in (2,000 mm). That keeps codes such as -99 from becoming records.
 - It's refused too for two date, high, low or rain columns, or a row with too many or too few cells.
+- A last line with no line ending is read like any other, since people type in today's row by hand.
 - Temperatures may have two decimal places and rain three. More is refused, since rounding could
   make or unmake a tie.

@@ -24,6 +24,14 @@ Rows come in any order, and the rain column is optional. NOAA's headings (DATE, 
 work too, and other columns are ignored. A blank, an `M` or an absent row is a missing reading.
 It exits with 1 for a bad file, or options that don't suit it, and 2 for a malformed option.
 
+One spell of weather gets at most one callout, and a missing high or low holds a spell open for a
+week. So eight days with ordinary lows and no highs don't split a heat wave, but nine do, and each
+half may then get a callout.
+
+**Make sure that a download is complete.** The last line needs no line ending, so a file that's cut
+off in its last cell can't be recognized. A low of 59 would be read as 5, and could be called a
+record.
+
 ## What's proved
 The proofs start from the rows that were read, and from the temperature normals. Unless they say
 otherwise, they end before a remark is put into words or a shape is drawn.

@@ -210,3 +210,20 @@ test "a sample's streak isn't exaggerated" with scenarios {
       .contains("14 warm days in a row. Jul 12 to Jul 25. Highs averaged 7° above normal.\n")
   })
 }
+
+test "eight days with no highs don't split a heat wave, and nine do" with scenarios {
+  with_tool(() => {
+    highs = "70,".repeat(9) + ",".repeat(8) + "68,".repeat(8) + ",".repeat(9) + "65,".repeat(7)
+    expect script_of(steady_file("60", highs + "60,60")).lines() == [
+      "9 warm days in a row. Jan 3 to Jan 11. Highs averaged 10° above normal.",
+      "7 warm days in a row. Feb 6 to Feb 12. Highs averaged 5° above normal.",
+    ]
+  })
+}
+
+test "a last line with no line ending is read like any other" with scenarios {
+  with_tool(() => {
+    expect script_of(steady_file("60", "60").replace("2027-01-03,60,40\n", "2027-01-03,60,31"))
+      == "Coldest night of 2027 so far. Jan 3: low of 31°. 9° below normal.\n"
+  })
+}
