@@ -1,7 +1,9 @@
-import ./fixtures { days, drawn_almanac, labels, mild_almanac, mild_station }
+import ./fixtures { days, drawn_almanac, labels, mild_almanac, mild_station, steady_file }
 import ./normals { Years }
 import ./shortlist
 import ./station { Day }
+import ./station_file
+import ./viewer { Shape, overlap, shapes_of }
 import ./wording
 
 fn picture_of(changes: [(Text, Day)], through: Str = "2024-12-31", title: Str = "Title") -> Text {
@@ -68,4 +70,50 @@ test "a crowded picture counts the remarks that it leaves out, and keeps the bes
   expect picture.left_out > 0
   expect picture.left_out + picture.source.count("class='card ") == chosen.size
   expect picture.source.contains(wording.describe(chosen[0], almanac.through).detail)
+}
+
+fn seen(almanac: Almanac) -> List<Shape> {
+  shapes_of(draw(almanac, "Title", shortlist.choose(almanac, remarks.find(almanac), 6)).source)
+}
+
+// January 3 to 9 is a warm streak, and January 30 has a cold night.
+fn streak_and_cold_night() -> Almanac {
+  file = steady_file("60", "66,70,74,72,68,66,65" + ",60".repeat(28))
+  Almanac.of(station_file.parse(file.replace("2027-01-30,60,40", "2027-01-30,58,22"), :us), :us)
+}
+
+// A bar's colored parts count as the bar, and the legend's swatch doesn't.
+fn is_bar(shape: Shape) -> Bool {
+  shape.kind() is "bar" | "warm" | "cold" and shape.area().top >= panel.top
+}
+
+fn is_ring(shape: Shape) -> Bool { shape.kind() is "halo" | "anchor" }
+
+// Returns the kinds of shape that overlap a bar, in order, with "bar" for the bars themselves.
+fn layers_at_bars(shapes: [Shape]) -> List<Text> {
+  areas = shapes.filter(shape => is_bar(shape)).map(shape => shape.area())
+  var layers = shapes.filter_map(shape => {
+    area = shape.area()
+    if not areas.any(other => overlap(area, other)) { return none }
+    Text(if is_bar(shape) { "bar" } else if is_ring(shape) { "ring" } else { shape.kind() })
+  })
+
+  layers.dedup()
+  layers
+}
+
+test "the bars lie over both bands, the streak's shading and the dotted lines" {
+  expect layers_at_bars(seen(streak_and_cold_night()))
+    == ["sky", "record-range", "normal-range", "grid", "leader", "streak", "leader", "bar", "ring"]
+}
+
+test "the bars are solid, and nothing but a ring is drawn over them" (seed: Int) {
+  set_time_limit(120s)
+  shapes = seen(drawn_almanac(seed))
+  expect shapes.all(
+    shape => not is_bar(shape) or (shape.is_opaque() and shape.stroke_width() == 0.0)
+  )
+  layers = layers_at_bars(shapes)
+  first = layers.find("bar") else panic("the year has bars")
+  expect layers[first..].all(layer => layer is "bar" | "ring")
 }
