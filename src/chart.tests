@@ -117,3 +117,53 @@ test "the bars are solid, and nothing but a ring is drawn over them" (seed: Int)
   first = layers.find("bar") else panic("the year has bars")
   expect layers[first..].all(layer => layer is "bar" | "ring")
 }
+
+// Returns each callout's ring, card and words.
+fn callouts_in(shapes: [Shape]) -> List<List<Shape>> {
+  shapes.filter(shape => shape.group is not none).group_by(shape => shape.group).values()
+}
+
+fn check_ring(parts: [Shape]) {
+  for part in parts {
+    expect part.tag.name == "circle" and part.style.get("fill") == "none"
+    expect part.attribute("r") == 10 and 0.0 < part.stroke_width() <= 7.0
+    expect ["cx", "cy"].all(name => part.attribute(name) == parts[0].attribute(name))
+  }
+}
+
+fn check_card(card: Shape, lines: [Shape]) {
+  expect card.is_opaque() and card.stroke_width() <= 2.0
+  for index, line in lines {
+    expect card.area().grown(-2).holds(line.area())
+    expect lines[..index].all(earlier => not overlap(earlier.area(), line.area()))
+  }
+}
+
+fn check_callouts_hide_little(shapes: [Shape]) {
+  for parts in callouts_in(shapes) {
+    expect parts.map(part => Text(part.kind()))
+      == ["halo", "anchor", "card", "headline", "detail", "context"]
+    check_ring(parts[..2])
+    check_card(parts[2], parts[3..])
+  }
+
+  // The bands show through the dotted lines and the shading, and there are no other rings.
+  for shape in shapes {
+    match shape.kind() {
+      "leader" => expect shape.stroke_width() <= 2.5 and shape.style.has("stroke-dasharray")
+      "streak" => expect shape.style.get("fill-opacity")?.to_float() is some(share) and share <= 0.2
+      else => expect not is_ring(shape) or shape.group is not none
+    }
+  }
+}
+
+test "both rings are hollow with a radius of 10, and both cards hold their words" {
+  shapes = seen(streak_and_cold_night())
+  expect callouts_in(shapes).size == 2
+  check_callouts_hide_little(shapes)
+}
+
+test "any year's rings are small and hollow, and its cards hold their words" (seed: Int) {
+  set_time_limit(120s)
+  check_callouts_hide_little(seen(drawn_almanac(seed)))
+}

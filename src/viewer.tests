@@ -11,32 +11,37 @@ const known_properties: List<Text> = [
   "stroke-linecap", "shape-rendering", "font-family", "font-size", "font-weight", "text-anchor",
 ]
 
-// `style` has the properties that end up applying to the shape, and `words` is a text's.
-pub data Shape { tag: html.Tag, style: Map<Text, Text>, words: Text = "" }
+// `style` has the properties that end up applying to the shape, and `words` is a text's. The shapes
+// of one <g> have the same `group`.
+pub data Shape { tag: html.Tag, style: Map<Text, Text>, group: Int?, words: Text = "" }
 
 data Rule { selector: Text, properties: List<(Text, Text)> }
 
 // Returns the shapes in the order that they're painted.
 pub fn shapes_of(picture: Str) -> List<Shape> {
   expect picture.count("<style") == 1
-  var rules = List<Rule>(), shapes = List<Shape>(), inside = ""
+  var rules = List<Rule>(), shapes = List<Shape>(), inside = "", group: Int? = none
   for token in html.tokens(picture) {
     match token {
       :start(tag) => {
         inside = tag.name
+        if tag.name == "g" { group = shapes.size }
         match tag.name {
           "svg" => expect tag.attributes.map(attribute => attribute.0)
             == ["xmlns", "width", "height", "viewbox"]
           "title" | "style" | "g" => expect tag.attributes.is_empty()
           "rect" | "path" | "circle" | "text" =>
-            shapes.push(Shape { tag, style: style_of(tag, rules) })
+            shapes.push(Shape { tag, style: style_of(tag, rules), group })
           else => panic("the viewer doesn't know <{tag.name}>")
         }
       }
       :text(text) if inside == "style" =>
         rules.append(text.trim().lines().map(line => rule_of(line)))
       :text(text) if inside == "text" => shapes[shapes.size - 1].words.add(text)
-      :end(_) => inside = ""
+      :end(name) => {
+        inside = ""
+        if name == "g" { group = none }
+      }
       :text(_) | :comment(_) => {}
     }
   }
