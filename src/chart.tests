@@ -3,7 +3,7 @@ import ./normals { Years }
 import ./shortlist
 import ./station { Day }
 import ./station_file
-import ./viewer { Shape, overlap, shapes_of }
+import ./viewer { Hue, Shape, overlap, shapes_of }
 import ./wording
 
 fn picture_of(changes: [(Text, Day)], through: Str = "2024-12-31", title: Str = "Title") -> Text {
@@ -166,4 +166,85 @@ test "both rings are hollow with a radius of 10, and both cards hold their words
 test "any year's rings are small and hollow, and its cards hold their words" (seed: Int) {
   set_time_limit(120s)
   check_callouts_hide_little(seen(drawn_almanac(seed)))
+}
+
+// Returns the hues that show in a date's bar, from the top down.
+fn hues_of_bar(bars: [Shape], date: Date) -> List<Hue> {
+  parts = bars.filter(shape => shape.attribute("x") == left_of(slot_of(date)) + 1)
+  layers = parts.map(part => (part.area(), part.hue("fill")))
+  edges = layers.flat_map(((area, _)) => [area.top, area.bottom]).sorted()
+  var hues = edges.filter_map(y => layers.last_where(((area, _)) => area.top <= y < area.bottom)?.1)
+  hues.dedup()
+  hues
+}
+
+// Returns the hues of a callout's ring, its card's edge and its headline.
+fn hues_of_callout(parts: [Shape]) -> List<Hue> {
+  [parts[1].hue("stroke"), parts[2].hue("stroke"), parts[3].hue("fill")]
+}
+
+test "the warm streak is orange, and the cold night is blue" {
+  shapes = seen(streak_and_cold_night())
+  expect callouts_in(shapes).map(parts => (parts[3].words, hues_of_callout(parts))) == [
+    ("7 warm days in a row", [:orange, :orange, :orange]),
+    ("Coldest night of 2027 so far", [:blue, :blue, :blue]),
+  ]
+  shading = shapes.filter(shape => shape.kind() == "streak")
+  expect shading.map(shape => shape.hue("fill")) == List.filled(7, Hue.orange)
+
+  bars = shapes.filter(shape => is_bar(shape))
+  expect hues_of_bar(bars, fixtures.date("2027-01-05")) == [:orange, :other]
+  expect hues_of_bar(bars, fixtures.date("2027-01-30")) == [:other, :blue]
+}
+
+test "a cool streak's shading is blue" {
+  file = steady_file("60", "55,55,55,55,55,55,55,60,60")
+  shapes = seen(Almanac.of(station_file.parse(file, :us), :us))
+  shading = shapes.filter(shape => shape.kind() == "streak")
+  expect shading.map(shape => shape.hue("fill")) == List.filled(7, Hue.blue)
+}
+
+test "in any year, what's warm is orange and what's cold is blue" (seed: Int) {
+  set_time_limit(120s)
+  almanac = drawn_almanac(seed)
+  shapes = seen(almanac)
+  for parts in callouts_in(shapes) {
+    is_cold =
+      ["Coldest", "cool", "cold high", "record low"].any(words => parts[3].words.contains(words))
+    expect hues_of_callout(parts) == List.filled(3, if is_cold { Hue.blue } else { Hue.orange })
+  }
+
+  bars = shapes.filter(shape => is_bar(shape))
+  for date in almanac.dates() {
+    day = almanac.station.on(date)
+    readings = [day.high, day.low].filter_map(reading => reading)
+    normal_high = almanac.normals.at(:high, slot_of(date)).mean
+    normal_low = almanac.normals.at(:low, slot_of(date)).mean
+    hues = hues_of_bar(bars, date)
+    expect hues.has(:orange) == readings.any(reading => reading > normal_high)
+    expect hues.has(:blue) == readings.any(reading => reading < normal_low)
+  }
+}
+
+test "each swatch has the color of what it names, and no two are the same" {
+  shapes = seen(streak_and_cold_night())
+  var fills = Set.of([shapes[0].style.get("fill")])
+  names: List<(Text, Text)> = [
+    ("2027", "bar"),
+    ("Normal", "normal-range"),
+    ("Records", "record-range"),
+  ]
+  for (name, kind) in names {
+    key = shapes.first_where(shape => shape.kind() == "key" and shape.words.starts_with(name))
+      else panic("the legend names {name}")
+    beside = Rect { ..key.area(), left: key.area().left - 15, right: key.area().left }
+    swatch = shapes.last_where(shape => overlap(shape.area(), beside)) else panic("there's a sky")
+    named = shapes.first_where(shape => shape.kind() == kind and shape.area().top >= panel.top)
+      else panic("the chart has a {kind}")
+    expect swatch.style == named.style
+    fills.add(swatch.style.get("fill"))
+  }
+
+  // None is the sky's color either.
+  expect fills.size == 4
 }

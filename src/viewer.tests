@@ -194,3 +194,16 @@ fn Shape.text_area(self) -> Rect {
 pub fn overlap(a: Rect, b: Rect) -> Bool {
   a.left < b.right and b.left < a.right and a.top < b.bottom and b.top < a.bottom
 }
+
+pub type Hue = orange | blue | other
+
+// Says what a viewer would call the shape's fill or stroke. Dull or dark colors are `other`.
+pub fn Shape.hue(self, property: Str) -> Hue {
+  digits = (@style.get(property) else return :other).trim_prefix("#")
+  expect digits.size == 6
+  [red, green, blue] = [0, 2, 4].map(
+    at => digits[at..at + 2].parse_digits(16) else panic("{digits} isn't hex")
+  ) else panic("a color has three parts")
+  if red >= 200 and 80 <= green <= 180 and blue < 100 { return :orange }
+  if blue >= 200 and red < 120 and green <= 210 { :blue } else { :other }
+}
