@@ -85,6 +85,11 @@ rest of the wording, and all of the drawing, including the rain's labels.
   leap and common years, and years that aren't over.
 - test/picture_check.py reads the same stations' pictures back. Every bar, both bands, the axis, each
   callout's anchor and the rain have to be within half a pixel, and no card may cover them.
+- src/chart.tests reads pictures back with their style sheet, for one fixed station and for random
+  years. Nothing but a ring is drawn over the bars, rings are hollow with a radius of 10, and cards
+  hold their words in Arial. Warm is orange, cold is blue, and each swatch has its own band's color.
+  No browser is used: src/viewer.tests knows only the SVG and CSS that the picture has today, and
+  fails on any other.
 - src/shortlist.tests checks spells and the choice of remarks for random years, and
   src/rain_chart.tests checks the rain panel's figures for random stations.
 - test/overwrite.sh checks that `--out` can't replace the station's file, however either is named.
