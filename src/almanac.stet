@@ -44,14 +44,16 @@ pub fn Almanac.of(
     fail Problem.no_readings
   }
 
-  years = baseline_for(station, last.year, baseline)
+  // Years with only rain, before any temperature, aren't among the years that the picture names.
+  first = station.first_date() else panic("this year has a temperature")
+  years = baseline_for(station, first.year, last.year, baseline)
   normals = Normals.of(station, years)
-  history = trimmed(station, Years { first: station.first_year(), last: last.year - 1 })
+  history = trimmed(station, Years { first: first.year, last: last.year - 1 })
   Almanac { station, units, through: last, history, baseline: years, normals }
 }
 
-fn baseline_for(station: Station, year: Int, asked: Years?) -> Years {
-  first = max(asked?.first else year - normal_years, station.first_year())
+fn baseline_for(station: Station, first_year: Int, year: Int, asked: Years?) -> Years {
+  first = max(asked?.first else year - normal_years, first_year)
   last = asked?.last else year - 1
   if last >= year { fail Problem.late_baseline }
   if first > last { fail Problem.no_history }

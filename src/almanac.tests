@@ -23,6 +23,14 @@ test "normal years with no temperatures at all are refused by name" {
   }
 }
 
+test "years with only rain, before any temperature, aren't normal years or years of records" {
+  station = mild_station(fixtures.days("1990-01-01", "1999-12-31", Day { rain: 1 }))
+  almanac = Almanac.of(station, :us)
+  expect almanac.baseline == Years { first: 2000, last: 2023 }
+  expect almanac.history == Years { first: 2000, last: 2023 }
+  expect Almanac.of(station, :us, date("2000-06-01")) fails Problem.no_history
+}
+
 test "a year needs readings and a past" {
   station = mild_station([])
   expect Almanac.of(Station.of(Map()), :us) fails Problem.no_readings

@@ -32,31 +32,16 @@ pub fn Day.has_temperature(self) -> Bool { @high is not none or @low is not none
 // `days` has an entry for every day from the day number `start` on, even those with no readings.
 pub type Station { pub readonly start: DayNumber, days: List<Day> }
 
-// The station starts with the year of its first temperature. Many measured only rain for decades
-// before that, and those years mustn't be counted among the years of records.
+// The station starts with the year of its first row.
 pub fn Station.of(rows: Map<Date, Day>) -> Station {
-  // Every temperature is kept under its own date, and no reading is made up.
-  claim every date: Date {
-    result.on(date)
-      == if date.day_number() < result.start { Day {} } else { rows.get(date) else Day {} }
-  }
+  // Every reading is kept under its own date, and none is made up.
+  claim every date: Date { result.on(date) == (rows.get(date) else Day {}) }
 
-  claim every date, day in rows {
-    if day.has_temperature() { result.start <= date.day_number() }
-  }
-
-  // No year that the picture can name loses a reading of any kind.
-  claim every date, day in rows {
-    if date.year >= result.first_year() { result.on(date) == day }
-  }
-
-  numbers =
-    rows.filter_map((date, day) => if day.has_temperature() { date.day_number() } else { none })
+  numbers = rows.map((date, _) => date.day_number())
   start = new_year(Date.from_day_number(numbers.min() else 0)).day_number()
   var days = List<Day>()
   for date, day in rows {
     index = date.day_number() - start
-    if index < 0 { continue }
     days.grow_to(index + 1, Day {})
     days[index] = day
   }
@@ -70,6 +55,13 @@ pub fn Station.day(self, number: Int) -> Day {
 }
 
 pub fn Station.on(self, date: Date) -> Day { @day(date.day_number()) }
+
+// Returns the first date that has a high or a low. Many stations measured only rain for decades
+// before that.
+pub fn Station.first_date(self) -> Date? {
+  index = try @days.find_where(day => day.has_temperature())
+  Date.from_day_number(@start + index)
+}
 
 // Returns the last date that has a high or a low.
 pub fn Station.last_date(self) -> Date? {

@@ -93,4 +93,9 @@ expect parse("date,high,low,rain,{each("date", "TMAX", "Low", "PRCP")}\n", :us) 
 
 expect parse("\u{feff}date,high,low\n\n2024-01-01,9,2\n\n", :us).last_date() == date("2024-01-01")
 expect parse_rows("").last_date() is none
-expect parse_rows("1890-01-01,,,1\n1950-01-01,9,2,0").first_year() == 1950
+
+test "rain from before the first temperature is kept" {
+  station = parse_rows("1890-01-01,,,1\n1950-01-01,9,2,0")
+  expect station.on(date("1890-01-01")) == Day { rain: 1 }
+  expect station.first_date() == date("1950-01-01")
+}
