@@ -50,12 +50,18 @@ fn arrange_on(view: Plot, almanac: Almanac, chosen: [Remark]) -> Arrangement {
   claim covers_nothing(result)
 
   requests = chosen.map(remark => Request {
-    anchor: view.point(slot_of(remark.date), remark.value),
+    anchor: anchor_of(view, almanac, remark),
     width: card_width(describe(remark, almanac.through)),
     height: card_height,
   })
 
   Arrangement { plot: view, layout: placement.place(scene_of(view), requests) }
+}
+
+fn anchor_of(view: Plot, almanac: Almanac, remark: Remark) -> Point {
+  degrees = almanac.station.on(remark.date).temperature(remark.extreme.gauge)
+    else panic("a remark's date has its reading")
+  view.point(slot_of(remark.date), degrees)
 }
 
 fn card_width(words: Words) -> Int {

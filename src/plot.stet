@@ -3,7 +3,7 @@ import time { Date }
 import ./almanac { Almanac }
 import ./calendar { Slot, slot_count, slot_of }
 import ./geometry { Point, Rect }
-import ./records { daily_record }
+import ./records { Extreme, daily_record }
 import ./station { Day, Degrees, Temperature }
 import ./svg { pixel }
 
@@ -40,12 +40,16 @@ pub fn Plot.of(almanac: Almanac, headroom: Int) -> Plot {
   Plot { columns, coldest: coldest - 1, hottest: hottest + 1, headroom }
 }
 
+fn record_day(almanac: Almanac, extreme: Extreme, date: Date) -> Day? {
+  record = try daily_record(almanac.station, extreme, date, almanac.through.year)
+  almanac.station.on(record.date)
+}
+
 fn column_for(almanac: Almanac, date: Date) -> Column {
-  year = almanac.through.year
-  this_year = Date.of(year, date.month, date.day)
+  this_year = Date.of(almanac.through.year, date.month, date.day)
   Column {
-    record_high: daily_record(almanac.station, :warm_day, date, year)?.value,
-    record_low: daily_record(almanac.station, :cold_night, date, year)?.value,
+    record_high: record_day(almanac, :warm_day, date)?.high,
+    record_low: record_day(almanac, :cold_night, date)?.low,
     normal_high: almanac.normals.at(:high, slot_of(date)).mean,
     normal_low: almanac.normals.at(:low, slot_of(date)).mean,
     day: if this_year is some(day) and day <= almanac.through {

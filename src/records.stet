@@ -1,11 +1,11 @@
 // Finds records, and says how a reading stands against one.
 import time { Date, DayNumber }
-import ./station { Degrees, Gauge, Station, Temperature }
+import ./station { Amount, Day, Gauge, Station, amount_of }
 
 pub type Side = warm | cold
 
 // Returns how much warmer or colder `value` is than `mark`, which is negative if it falls short.
-pub fn Side.margin(self, value: Degrees, mark: Degrees) -> Degrees {
+pub fn Side.margin<D: Decimal>(self, value: D, mark: D) -> D {
   match self {
     :warm => value - mark
     :cold => mark - value
@@ -13,7 +13,7 @@ pub fn Side.margin(self, value: Degrees, mark: Degrees) -> Degrees {
 }
 
 // What claims mean by "warmer" and "colder". It's kept apart from `margin`, which it checks.
-pub spec fn exceeds(side: Side, value: Degrees, mark: Degrees) -> Bool {
+pub spec fn exceeds(side: Side, value: Amount, mark: Amount) -> Bool {
   (side is :warm and value > mark) or (side is :cold and value < mark)
 }
 
@@ -25,12 +25,15 @@ pub table Extreme | gauge: Gauge | side: Side {
   warm_night      | :low         | :warm
 }
 
-pub data Reading { date: Date, value: Temperature }
+// Returns the day's reading that this extreme goes by.
+pub fn Extreme.reading(self, day: Day) -> Amount? { amount_of(try day.temperature(@gauge)) }
+
+pub data Reading { date: Date, value: Amount }
 
 pub type Standing = breaks | ties
 
 // Returns none if `value` falls short of the record.
-pub fn standing(side: Side, value: Temperature, record: Temperature) -> Standing? {
+pub fn standing(side: Side, value: Amount, record: Amount) -> Standing? {
   claim (result == :breaks) == exceeds(side, value, record)
   claim (result == :ties) == (value == record)
 
@@ -39,9 +42,9 @@ pub fn standing(side: Side, value: Temperature, record: Temperature) -> Standing
 }
 
 // The most extreme of `count` readings. If several tie, it's the latest.
-pub data Record { date: Date, value: Temperature, count: Int }
+pub data Record { date: Date, value: Amount, count: Int }
 
-fn updated(record: Record?, side: Side, date: Date, value: Temperature) -> Record {
+fn updated(record: Record?, side: Side, date: Date, value: Amount) -> Record {
   held = record else return Record { date, value, count: 1 }
   count = held.count + 1
   if side.margin(value, held.value) >= 0 {
@@ -63,32 +66,32 @@ pub spec fn is_daily_record(
   record.date.month == date.month
     and record.date.day == date.day
     and record.date.year < year
-    and station.on(record.date).temperature(extreme.gauge) == record.value
+    and extreme.reading(station.on(record.date)) == record.value
     and every past: Date {
       if past.month == date.month
           and past.day == date.day
           and past.year < year
-          and station.on(past).temperature(extreme.gauge) is some(value) {
+          and extreme.reading(station.on(past)) is some(value) {
         not exceeds(extreme.side, value, record.value)
           and (value != record.value or past.year <= record.date.year)
       }
     }
-    and record.count == years_on_file(station, extreme.gauge, date, year)
+    and record.count == years_on_file(station, extreme, date, year)
 }
 
 // Counts the years before `year` that have a reading for the month and day of `date`.
-pub spec fn years_on_file(station: Station, gauge: Gauge, date: Date, year: Int) -> Int {
+pub spec fn years_on_file(station: Station, extreme: Extreme, date: Date, year: Int) -> Int {
   range_list(station.first_year(), year).count(
     past_year => Date.of(past_year, date.month, date.day) is some(past)
-      and station.on(past).temperature(gauge) is not none
+      and extreme.reading(station.on(past)) is not none
   )
 }
 
 // Says that the station has no reading for the month and day of `date` in any year before `year`.
-spec fn has_no_history(station: Station, gauge: Gauge, date: Date, year: Int) -> Bool {
+spec fn has_no_history(station: Station, extreme: Extreme, date: Date, year: Int) -> Bool {
   every past: Date {
     if past.month == date.month and past.day == date.day and past.year < year {
-      station.on(past).temperature(gauge) is none
+      extreme.reading(station.on(past)) is none
     }
   }
 }
@@ -98,7 +101,7 @@ pub fn daily_record(station: Station, extreme: Extreme, date: Date, year: Int) -
   claim if result is some(found) {
     is_daily_record(station, extreme, date, year, found)
   } else {
-    has_no_history(station, extreme.gauge, date, year)
+    has_no_history(station, extreme, date, year)
   }
 
   // No other record fits that description.
@@ -111,12 +114,12 @@ pub fn daily_record(station: Station, extreme: Extreme, date: Date, year: Int) -
     invariant if record is some(held) {
       is_daily_record(station, extreme, date, past_year, held)
     } else {
-      has_no_history(station, extreme.gauge, date, past_year)
-        and years_on_file(station, extreme.gauge, date, past_year) == 0
+      has_no_history(station, extreme, date, past_year)
+        and years_on_file(station, extreme, date, past_year) == 0
     }
 
     past = Date.of(past_year, date.month, date.day) else continue
-    value = station.on(past).temperature(extreme.gauge) else continue
+    value = extreme.reading(station.on(past)) else continue
     record = updated(record, extreme.side, past, value)
   }
 
@@ -133,18 +136,18 @@ pub spec fn is_record_between(
   record: Record,
 ) -> Bool {
   from <= record.date.day_number() < to
-    and station.on(record.date).temperature(extreme.gauge) == record.value
+    and extreme.reading(station.on(record.date)) == record.value
     and every number in from..to {
-      if station.day(number).temperature(extreme.gauge) is some(value) {
+      if extreme.reading(station.day(number)) is some(value) {
         not exceeds(extreme.side, value, record.value)
           and (value != record.value or number <= record.date.day_number())
       }
     }
-    and record.count == days_on_file(station, extreme.gauge, from, to)
+    and record.count == days_on_file(station, extreme, from, to)
 }
 
-spec fn days_on_file(station: Station, gauge: Gauge, from: Int, to: Int) -> Int {
-  range_list(from, to).count(number => station.day(number).temperature(gauge) is not none)
+spec fn days_on_file(station: Station, extreme: Extreme, from: Int, to: Int) -> Int {
+  range_list(from, to).count(number => extreme.reading(station.day(number)) is not none)
 }
 
 // Returns the record among the days with the numbers `from..to`, whatever their dates.
@@ -152,7 +155,7 @@ pub fn record_between(station: Station, extreme: Extreme, from: DayNumber, to: I
   claim if result is some(found) {
     is_record_between(station, extreme, from, to, found)
   } else {
-    every number in from..to { station.day(number).temperature(extreme.gauge) is none }
+    every number in from..to { extreme.reading(station.day(number)) is none }
   }
 
   // No other record fits that description.
@@ -166,11 +169,11 @@ pub fn record_between(station: Station, extreme: Extreme, from: DayNumber, to: I
     invariant if record is some(held) {
       is_record_between(station, extreme, from, number, held)
     } else {
-      every past in from..number { station.day(past).temperature(extreme.gauge) is none }
-        and days_on_file(station, extreme.gauge, from, number) == 0
+      every past in from..number { extreme.reading(station.day(past)) is none }
+        and days_on_file(station, extreme, from, number) == 0
     }
 
-    value = station.day(number).temperature(extreme.gauge) else continue
+    value = extreme.reading(station.day(number)) else continue
     record = updated(record, extreme.side, Date.from_day_number(number), value)
   }
 
@@ -181,13 +184,12 @@ pub fn record_between(station: Station, extreme: Extreme, from: DayNumber, to: I
 pub spec fn outdoes_every_day(
   station: Station,
   extreme: Extreme,
-  value: Degrees,
+  value: Amount,
   from: Int,
   to: Int,
 ) -> Bool {
   every number in from..to {
-    station.day(number).temperature(extreme.gauge) is some(past)
-      and exceeds(extreme.side, value, past)
+    extreme.reading(station.day(number)) is some(past) and exceeds(extreme.side, value, past)
   }
 }
 
@@ -197,24 +199,24 @@ pub spec fn is_last_match(
   station: Station,
   extreme: Extreme,
   date: Date,
-  value: Temperature,
+  value: Amount,
   last: Reading,
 ) -> Bool {
   last.date.day_number() < date.day_number()
-    and station.on(last.date).temperature(extreme.gauge) == last.value
+    and extreme.reading(station.on(last.date)) == last.value
     and not exceeds(extreme.side, value, last.value)
     and outdoes_every_day(station, extreme, value, last.date.day_number() + 1, date.day_number())
 }
 
 // Returns the last reading before `date` that was at least as extreme as `value`. It's none if
 // there never was one, or if a reading is missing on the way, since that day might have been one.
-pub fn last_match(station: Station, extreme: Extreme, date: Date, value: Temperature) -> Reading? {
+pub fn last_match(station: Station, extreme: Extreme, date: Date, value: Amount) -> Reading? {
   claim every last: Reading {
     (result == last) == is_last_match(station, extreme, date, value, last)
   }
 
   for number in reverse station.start..date.day_number() {
-    past = try station.day(number).temperature(extreme.gauge)
+    past = try extreme.reading(station.day(number))
     if extreme.side.margin(past, value) >= 0 {
       return Reading { date: Date.from_day_number(number), value: past }
     }

@@ -8,7 +8,7 @@ spec fn anniversaries(since: Date, to: Date) -> Int {
   to.year - since.year - (if is_early { 1 } else { 0 })
 }
 
-spec fn stands(how: Standing, side: Side, value: Temperature, record: Record) -> Bool {
+spec fn stands(how: Standing, side: Side, value: Amount, record: Record) -> Bool {
   match how {
     :breaks => exceeds(side, value, record.value)
     :ties => value == record.value
@@ -16,13 +16,7 @@ spec fn stands(how: Standing, side: Side, value: Temperature, record: Record) ->
 }
 
 // Says what each fact means, in terms of the station's readings.
-spec fn holds(
-  almanac: Almanac,
-  extreme: Extreme,
-  date: Date,
-  value: Temperature,
-  fact: Fact,
-) -> Bool {
+spec fn holds(almanac: Almanac, extreme: Extreme, date: Date, value: Amount, fact: Fact) -> Bool {
   station = almanac.station
   today = date.day_number()
   match fact {
@@ -85,12 +79,7 @@ spec fn is_peak(almanac: Almanac, extreme: Extreme, streak: Streak, date: Date) 
     and every number in today..last + 1 { hundredths_on(almanac, extreme, number) <= hundredths }
 }
 
-spec fn outdoes_the_year(
-  almanac: Almanac,
-  extreme: Extreme,
-  date: Date,
-  value: Temperature,
-) -> Bool {
+spec fn outdoes_the_year(almanac: Almanac, extreme: Extreme, date: Date, value: Amount) -> Bool {
   today = date.day_number()
   outdoes_every_day(almanac.station, extreme, value, new_year(almanac.through).day_number(), today)
     and outdoes_every_day(
@@ -103,14 +92,14 @@ spec fn outdoes_the_year(
 }
 
 pub spec fn is_true(almanac: Almanac, remark: Remark) -> Bool {
-  almanac.station.on(remark.date).temperature(remark.extreme.gauge) == remark.value
+  remark.extreme.reading(almanac.station.on(remark.date)) == remark.value
     and holds(almanac, remark.extreme, remark.date, remark.value, remark.fact)
 }
 
 // Says that no day of the year so far went further than `value`.
-spec fn is_unsurpassed(almanac: Almanac, extreme: Extreme, value: Temperature) -> Bool {
+spec fn is_unsurpassed(almanac: Almanac, extreme: Extreme, value: Amount) -> Bool {
   every number in new_year(almanac.through).day_number()..almanac.through.day_number() + 1 {
-    if almanac.station.day(number).temperature(extreme.gauge) is some(other) {
+    if extreme.reading(almanac.station.day(number)) is some(other) {
       not exceeds(extreme.side, other, value)
     }
   }
@@ -150,7 +139,7 @@ spec fn is_streak_remark(almanac: Almanac, extreme: Extreme, remark: Remark) -> 
 pub proof fn a_matched_record_is_never_broken(almanac: Almanac, remark: Remark, past: Date) {
   require is_true(almanac, remark)
   require past.day_number() < remark.date.day_number()
-  require almanac.station.on(past).temperature(remark.extreme.gauge) == remark.value
+  require remark.extreme.reading(almanac.station.on(past)) == remark.value
   claim remark.fact is not :all_time(:breaks, _)
   claim if past.month == remark.date.month and past.day == remark.date.day {
     remark.fact is not :daily(:breaks, _)

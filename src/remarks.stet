@@ -8,7 +8,7 @@ import ./records {
   Extreme, Reading, Record, Side, Standing, daily_record, exceeds, outdoes_every_day,
   record_between, standing,
 }
-import ./station { Degrees, Temperature }
+import ./station { Amount, Degrees }
 
 // Anything less than these isn't news.
 const min_record_years = 5
@@ -29,7 +29,7 @@ pub type Fact =
   | streak(Streak)
 
 // A streak's remark has the date and the high of its most unusual day this year.
-pub data Remark { date: Date, extreme: Extreme, value: Temperature, fact: Fact }
+pub data Remark { date: Date, extreme: Extreme, value: Amount, fact: Fact }
 
 pub fn whole_years(since: Date, to: Date) -> Int {
   claim if since.day_number() <= to.day_number() { result == anniversaries(since, to) }
@@ -78,7 +78,7 @@ fn single_days(almanac: Almanac, extreme: Extreme) -> List<Remark> {
     }
 
     if not almanac.is_beyond_normal(extreme, date) { continue }
-    value = almanac.station.on(date).temperature(extreme.gauge) else panic("it's beyond normal")
+    value = extreme.reading(almanac.station.on(date)) else panic("it's beyond normal")
     todays = facts(almanac, extreme, date, value, value == best?.value)
     found.append(todays.map(fact => Remark { date, extreme, value, fact }))
   }
@@ -92,11 +92,11 @@ fn facts(
   almanac: Almanac,
   extreme: Extreme,
   date: Date,
-  value: Temperature,
+  value: Amount,
   is_unbeaten: Bool,
 ) -> List<Fact> {
   proved require almanac.shows(date) and stands_out(almanac, extreme, date)
-  proved require almanac.station.on(date).temperature(extreme.gauge) == value
+  proved require extreme.reading(almanac.station.on(date)) == value
   proved require is_unbeaten == is_unsurpassed(almanac, extreme, value)
   claim every fact: Fact {
     result.has(fact)
@@ -132,12 +132,12 @@ fn facts(
 }
 
 // This is a kind of "since", so it needs a reading for every day, and a tie doesn't count.
-fn is_best_of_year(almanac: Almanac, extreme: Extreme, date: Date, value: Temperature) -> Bool {
+fn is_best_of_year(almanac: Almanac, extreme: Extreme, date: Date, value: Amount) -> Bool {
   claim if almanac.shows(date) { result == outdoes_the_year(almanac, extreme, date, value) }
 
   for number in new_year(almanac.through).day_number()..almanac.through.day_number() + 1 {
     if number == date.day_number() { continue }
-    other = almanac.station.day(number).temperature(extreme.gauge) else return false
+    other = extreme.reading(almanac.station.day(number)) else return false
     if extreme.side.margin(value, other) <= 0 { return false }
   }
 
@@ -187,7 +187,7 @@ fn streak_remark(almanac: Almanac, extreme: Extreme, last: Date) -> Remark? {
   if streak.departure < min_streak_average * streak.days() { return none }
 
   date = peak(almanac, extreme, streak)
-  value = almanac.station.on(date).temperature(extreme.gauge) else panic("it's beyond normal")
+  value = extreme.reading(almanac.station.on(date)) else panic("it's beyond normal")
   Remark { date, extreme, value, fact: :streak(streak) }
 }
 

@@ -1,5 +1,5 @@
 import ./fixtures { date, days, mild_almanac }
-import ./station { Day }
+import ./station { Day, Temperature }
 
 fn high(value: Temperature) -> Day { Day { high: value, low: 40 } }
 

@@ -1,14 +1,14 @@
 import ./fixtures { date, mild_almanac }
 import ./records { Extreme, Reading, Record, Standing }
 import ./remarks { Fact, Streak }
-import ./station { Degrees, Temperature }
+import ./station { Amount, Degrees }
 
 // Scores a reading of 70° on July 1, 2024, where the weather's spread is one degree.
 fn points(fact: Fact, extreme: Extreme = :warm_day, through: Str = "2024-12-31") -> F64 {
   score(mild_almanac([], through), Remark { date: date("2024-07-01"), extreme, value: 70, fact })
 }
 
-fn record(value: Temperature, years: Int) -> Record {
+fn record(value: Amount, years: Int) -> Record {
   Record { date: date("2010-07-01"), value, count: years }
 }
 

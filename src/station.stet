@@ -6,11 +6,16 @@ import ./calendar { new_year }
 pub type Degrees = Decimal(2)
 pub type Depth = Decimal(3)
 
+// Records are kept in a type that has room for either kind of reading.
+pub type Amount = Depth
+
+pub fn amount_of(degrees: Degrees) -> Amount { Amount.units(10 * degrees.units) }
+
 // The ranges cover the limits of both systems of units.
 pub type Temperature = Degrees where -98 <= it <= 150
 pub type Rain = Depth where 0 <= it <= 2000
 
-pub fn degrees_text(degrees: Degrees) -> Text {
+pub fn degrees_text<D: Decimal>(degrees: D) -> Text {
   "{degrees.text().without_trailing_zeros().replace("-", "−")}°"
 }
 

@@ -6,9 +6,7 @@ fn say(extreme: Extreme, fact: Fact, through: Str = "2024-12-31") -> Text {
   describe(Remark { date: date("2024-01-25"), extreme, value: -3.5, fact }, date(through)).line()
 }
 
-fn record(value: station.Temperature) -> Record {
-  Record { date: date("1988-01-25"), value, count: 50 }
-}
+fn record(value: station.Amount) -> Record { Record { date: date("1988-01-25"), value, count: 50 } }
 
 expect say(:cold_night, :daily(:breaks, record(0)))
   == "Daily record low broken. Jan 25: low of −3.5°. Beats 0° in 1988."
