@@ -82,10 +82,11 @@ pub spec fn Almanac.shows(self, date: Date) -> Bool {
 // Returns the dates of the year so far.
 pub fn Almanac.dates(self) -> List<Date> { new_year(@through).through(@through) }
 
-// Returns how many hundredths of a degree a reading went past normal, or none if it's missing.
+// Returns how many hundredths of a degree a temperature went past normal, or none if it's missing.
 pub spec fn exact_departure(almanac: Almanac, extreme: Extreme, date: Date) -> Int? {
-  value = try almanac.station.on(date).temperature(extreme.gauge)
-  normal = almanac.normals.at(extreme.gauge, slot_of(date)).mean
+  gauge = try extreme.gauge
+  value = try almanac.station.on(date).temperature(gauge)
+  normal = almanac.normals.at(gauge, slot_of(date)).mean
   if extreme.side is :warm { value.units - normal.units } else { normal.units - value.units }
 }
 
@@ -95,11 +96,13 @@ pub spec fn stands_out(almanac: Almanac, extreme: Extreme, date: Date) -> Bool {
 }
 
 // Returns exactly how far a reading went past normal toward this extreme, or none if it's missing.
+// A day's rain has no normal, so it has no departure either.
 pub fn Almanac.departure(self, extreme: Extreme, date: Date) -> Degrees? {
   claim result?.units == exact_departure(self, extreme, date)
 
-  value = try @station.on(date).temperature(extreme.gauge)
-  extreme.side.margin(value, @normals.at(extreme.gauge, slot_of(date)).mean)
+  gauge = try extreme.gauge
+  value = try @station.on(date).temperature(gauge)
+  extreme.side.margin(value, @normals.at(gauge, slot_of(date)).mean)
 }
 
 pub fn Almanac.is_beyond_normal(self, extreme: Extreme, date: Date) -> Bool {

@@ -51,7 +51,7 @@ fn arrange_on(view: Plot, almanac: Almanac, chosen: [Remark]) -> Arrangement {
 
   requests = chosen.map(remark => Request {
     anchor: anchor_of(view, almanac, remark),
-    width: card_width(describe(remark, almanac.through)),
+    width: card_width(describe(remark, almanac.through, almanac.units)),
     height: card_height,
   })
 
@@ -59,8 +59,9 @@ fn arrange_on(view: Plot, almanac: Almanac, chosen: [Remark]) -> Arrangement {
 }
 
 fn anchor_of(view: Plot, almanac: Almanac, remark: Remark) -> Point {
-  degrees = almanac.station.on(remark.date).temperature(remark.extreme.gauge)
-    else panic("a remark's date has its reading")
+  gauge = remark.extreme.gauge else panic("only temperatures are drawn")
+  degrees =
+    almanac.station.on(remark.date).temperature(gauge) else panic("a remark's date has its reading")
   view.point(slot_of(remark.date), degrees)
 }
 
@@ -103,7 +104,7 @@ pub fn draw_behind(almanac: Almanac, arrangement: Arrangement, chosen: [Remark])
 pub fn draw(almanac: Almanac, arrangement: Arrangement, chosen: [Remark]) -> Html {
   parts = arrangement.layout.cards.map(card => {
     remark = chosen[card.request]
-    draw_card(card, remark.extreme.side.name, describe(remark, almanac.through))
+    draw_card(card, remark.extreme.side.name, describe(remark, almanac.through, almanac.units))
   })
 
   "{parts}"

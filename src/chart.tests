@@ -69,7 +69,7 @@ test "a crowded picture counts the remarks that it leaves out, and keeps the bes
   picture = draw(almanac, "Title", chosen)
   expect picture.left_out > 0
   expect picture.left_out + picture.source.count("class='card ") == chosen.size
-  expect picture.source.contains(wording.describe(chosen[0], almanac.through).detail)
+  expect picture.source.contains(wording.describe(chosen[0], almanac.through, :us).detail)
 }
 
 fn seen(almanac: Almanac) -> List<Shape> {

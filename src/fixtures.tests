@@ -4,7 +4,7 @@ import random
 import time { Date }
 import ./almanac { Almanac }
 import ./normals { Years }
-import ./station { Day, Degrees, Station, Temperature }
+import ./station { Day, Degrees, Rain, Station, Temperature }
 
 pub fn date(text: Str) -> Date { Date.parse(text) else panic("a test's date is well formed") }
 
@@ -72,3 +72,6 @@ pub fn labels(picture: Str, class: Str) -> List<Text> {
     Text(try (try rest).strip_suffix("</text>"))
   })
 }
+
+// Returns a mild day with this rain.
+pub fn rainy(rain: Rain?) -> Day { Day { ..mild, rain } }

@@ -69,9 +69,9 @@ fn draw_chart(file: cli.FileOrDash, options: ChartOptions) {
   if options.out is some(out) and has_contents(out.path(), contents) { fail OutputIsInput {} }
 
   year = Almanac.of(station, options.units, options.through, options.normals)
-  best = shortlist.choose(year, remarks.find(year), options.callouts)
+  best = shortlist.choose(year, remarks.find(year, :temperature), options.callouts)
   output = if options.script {
-    best.map(remark => "{wording.describe(remark, year.through).line()}\n").join("")
+    best.map(remark => "{wording.describe(remark, year.through, year.units).line()}\n").join("")
   } else {
     picture = chart.draw(year, options.title, best)
     if picture.left_out > 0 {

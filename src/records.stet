@@ -2,31 +2,50 @@
 import time { Date, DayNumber }
 import ./station { Amount, Day, Gauge, Station, amount_of }
 
-pub type Side = warm | cold
+pub type Topic = rain | temperature
 
-// Returns how much warmer or colder `value` is than `mark`, which is negative if it falls short.
+pub table Side | topic: Topic {
+  warm         | :temperature
+  cold         | :temperature
+  wet          | :rain
+}
+
+// Returns how much further to this side `value` is than `mark`, which is negative if it falls
+// short.
 pub fn Side.margin<D: Decimal>(self, value: D, mark: D) -> D {
   match self {
-    :warm => value - mark
+    :warm | :wet => value - mark
     :cold => mark - value
   }
 }
 
-// What claims mean by "warmer" and "colder". It's kept apart from `margin`, which it checks.
+// What claims mean by "warmer", "colder" and "wetter". It's kept apart from `margin`, which it
+// checks.
 pub spec fn exceeds(side: Side, value: Amount, mark: Amount) -> Bool {
-  (side is :warm and value > mark) or (side is :cold and value < mark)
+  ((side is :warm | :wet) and value > mark) or (side is :cold and value < mark)
 }
 
-// The four ways that a day can stand out. A day goes by its high, and a night by its low.
-pub table Extreme | gauge: Gauge | side: Side {
-  warm_day        | :high        | :warm
-  cold_night      | :low         | :cold
-  cold_day        | :high        | :cold
-  warm_night      | :low         | :warm
+// The ways that a day can stand out. A day's temperature is its high, and a night's is its low.
+// `gauge` is none for rain.
+pub table Extreme | gauge: Gauge? | side: Side {
+  warm_day        | :high         | :warm
+  cold_night      | :low          | :cold
+  cold_day        | :high         | :cold
+  warm_night      | :low          | :warm
+  wet_day         | none          | :wet
 }
 
 // Returns the day's reading that this extreme goes by.
-pub fn Extreme.reading(self, day: Day) -> Amount? { amount_of(try day.temperature(@gauge)) }
+pub fn Extreme.reading(self, day: Day) -> Amount? {
+  claim result?.units == match self {
+    :warm_day | :cold_day => day.high.map(high => 10 * high.units)
+    :warm_night | :cold_night => day.low.map(low => 10 * low.units)
+    :wet_day => day.rain?.units
+  }
+
+  gauge = @gauge else return day.rain
+  amount_of(try day.temperature(gauge))
+}
 
 pub data Reading { date: Date, value: Amount }
 

@@ -105,11 +105,26 @@ spec fn is_unsurpassed(almanac: Almanac, extreme: Extreme, value: Amount) -> Boo
   }
 }
 
-// Says which true remarks are worth making. The numbers are from NOTES.md, and not from the
-// code's constants, which they check.
+// The numbers in these three are from NOTES.md, and not from the code's constants, which they
+// check.
+spec fn is_enough_rain(almanac: Almanac, depth: Amount) -> Bool {
+  match almanac.units {
+    :us => depth >= 0.25
+    :metric => depth >= 6
+  }
+}
+
+spec fn is_unusual(almanac: Almanac, extreme: Extreme, date: Date) -> Bool {
+  stands_out(almanac, extreme, date)
+    or (extreme is :wet_day
+      and almanac.station.on(date).rain is some(depth)
+      and is_enough_rain(almanac, depth))
+}
+
+// Says which true remarks are worth making.
 spec fn is_news(almanac: Almanac, remark: Remark) -> Bool {
   if not almanac.shows(remark.date) { return false }
-  if not stands_out(almanac, remark.extreme, remark.date) { return false }
+  if not is_unusual(almanac, remark.extreme, remark.date) { return false }
   match remark.fact {
     :all_time(_, record) =>
       record.count >= 1825 and is_unsurpassed(almanac, remark.extreme, remark.value)
@@ -125,6 +140,10 @@ spec fn is_news(almanac: Almanac, remark: Remark) -> Bool {
 
 spec fn is_worth_making(almanac: Almanac, remark: Remark) -> Bool {
   is_true(almanac, remark) and is_news(almanac, remark)
+}
+
+spec fn is_about(remark: Remark, about: Topic?) -> Bool {
+  if remark.extreme is :wet_day { about != :temperature } else { about != :rain }
 }
 
 spec fn is_day_remark(almanac: Almanac, extreme: Extreme, remark: Remark) -> Bool {

@@ -5,7 +5,7 @@ import time { Date, DayNumber }
 import ./almanac { Almanac, exact_departure, stands_out }
 import ./calendar { new_year }
 import ./records {
-  Extreme, Reading, Record, Side, Standing, daily_record, exceeds, outdoes_every_day,
+  Extreme, Reading, Record, Side, Standing, Topic, daily_record, exceeds, outdoes_every_day,
   record_between, standing,
 }
 import ./station { Amount, Degrees }
@@ -37,10 +37,14 @@ pub fn whole_years(since: Date, to: Date) -> Int {
   since.months_until(to) / 12
 }
 
-pub fn find(almanac: Almanac) -> List<Remark> {
-  claim every remark in result { is_true(almanac, remark) and is_news(almanac, remark) }
+// Returns the remarks about one topic, or about both if `about` is none.
+pub fn find(almanac: Almanac, about: Topic? = none) -> List<Remark> {
+  claim every remark in result {
+    is_true(almanac, remark) and is_news(almanac, remark) and is_about(remark, about)
+  }
+
   claim every remark: Remark {
-    if is_worth_making(almanac, remark) { result.has(remark) }
+    if is_worth_making(almanac, remark) and is_about(remark, about) { result.has(remark) }
   }
 
   var found = List<Remark>()
@@ -49,13 +53,29 @@ pub fn find(almanac: Almanac) -> List<Remark> {
       found.has(remark)
         == (Int(remark.extreme) < index
           and remark.fact is not :streak(_)
-          and is_worth_making(almanac, remark))
+          and is_worth_making(almanac, remark)
+          and is_about(remark, about))
     }
 
-    found.append(single_days(almanac, extreme))
+    if about is none or about == extreme.side.topic { found.append(single_days(almanac, extreme)) }
   }
 
-  found + streaks(almanac, :warm_day) + streaks(almanac, :cold_day)
+  if about != :rain {
+    found.append(streaks(almanac, :warm_day) + streaks(almanac, :cold_day))
+  }
+
+  found
+}
+
+// Says whether a day's reading goes far enough to be worth a remark of its own.
+fn is_notable(almanac: Almanac, extreme: Extreme, date: Date) -> Bool {
+  claim result == is_unusual(almanac, extreme, date)
+
+  if extreme is :wet_day {
+    almanac.station.on(date).rain is some(depth) and depth >= almanac.units.min_rain
+  } else {
+    almanac.is_beyond_normal(extreme, date)
+  }
 }
 
 fn single_days(almanac: Almanac, extreme: Extreme) -> List<Remark> {
@@ -77,8 +97,8 @@ fn single_days(almanac: Almanac, extreme: Extreme) -> List<Remark> {
           and remark.date.day_number() < new_year(almanac.through).day_number() + index)
     }
 
-    if not almanac.is_beyond_normal(extreme, date) { continue }
-    value = extreme.reading(almanac.station.on(date)) else panic("it's beyond normal")
+    if not is_notable(almanac, extreme, date) { continue }
+    value = extreme.reading(almanac.station.on(date)) else panic("it's notable")
     todays = facts(almanac, extreme, date, value, value == best?.value)
     found.append(todays.map(fact => Remark { date, extreme, value, fact }))
   }
@@ -95,7 +115,7 @@ fn facts(
   value: Amount,
   is_unbeaten: Bool,
 ) -> List<Fact> {
-  proved require almanac.shows(date) and stands_out(almanac, extreme, date)
+  proved require almanac.shows(date) and is_unusual(almanac, extreme, date)
   proved require extreme.reading(almanac.station.on(date)) == value
   proved require is_unbeaten == is_unsurpassed(almanac, extreme, value)
   claim every fact: Fact {
@@ -124,8 +144,10 @@ fn facts(
     found.push(:since(last))
   }
 
-  if is_unbeaten and is_best_of_year(almanac, extreme, date, value) {
-    found.push(:best_of_year(almanac.departure(extreme, date) else panic("it has a reading")))
+  if is_unbeaten
+      and almanac.departure(extreme, date) is some(departure)
+      and is_best_of_year(almanac, extreme, date, value) {
+    found.push(:best_of_year(departure))
   }
 
   found

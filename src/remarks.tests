@@ -1,5 +1,6 @@
-import ./fixtures { date, days, mild_almanac }
-import ./station { Day, Temperature }
+import ./fixtures { date, days, mild_almanac, rainy }
+import ./station { Day, Rain, Temperature }
+import ./units { Units }
 
 fn high(value: Temperature) -> Day { Day { high: value, low: 40 } }
 
@@ -85,4 +86,33 @@ test "a streak stops at the last date shown, though the file goes on" {
 test "a hundredth of a degree decides which day of a streak is its most unusual" {
   almanac = mild_almanac(days("2024-05-01", "2024-05-07", high(65)) + [("2024-05-04", high(65.01))])
   expect streaks(almanac, :warm_day).map(remark => remark.date) == [date("2024-05-04")]
+}
+
+test "matching a rain record ties it, and a thousandth more breaks it" {
+  past = ("2010-07-04", rainy(2))
+  expect facts_on("2024-07-04", [past, ("2024-07-04", rainy(2))], "2024-07-04")
+    is [:all_time(:ties, _), :daily(:ties, _), :since(_)]
+  expect facts_on("2024-07-04", [past, ("2024-07-04", rainy(2.001))], "2024-07-04")
+    is [:all_time(:breaks, _), :daily(:breaks, _)]
+  expect facts_on("2024-07-04", [past, ("2024-07-04", rainy(1.999))], "2024-07-04") is [:since(_)]
+}
+
+test "a wet day needs 0.25 inches or 6 mm" {
+  (units, rain, count): (Units, Rain, Int) =
+    each((:us, 0.25, 2), (:us, 0.249, 0), (:metric, 6, 2), (:metric, 5.999, 0))
+  almanac = Almanac { ..mild_almanac([("2024-07-04", rainy(rain))]), units }
+  expect single_days(almanac, :wet_day).size == count
+}
+
+test "a missing rain reading rules out the wettest day in years" {
+  wet: List<(Text, Day)> = [("2010-08-02", rainy(3)), ("2024-07-04", rainy(2))]
+  expect facts_on("2024-07-04", wet, "2024-07-04") is [:daily(..), :since(_)]
+  expect facts_on("2024-07-04", wet + [("2018-06-01", rainy(none))], "2024-07-04") is [:daily(..)]
+}
+
+test "one topic leaves out the other" {
+  almanac = mild_almanac([("2024-07-04", Day { high: 90, low: 40, rain: 2 })])
+  topic = each(Topic.all)
+  expect not find(almanac, topic).is_empty()
+  expect find(almanac, topic) == find(almanac).filter(remark => remark.extreme.side.topic == topic)
 }

@@ -6,7 +6,7 @@ import ./remarks { Remark, whole_years }
 // A daily record scores about 50 to 70. So does a streak of two weeks, or the coldest day in five
 // years.
 pub fn score(almanac: Almanac, remark: Remark) -> F64 {
-  spread = almanac.normals.at(remark.extreme.gauge, slot_of(remark.date)).spread
+  spread = spread_of(almanac, remark)
   points = match remark.fact {
     :all_time(:breaks, _) => 300.0
     :all_time(:ties, _) => 250.0
@@ -23,7 +23,14 @@ pub fn score(almanac: Almanac, remark: Remark) -> F64 {
 
   // Viewers remember hot afternoons and cold nights more than cool afternoons and mild nights.
   match remark.extreme {
-    :warm_day | :cold_night => points
+    :warm_day | :cold_night | :wet_day => points
     :cold_day | :warm_night => 0.75 * points
   }
+}
+
+// Returns the size of margin that would be a surprise. Rain has no normal for a day, so its margin
+// is judged as a share of what fell, which comes to the same in any units.
+fn spread_of(almanac: Almanac, remark: Remark) -> F64 {
+  gauge = remark.extreme.gauge else return F64(remark.value)
+  almanac.normals.at(gauge, slot_of(remark.date)).spread
 }

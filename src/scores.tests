@@ -43,7 +43,7 @@ test "nothing outscores an all-time record, even one that's only tied" {
 
 test "a cool afternoon or a mild night is worth three quarters as much" {
   expect Extreme.all.map(extreme => points(:all_time(:breaks, record(70, 9000)), extreme))
-    == [300.0, 300.0, 225.0, 225.0]
+    == [300.0, 300.0, 225.0, 225.0, 300.0]
 }
 
 test "the year's best day means little while the year is young" {
@@ -55,4 +55,9 @@ test "a margin counts for less where the weather varies more" {
   fact = each(Fact.daily(:breaks, record(69, 50)), streak(14, 2))
   remark = Remark { date: date("2024-07-01"), extreme: :warm_day, value: 70, fact }
   expect score(almanac, remark) < points(fact)
+}
+
+test "an all-time rain record, or the wettest day in years, scores as it would for a high" {
+  fact = each(Fact.all_time(each(Standing.all), record(69, 9000)), since(each(2, 12, 2000)))
+  expect points(fact, :wet_day) == points(fact, :warm_day)
 }

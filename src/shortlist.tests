@@ -1,6 +1,6 @@
 import time { Date }
 import ./calendar { slot_of }
-import ./fixtures { days, drawn_almanac, mild, mild_almanac }
+import ./fixtures { days, drawn_almanac, mild, mild_almanac, rainy }
 import ./records { Side }
 import ./station { Day, Gauge }
 
@@ -89,6 +89,23 @@ test "a hundredth of a degree decides which of two streaks scores better" {
   )
   streaks = remarks.find(almanac).filter(remark => remark.fact is :streak(_))
   expect choose(almanac, streaks, 9).map(remark => "{remark.date}") == ["2024-03-01", "2024-05-01"]
+}
+
+test "a wet spell ends after two dry days in a row, and missing readings never end it" {
+  (between, count) = each(
+    (days("2024-07-02", "2024-07-02", rainy(0)), 1),
+    (days("2024-07-02", "2024-07-03", rainy(0)), 2),
+    (days("2024-07-02", "2024-07-30", rainy(none)), 1),
+    (days("2024-07-02", "2024-07-04", rainy(0)) + [("2024-07-03", Day {})], 1),
+  )
+  storms: List<(Text, Day)> = [("2024-07-01", rainy(2)), ("2024-07-31", rainy(1))]
+  expect chosen_dates(storms + between).size == count
+}
+
+test "a storm in a heat wave is a spell of its own, but one date gets one callout" {
+  expect chosen_dates(heat_wave() + [("2024-07-10", Day { ..hot, rain: 2 })])
+    == ["2024-07-10", "2024-07-08"]
+  expect chosen_dates([("2024-07-10", Day { ..hot, rain: 2 })]) == ["2024-07-10"]
 }
 
 table Weather | day: Day {

@@ -20,11 +20,17 @@ spec fn is_in_gap(almanac: Almanac, gauge: Gauge, date: Date) -> Bool {
 
 spec fn is_quiet(almanac: Almanac, side: Side, date: Date) -> Bool {
   day = almanac.station.on(date)
-  if day.high is none and day.low is none { return false }
-  if is_in_gap(almanac, :high, date) or is_in_gap(almanac, :low, date) { return false }
+  is_read = (day.high is not none or day.low is not none)
+    and not is_in_gap(almanac, :high, date)
+    and not is_in_gap(almanac, :low, date)
   match side {
-    :warm => not stands_out(almanac, :warm_day, date) and not stands_out(almanac, :warm_night, date)
-    :cold => not stands_out(almanac, :cold_day, date) and not stands_out(almanac, :cold_night, date)
+    :warm => is_read
+      and not stands_out(almanac, :warm_day, date)
+      and not stands_out(almanac, :warm_night, date)
+    :cold => is_read
+      and not stands_out(almanac, :cold_day, date)
+      and not stands_out(almanac, :cold_night, date)
+    :wet => day.rain is some(depth) and depth == 0
   }
 }
 
@@ -62,14 +68,18 @@ fn is_fully_read(almanac: Almanac, date: Date) -> Bool {
   true
 }
 
-// A day lets up if it's known that neither its high nor its low is beyond normal on this side.
+// A day lets up if it's known that neither its high nor its low is beyond normal on this side, or
+// for a wet spell, that no rain fell.
 fn lets_up(almanac: Almanac, side: Side, date: Date) -> Bool {
   claim result == is_quiet(almanac, side, date)
 
-  is_fully_read(almanac, date)
-    and not Extreme.all.any(
-      extreme => extreme.side == side and almanac.is_beyond_normal(extreme, date)
-    )
+  match side {
+    :warm | :cold => is_fully_read(almanac, date)
+      and not Extreme.all.any(
+        extreme => extreme.side == side and almanac.is_beyond_normal(extreme, date)
+      )
+    :wet => almanac.station.on(date).rain == 0
+  }
 }
 
 // Returns the day numbers on which the weather lets up, and does again the next day.
@@ -94,7 +104,7 @@ fn lulls(almanac: Almanac, side: Side) -> List<Int> {
 }
 
 // Only a lull ends a spell, so neither one mild day nor any number of missing ones can.
-pub type Spells { warm_lulls: List<Int>, cold_lulls: List<Int> }
+pub type Spells { warm_lulls: List<Int>, cold_lulls: List<Int>, wet_lulls: List<Int> }
 
 pub spec fn Spells.describes(self, almanac: Almanac) -> Bool {
   every a: Remark {
@@ -105,10 +115,14 @@ pub spec fn Spells.describes(self, almanac: Almanac) -> Bool {
 pub fn Spells.of(almanac: Almanac) -> Spells {
   claim result.describes(almanac)
 
-  Spells { warm_lulls: lulls(almanac, :warm), cold_lulls: lulls(almanac, :cold) }
+  Spells {
+    warm_lulls: lulls(almanac, :warm),
+    cold_lulls: lulls(almanac, :cold),
+    wet_lulls: lulls(almanac, :wet),
+  }
 }
 
-// A day that is both very warm and very cold is still one piece of weather.
+// A day that is both very warm and very cold, or very wet too, is still one piece of weather.
 pub fn Spells.are_same(self, a: Remark, b: Remark) -> Bool {
   if a.extreme.side != b.extreme.side { return a.date == b.date }
   first = min(a.date.day_number(), b.date.day_number())
@@ -116,12 +130,14 @@ pub fn Spells.are_same(self, a: Remark, b: Remark) -> Bool {
   match a.extreme.side {
     :warm => not @warm_lulls.any(lull => first < lull < last)
     :cold => not @cold_lulls.any(lull => first < lull < last)
+    :wet => not @wet_lulls.any(lull => first < lull < last)
   }
 }
 
 // The harm that a slip would do: two callouts about one heat wave. However long it is, it stays one
 // spell if each of its days has a high or a low that stands out on that side, or has no readings.
 pub proof fn an_unbroken_wave_is_one_spell(almanac: Almanac, a: Remark, b: Remark) {
+  require a.extreme.side is :warm | :cold
   require a.extreme.side == b.extreme.side and a.date.day_number() <= b.date.day_number()
   require every date: Date {
     if a.date.day_number() < date.day_number() < b.date.day_number() {
@@ -137,6 +153,7 @@ pub proof fn an_unbroken_wave_is_one_spell(almanac: Almanac, a: Remark, b: Remar
 // The same harm, from gaps in the file. If `gappy` has lost some of the year's readings, but never
 // more than a week's highs or lows in a row, then whatever was one spell in `full` still is.
 pub proof fn short_gaps_never_split_a_spell(full: Almanac, gappy: Almanac, a: Remark, b: Remark) {
+  require a.extreme.side is :warm | :cold
   require gappy.normals == full.normals and gappy.through == full.through
   require every date: Date {
     every gauge: Gauge {
@@ -148,6 +165,27 @@ pub proof fn short_gaps_never_split_a_spell(full: Almanac, gappy: Almanac, a: Re
         }
       }
     }
+  }
+
+  claim if share_a_spell(full, a, b) { share_a_spell(gappy, a, b) }
+}
+
+// The same harm for rain: two callouts about one storm. It takes two dry days in a row to split it.
+pub proof fn unbroken_rain_is_one_spell(almanac: Almanac, a: Remark, b: Remark) {
+  require a.extreme is :wet_day and b.extreme is :wet_day
+  require a.date.day_number() <= b.date.day_number()
+  require every number in a.date.day_number()..b.date.day_number() {
+    almanac.station.day(number).rain != 0 or almanac.station.day(number + 1).rain != 0
+  }
+
+  claim share_a_spell(almanac, a, b) and share_a_spell(almanac, b, a)
+}
+
+// However many rain readings `gappy` has lost, whatever was one wet spell in `full` still is.
+pub proof fn gaps_never_split_a_wet_spell(full: Almanac, gappy: Almanac, a: Remark, b: Remark) {
+  require a.extreme is :wet_day and gappy.through == full.through
+  require every date: Date {
+    if gappy.station.on(date).rain is some(depth) { full.station.on(date).rain == depth }
   }
 
   claim if share_a_spell(full, a, b) { share_a_spell(gappy, a, b) }

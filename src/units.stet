@@ -1,9 +1,10 @@
-import ./station { Rain, Temperature }
+import ./station { Depth, Rain, Temperature }
 
-// The units of a file's readings. Nothing is ever converted.
-pub table Units | scale: Str | depth: Str | depth_places: Int {
-  us            | "°F"       | "in"       | 2
-  metric        | "°C"       | "mm"       | 0
+// The units of a file's readings. Nothing is ever converted. A day or a month with less than
+// `min_rain` isn't news.
+pub table Units | scale: Str | depth: Str | depth_places: Int | min_rain: Depth {
+  us            | "°F"       | "in"       | 2                 | 0.25
+  metric        | "°C"       | "mm"       | 0                 | 6
 }
 
 pub data Limits { coldest: Temperature, hottest: Temperature, wettest: Rain }

@@ -1,9 +1,10 @@
 // Puts a remark into words.
 import time { Date }
 import ./calendar { short_date }
-import ./records { Extreme, Record, Side, Standing }
+import ./records { Extreme, Side, Standing }
 import ./remarks { Remark, Streak, whole_years }
-import ./station { Degrees, degrees_text }
+import ./station { Amount, Degrees, Depth, degrees_text }
+import ./units { Units }
 
 pub data Words { headline: Text, detail: Text, context: Text }
 
@@ -12,6 +13,7 @@ table superlative(extreme: Extreme) -> Str {
   :cold_night => "Coldest night"
   :cold_day   => "Coldest day"
   :warm_night => "Warmest night"
+  :wet_day    => "Wettest day"
 }
 
 table record_name(extreme: Extreme) -> Str {
@@ -19,6 +21,7 @@ table record_name(extreme: Extreme) -> Str {
   :cold_night => "record low"
   :cold_day   => "record cold high"
   :warm_night => "record warm low"
+  :wet_day    => "rain record"
 }
 
 table verb(standing: Standing) -> Str {
@@ -28,15 +31,30 @@ table verb(standing: Standing) -> Str {
 
 fn long_date(date: Date) -> Text { "{short_date(date)}, {date.year}" }
 
-fn comparison(standing: Standing, record: Record, when: Str) -> Text {
+// Rain is never rounded here, or a record could seem to be broken by its equal.
+fn rain_text(depth: Depth, units: Units) -> Text {
+  match units {
+    :us => "{depth.text().trim_suffix("0")} inches"
+    :metric => "{depth.text().without_trailing_zeros()} mm"
+  }
+}
+
+fn amount_text(extreme: Extreme, amount: Amount, units: Units) -> Text {
+  match extreme.side.topic {
+    :rain => rain_text(amount, units)
+    :temperature => degrees_text(amount)
+  }
+}
+
+fn comparison(standing: Standing, record: Str, when: Str) -> Text {
   match standing {
-    :breaks => "Beats {degrees_text(record.value)} {when}"
-    :ties => "Matches {degrees_text(record.value)} {when}"
+    :breaks => "Beats {record} {when}"
+    :ties => "Matches {record} {when}"
   }
 }
 
 fn departure_text(figure: Degrees, side: Side) -> Text {
-  "{degrees_text(figure)} {match side { :warm => "above"; :cold => "below" }} normal"
+  "{degrees_text(figure)} {if side is :warm { "above" } else { "below" }} normal"
 }
 
 // Departures are exact until they're put into words, and this is the one place that rounds them.
@@ -51,7 +69,7 @@ spec fn is_nearest_tenth(figure: Degrees, total: Degrees, days: Int) -> Bool {
 }
 
 // `through` is the last date that the picture shows.
-pub fn describe(remark: Remark, through: Date) -> Words {
+pub fn describe(remark: Remark, through: Date, units: Units) -> Words {
   // A tie stays one in the words that go on air.
   claim if remark.fact is :all_time(:ties, _) | :daily(:ties, _) {
     result.headline.ends_with(" tied") and result.context.starts_with("Matches ")
@@ -79,18 +97,32 @@ pub fn describe(remark: Remark, through: Date) -> Words {
   }
 
   extreme = remark.extreme
-  detail = "{short_date(remark.date)}: {extreme.gauge.name} of {degrees_text(remark.value)}"
+  amount = amount_text(extreme, remark.value, units)
+  detail = if extreme.gauge is some(gauge) {
+    "{short_date(remark.date)}: {gauge.name} of {amount}"
+  } else {
+    "{short_date(remark.date)}: {amount}"
+  }
+
   is_year_over = through.month == 12 and through.day == 31
   match remark.fact {
     :all_time(standing, record) => Words {
       headline: "All-time {record_name(extreme)} {verb(standing)}",
       detail,
-      context: comparison(standing, record, "on {long_date(record.date)}"),
+      context: comparison(
+        standing,
+        amount_text(extreme, record.value, units),
+        "on {long_date(record.date)}",
+      ),
     }
     :daily(standing, record) => Words {
       headline: "Daily {record_name(extreme)} {verb(standing)}",
       detail,
-      context: comparison(standing, record, "in {record.date.year}"),
+      context: comparison(
+        standing,
+        amount_text(extreme, record.value, units),
+        "in {record.date.year}",
+      ),
     }
     :since(last) => Words {
       headline: "{superlative(extreme)} in {whole_years(last.date, remark.date)} years",
@@ -107,11 +139,7 @@ pub fn describe(remark: Remark, through: Date) -> Words {
 }
 
 fn describe_streak(streak: Streak, extreme: Extreme) -> Words {
-  adjective = match extreme.side {
-    :warm => "warm"
-    :cold => "cool"
-  }
-
+  adjective = if extreme.side is :warm { "warm" } else { "cool" }
   first = if streak.first.year == streak.last.year {
     short_date(streak.first)
   } else {

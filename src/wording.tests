@@ -1,9 +1,10 @@
 import ./fixtures { date }
-import ./records { Reading }
+import ./records { Reading, Record }
 import ./remarks { Fact }
 
 fn say(extreme: Extreme, fact: Fact, through: Str = "2024-12-31") -> Text {
-  describe(Remark { date: date("2024-01-25"), extreme, value: -3.5, fact }, date(through)).line()
+  describe(Remark { date: date("2024-01-25"), extreme, value: -3.5, fact }, date(through), :us)
+    .line()
 }
 
 fn record(value: station.Amount) -> Record { Record { date: date("1988-01-25"), value, count: 50 } }
@@ -48,4 +49,31 @@ test "no tie is worded as a break" {
 test "a year is only over on December 31" {
   expect say(:cold_night, :best_of_year(30), each("2024-01-31", "2024-12-30"))
     .starts_with("Coldest night of 2024 so far.")
+}
+
+fn say_rain(value: Amount, fact: Fact, units: Units = :us) -> Text {
+  remark = Remark { date: date("2026-07-04"), extreme: :wet_day, value, fact }
+  describe(remark, date("2026-12-31"), units).line()
+}
+
+expect say_rain(5.2, :all_time(:breaks, Record {
+  date: date("1987-08-02"),
+  value: 4.8,
+  count: 9000,
+})) == "All-time rain record broken. Jul 4: 5.20 inches. Beats 4.80 inches on Aug 2, 1987."
+
+expect say_rain(1.8, :daily(:ties, Record { date: date("1987-07-04"), value: 1.8, count: 50 }))
+  == "Daily rain record tied. Jul 4: 1.80 inches. Matches 1.80 inches in 1987."
+
+expect say_rain(3.1, :since(Reading { date: date("2013-08-02"), value: 4 }))
+  == "Wettest day in 12 years. Jul 4: 3.10 inches. Last as wet on Aug 2, 2013."
+
+expect [Depth(0), 10, 0.5, 4.801].map(depth => rain_text(depth, :us))
+  == ["0.00 inches", "10.00 inches", "0.50 inches", "4.801 inches"]
+
+expect [Depth(0), 100, 45.6, 6.005].map(depth => rain_text(depth, :metric))
+  == ["0 mm", "100 mm", "45.6 mm", "6.005 mm"]
+
+test "an amount of rain reads back exactly" (depth: station.Rain, units: Units) {
+  expect Depth.read(rain_text(depth, units).cut(' ').0) == depth
 }
