@@ -5,6 +5,8 @@ import ./calendar { slot_of }
 import ./geometry { Point, Rect }
 import ./placement { Card, Layout, Request, Scene, are_apart, is_inside }
 import ./plot { Plot, left_of, panel, slot_width }
+import ./rain_chart { RainPlot }
+import ./records { Topic }
 import ./remarks { Remark }
 import ./svg { pixel, text_width }
 import ./wording { Words, describe }
@@ -22,7 +24,7 @@ const clearance = 14
 const headrooms = [20, 60, card_height + clearance + 16]
 const squeeze_cost = 10
 
-pub data Arrangement { plot: Plot, layout: Layout }
+pub data Arrangement { plot: Plot, rain: RainPlot, layout: Layout }
 
 // Says that each card is in the panel, and clear of the area for every date's weather on the plot
 // that will be drawn.
@@ -40,29 +42,55 @@ pub fn arrange(almanac: Almanac, chosen: [Remark]) -> Arrangement {
   claim covers_nothing(result)
 
   tallest = Plot.of(almanac, 0)
-  trials = headrooms.map(headroom => arrange_on(Plot { ..copy tallest, headroom }, almanac, chosen))
+  rain = RainPlot.of(almanac)
+  trials =
+    headrooms.map(headroom => arrange_on(Plot { ..copy tallest, headroom }, rain, almanac, chosen))
   trials.min_by(
     trial => (-trial.layout.cards.size, trial.layout.cost() + squeeze_cost * trial.plot.headroom)
   ) else panic("there are headrooms to try")
 }
 
-fn arrange_on(view: Plot, almanac: Almanac, chosen: [Remark]) -> Arrangement {
+fn arrange_on(view: Plot, rain: RainPlot, almanac: Almanac, chosen: [Remark]) -> Arrangement {
   claim covers_nothing(result)
 
-  requests = chosen.map(remark => Request {
-    anchor: anchor_of(view, almanac, remark),
-    width: card_width(describe(remark, almanac.through, almanac.units)),
-    height: card_height,
-  })
-
-  Arrangement { plot: view, layout: placement.place(scene_of(view), requests) }
+  requests = requests_for(view, rain, almanac, chosen)
+  Arrangement { plot: view, rain, layout: placement.place(scene_of(view), requests) }
 }
 
-fn anchor_of(view: Plot, almanac: Almanac, remark: Remark) -> Point {
-  gauge = remark.extreme.gauge else panic("only temperatures are drawn")
-  degrees =
-    almanac.station.on(remark.date).temperature(gauge) else panic("a remark's date has its reading")
-  view.point(slot_of(remark.date), degrees)
+// A rain card is placed around the point where its leader comes up into the chart.
+fn requests_for(view: Plot, rain: RainPlot, almanac: Almanac, chosen: [Remark]) -> List<Request> {
+  var requests = List<Request>(), lanes = List<Int>()
+  for remark in chosen {
+    width = card_width(describe(remark, almanac.through, almanac.units))
+    if remark.extreme.gauge is some(gauge) {
+      degrees = almanac.station.on(remark.date).temperature(gauge)
+        else panic("a remark's date has its reading")
+      anchor = view.point(slot_of(remark.date), degrees)
+      requests.push(Request { anchor, width, height: card_height })
+    } else {
+      x = rain.lane(remark.date, lanes)
+      lanes.push(x)
+      anchor = Point { x, y: panel.bottom }
+      approach = Rect { left: x, top: anchor.y - card_height, right: x, bottom: anchor.y }
+      requests.push(Request {
+        anchor,
+        width,
+        height: card_height,
+        approach: approach.grown(clearance),
+      })
+    }
+  }
+
+  requests
+}
+
+// Returns the corners of a card's leader, which begins at its ring.
+fn Arrangement.leader(self, card: Card, remark: Remark) -> List<Point> {
+  ends: List<Point> = [card.leader.from, card.leader.to]
+  match remark.extreme.side.topic {
+    :temperature => ends
+    :rain => @rain.track(remark.date, card.leader.from.x) + ends
+  }
 }
 
 fn card_width(words: Words) -> Int {
@@ -90,7 +118,7 @@ pub fn draw_behind(almanac: Almanac, arrangement: Arrangement, chosen: [Remark])
   var parts = List<Html>()
   for card in arrangement.layout.cards {
     remark = chosen[card.request]
-    parts.push(svg.line("leader", card.leader.from, card.leader.to))
+    parts.push(svg.polyline("leader", arrangement.leader(card, remark)))
     :streak(streak) = remark.fact else continue
     first = max(streak.first, calendar.new_year(almanac.through))
     for slot in slot_of(first)..=slot_of(streak.last) {
@@ -101,21 +129,26 @@ pub fn draw_behind(almanac: Almanac, arrangement: Arrangement, chosen: [Remark])
   "{parts}"
 }
 
-pub fn draw(almanac: Almanac, arrangement: Arrangement, chosen: [Remark]) -> Html {
-  parts = arrangement.layout.cards.map(card => {
+// Draws the cards and the rings for one topic.
+pub fn draw(almanac: Almanac, arrangement: Arrangement, chosen: [Remark], topic: Topic) -> Html {
+  var parts = List<Html>()
+  for card in arrangement.layout.cards {
     remark = chosen[card.request]
-    draw_card(card, remark.extreme.side.name, describe(remark, almanac.through, almanac.units))
-  })
+    if remark.extreme.side.topic != topic { continue }
+    ring = arrangement.leader(card, remark)[0]
+    words = describe(remark, almanac.through, almanac.units)
+    parts.push(draw_card(card, ring, remark.extreme.side.name, words))
+  }
 
   "{parts}"
 }
 
-fn draw_card(card: Card, side: Str, words: Words) -> Html {
+fn draw_card(card: Card, ring: Point, side: Str, words: Words) -> Html {
   x = card.area.left + padding
   y = card.area.top
   parts: List<Html> = [
-    svg.circle("halo", card.leader.from, 10),
-    svg.circle("anchor {side}-edge", card.leader.from, 10),
+    svg.circle("halo", ring, 10),
+    svg.circle("anchor {side}-edge", ring, 10),
     svg.rect("card {side}-edge", card.area),
     svg.text("headline {side}", x, y + 33, words.headline),
     svg.text("detail", x, y + 60, words.detail),

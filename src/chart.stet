@@ -12,6 +12,10 @@ import ./station { Degrees }
 import ./svg { pixel }
 
 const style: Html = embed "style.html"
+
+// Only a picture with a rain callout has this, so that `--about temperature` changes by no byte.
+const rain_style: Html = embed "rain_style.html"
+
 const page = Rect { left: 0, top: 0, right: 2048, bottom: 1152 }
 
 // `left_out` counts the remarks that there was no room for.
@@ -29,13 +33,16 @@ pub fn draw(almanac: Almanac, title: Str, chosen: [Remark]) -> Picture {
     grid(view),
     callouts.draw_behind(almanac, arrangement, chosen),
     bars(view),
-    callouts.draw(almanac, arrangement, chosen),
-    rain_chart.draw(almanac),
+    callouts.draw(almanac, arrangement, chosen, :temperature),
+    rain_chart.draw(arrangement.rain),
+    callouts.draw(almanac, arrangement, chosen, :rain),
   ]
+  has_rain = chosen.any(remark => remark.extreme.side.topic is :rain)
+  styles: Html = if has_rain { "{style}{rain_style}" } else { style }
   picture: Html = """
     <svg xmlns="http://www.w3.org/2000/svg" width="1920" height="1080" viewBox="0 0 2048 1152">
     <title>{title}</title>
-    {style}{layers}</svg>
+    {styles}{layers}</svg>
 
     """
   Picture { source: picture.xml(), left_out: chosen.size - arrangement.layout.cards.size }

@@ -1,7 +1,7 @@
-import ./fixtures { days, drawn_almanac, labels, mild_almanac, mild_station, steady_file }
+import ./fixtures { days, drawn_almanac, labels, mild_almanac, mild_station, rainy, steady_file }
 import ./normals { Years }
 import ./shortlist
-import ./station { Day }
+import ./station { Day, Rain }
 import ./station_file
 import ./viewer { Hue, Shape, overlap, shapes_of }
 import ./wording
@@ -247,4 +247,58 @@ test "each swatch has the color of what it names, and no two are the same" {
 
   // None is the sky's color either.
   expect fills.size == 4
+}
+
+// Every callout's ring and leader has to be clear of every text, by the real widths of its letters.
+fn check_labels_are_clear(shapes: [Shape]) {
+  texts = shapes.filter(shape => shape.tag.name == "text").map(shape => shape.area())
+  for shape in shapes {
+    if is_ring(shape) { expect texts.all(area => not overlap(area, shape.area())) }
+    if shape.kind() != "leader" { continue }
+
+    // A path that bends would be filled in black.
+    expect shape.segments().size == 1 or shape.style.get("fill") == "none"
+    for segment in shape.segments() { expect texts.all(area => not segment.meets(area.grown(2))) }
+  }
+}
+
+test "a rain card is green, and its ring is on its date in the rain panel" {
+  shapes = seen(mild_almanac([("2024-07-16", rainy(2))]))
+  [parts] = callouts_in(shapes) else panic("a storm gets one card")
+  expect parts[3].words == "All-time rain record broken"
+  expect hues_of_callout(parts) == List.filled(3, Hue.green)
+  column = shapes.filter(shape => shape.kind() == "rain")[197]
+  expect parts[1].attribute("cx") == column.attribute("x") + 2
+  expect parts[1].attribute("cy") == column.attribute("y")
+  expect parts[0].style.get("stroke") == shapes[0].style.get("fill")
+
+  // The rain doesn't hide the ring.
+  expect shapes.find_last_where(shape => shape.kind() == "rain") is some(last)
+    and shapes[..last].all(shape => not is_ring(shape))
+  check_callouts_hide_little(shapes)
+}
+
+test "a ring at the top of the rain panel crosses no label, and nor does its dotted line" {
+  day = each("01-01", "02-15", "02-29", "07-01", "07-16", "12-31")
+  check_labels_are_clear(seen(mild_almanac([("2024-{day}", rainy(40))])))
+}
+
+test "a dotted line finds a way around labels that leave no gaps" {
+  rain: Rain = each(4, 79)
+  gaps = List.filled_by(12, index => ("2024-{(index + 1).zero_pad(2)}-09", rainy(none)))
+  shapes = seen(
+    mild_almanac(days("2024-01-01", "2024-12-31", rainy(rain)) + gaps + [("2024-06-15", rainy(80))])
+  )
+  expect callouts_in(shapes).size == 1
+  check_labels_are_clear(shapes)
+}
+
+test "two storms in one week have dotted lines of their own" {
+  dry = days("2024-07-11", "2024-07-12", rainy(0))
+  shapes = seen(mild_almanac(dry + [("2024-07-10", rainy(2)), ("2024-07-13", rainy(1))]))
+  [first, second] = shapes
+      .filter(shape => shape.kind() == "leader")
+      .map(shape => shape.segments()[2])
+    else panic("each storm gets a card")
+  expect (first.from.x - second.from.x).abs() >= 12
 }

@@ -8,12 +8,15 @@ const gap = 12
 // A leader's cost is its length, plus these.
 const bar_crossing_cost = 25
 const leader_crossing_cost = 600
+const blocking_cost = 1000
 
 // `obstacles` may never be covered. `bars` are within them, and leaders would rather not cross
 // those.
 pub data Scene { bounds: Rect, obstacles: List<Rect>, bars: List<Rect> }
 
-pub data Request { anchor: Point, width: Int, height: Int }
+// An anchor that's out in the open has an `approach`, which other cards would rather not cover,
+// since that would shut its leader in.
+pub data Request { anchor: Point, width: Int, height: Int, approach: Rect? = none }
 
 // `request` is an index into the requests. The leader runs from the anchor to the card's edge.
 pub data Card { request: Size, area: Rect, leader: Segment, cost: Int }
@@ -78,7 +81,7 @@ pub fn Layout.cost(self) -> Int {
 }
 
 // Returns every place where the card would fit if it were alone, cheapest first.
-fn choices(scene: Scene, index: Size, request: Request) -> List<Card> {
+fn choices(scene: Scene, index: Size, request: Request, approaches: [Rect]) -> List<Card> {
   claim every card in result { card.request == index and fits(card, request) }
 
   var found = List<Card>()
@@ -91,7 +94,9 @@ fn choices(scene: Scene, index: Size, request: Request) -> List<Card> {
       leader = Segment { from: request.anchor, to: area.nearest(request.anchor) }
       off_center = ((area.left + area.right) / 2 - request.anchor.x).abs()
       crossings = scene.bars.count(bar => leader.meets(bar))
-      cost = leader.length() + off_center / 4 + crossings * bar_crossing_cost
+      blocked = approaches.count(other => other != request.approach and other.meets(area))
+      cost =
+        leader.length() + off_center / 4 + crossings * bar_crossing_cost + blocked * blocking_cost
       found.push(Card { request: index, area, leader, cost })
     }
   }
@@ -119,11 +124,40 @@ pub fn place(scene: Scene, requests: [Request]) -> Layout {
   claim result.scene == scene
   claim every card in result.cards { answers(card, requests) }
 
-  all_choices = List.filled_by(requests.size, index => choices(scene, index, requests[index]))
+  approaches = requests.filter_map(request => request.approach)
+  all_choices =
+    List.filled_by(requests.size, index => choices(scene, index, requests[index], approaches))
   var best = first_come(scene, all_choices, List.filled_by(requests.size, index => index))
+
+  // A leader from the open is easily shut in, though there's room to spare, so those get more
+  // tries.
+  if not approaches.is_empty() {
+    while with_one_more(best, all_choices) is some(fuller) { best = fuller }
+  }
 
   while improved(best, all_choices) is some(better) { best = better }
   best
+}
+
+// Tries to add the best request that's left out, and keep the rest. Whichever finds no room in one
+// round goes first in the next.
+fn with_one_more(layout: Layout, all_choices: [List<Card>]) -> Layout? {
+  claim if result is some(fuller) {
+    fuller.scene == layout.scene and every card in fuller.cards { is_offered(card, all_choices) }
+  }
+
+  var order = layout.cards.map(card => card.request)
+  var left_out = try List
+    .filled_by(all_choices.size, index => Size(index))
+    .first_where(request => not order.has(request))
+  for _ in 0..=layout.cards.size {
+    order = [left_out] + order.filter(other => other != left_out)
+    trial = first_come(layout.scene, all_choices, order)
+    left_out = order.first_where(request => not trial.cards.any(card => card.request == request))
+      else return trial
+  }
+
+  none
 }
 
 // An early card can take the only good place for a later one, so this lets each try going first.

@@ -24,6 +24,25 @@ test "the last request is the one that's left out" {
   expect areas(requests).map(area => area.width()) == [390, 380]
 }
 
+test "a card leaves another's approach open, though it would be nearer on top of it" {
+  approach = Rect { left: 200, top: 130, right: 220, bottom: 200 }
+  expect areas([request_at(190, 115), request_at(210, 180)]).size == 1
+  expect areas([request_at(190, 115), Request { ..request_at(210, 180), approach }]).size == 2
+}
+
+test "a request that's shut in goes first, if the others still find room" {
+  niche = Rect { left: 0, top: 0, right: 99, bottom: 200 }
+  scene = Scene {
+    bounds,
+    obstacles: [Rect { ..wall, top: 0 }, Rect { ..bounds, top: 190 }, niche],
+    bars: [],
+  }
+
+  shut_in = Request { ..request_at(50, 150), approach: niche }
+  expect place(scene, [request_at(150, 115), Request { ..shut_in, approach: none }]).cards.size == 1
+  expect place(scene, [request_at(150, 115), shut_in]).cards.size == 2
+}
+
 type Across = Int where 0 <= it <= 400
 type Down = Int where 80 <= it <= 120
 

@@ -53,7 +53,7 @@ test "every figure in the rain panel is true to the readings" (seed: Int, units:
     if not complete.is_empty() { normals.push("normal {nearest_to_average(complete, units)}") }
   }
 
-  picture = draw(Almanac.of(Station.of(rows), units)).xml()
+  picture = draw(RainPlot.of(Almanac.of(Station.of(rows), units))).xml()
   expect labels(picture, "rain-total") == totals
   expect labels(picture, "rain-key") == normals
 }

@@ -16,8 +16,10 @@ pub fn circle(class: Str, center: Point, radius: Int) -> Html {
 
 pub fn path(class: Str, steps: Str) -> Html { "<path class='{class}' d='{steps}'/>\n" }
 
-pub fn line(class: Str, from: Point, to: Point) -> Html {
-  path(class, "M{from.x} {from.y}L{to.x} {to.y}")
+pub fn line(class: Str, from: Point, to: Point) -> Html { polyline(class, [from, to]) }
+
+pub fn polyline(class: Str, corners: [Point]) -> Html {
+  path(class, "M{corners.map(corner => "{corner.x} {corner.y}").join("L")}")
 }
 
 pub fn pixel(position: F64) -> Int { position.round().to_int() else panic("a position is finite") }

@@ -1,7 +1,7 @@
 // Reads a picture back as a viewer would see it. This knows only the SVG and CSS that the picture
 // uses, and fails on any other, so that a new way to move, hide or color a shape can't go unseen.
 import html
-import ./geometry { Point, Rect }
+import ./geometry { Point, Rect, Segment }
 import ./svg { pixel }
 
 const known_attributes: List<Text> = ["class", "x", "y", "width", "height", "cx", "cy", "r", "d"]
@@ -19,12 +19,14 @@ data Rule { selector: Text, properties: List<(Text, Text)> }
 
 // Returns the shapes in the order that they're painted.
 pub fn shapes_of(picture: Str) -> List<Shape> {
-  expect picture.count("<style") == 1
   var rules = List<Rule>(), shapes = List<Shape>(), inside = "", group: Int? = none
   for token in html.tokens(picture) {
     match token {
       :start(tag) => {
         inside = tag.name
+
+        // A style sheet applies to the shapes before it too, which this wouldn't see.
+        expect tag.name != "style" or shapes.is_empty()
         if tag.name == "g" { group = shapes.size }
         match tag.name {
           "svg" => expect tag.attributes.map(attribute => attribute.0)
@@ -121,6 +123,12 @@ pub fn Shape.area(self) -> Rect {
   outline.grown(pixel((@stroke_width() / 2.0).ceil()))
 }
 
+// Returns the straight pieces of a path.
+pub fn Shape.segments(self) -> List<Segment> {
+  points = corners(@tag.get("d") else panic("a path has steps"))
+  List.filled_by(points.size - 1, index => Segment { from: points[index], to: points[index + 1] })
+}
+
 fn around(points: [Point]) -> Rect {
   xs = points.map(point => point.x).sorted()
   ys = points.map(point => point.y).sorted()
@@ -195,7 +203,7 @@ pub fn overlap(a: Rect, b: Rect) -> Bool {
   a.left < b.right and b.left < a.right and a.top < b.bottom and b.top < a.bottom
 }
 
-pub type Hue = orange | blue | other
+pub type Hue = orange | blue | green | other
 
 // Says what a viewer would call the shape's fill or stroke. Dull or dark colors are `other`.
 pub fn Shape.hue(self, property: Str) -> Hue {
@@ -205,5 +213,6 @@ pub fn Shape.hue(self, property: Str) -> Hue {
     at => digits[at..at + 2].parse_digits(16) else panic("{digits} isn't hex")
   ) else panic("a color has three parts")
   if red >= 200 and 80 <= green <= 180 and blue < 100 { return :orange }
+  if green >= 160 and red < 120 and blue < green { return :green }
   if blue >= 200 and red < 120 and green <= 210 { :blue } else { :other }
 }
