@@ -22,9 +22,11 @@ pub fn days(first: Str, last: Str, day: Day) -> List<(Text, Day)> {
   date(first).through(date(last)).map(each_date => ("{each_date}", day))
 }
 
-// The normals come from 2000 and 2001, so they stay at 60 and 40 whatever happens later.
+// The normals come from 2000 and 2001, so they stay at 60 and 40 whatever happens later. Each
+// month of 2004 had an extra tenth of an inch, or every mild month would tie its rain record.
 pub fn mild_almanac(changes: [(Text, Day)], through: Str = "2024-12-31") -> Almanac {
-  Almanac.of(mild_station(changes), :us, date(through), Years { first: 2000, last: 2001 })
+  showers = List.filled_by(12, index => ("2004-{(index + 1).zero_pad(2)}-28", rainy(0.2)))
+  Almanac.of(mild_station(showers + changes), :us, date(through), Years { first: 2000, last: 2001 })
 }
 
 // Returns six or seven years of seasons and lingering weather, in half degrees so that there are

@@ -1,6 +1,7 @@
-// Adds up each month's rain, and rounds it to the figures that go on air.
+// Adds up each month's rain, finds its record, and rounds it to the figures that go on air.
 import time { YearMonth }
 import ./almanac { Almanac }
+import ./records { Record }
 import ./station { Depth, Rain }
 import ./units { Units }
 
@@ -116,7 +117,7 @@ fn readings_in(almanac: Almanac, month: YearMonth) -> List<Rain?> {
 }
 
 // Returns the month's rain in thousandths, or none if one of its days has no reading.
-spec fn complete_total(almanac: Almanac, year: Int, month: time.Month) -> Int? {
+pub spec fn complete_total(almanac: Almanac, year: Int, month: time.Month) -> Int? {
   dates = YearMonth { year: try time.Year.of(year), month }
   first = dates.first_day().day_number()
   last = min(dates.last_day().day_number(), almanac.through.day_number())
@@ -151,4 +152,102 @@ fn normal(almanac: Almanac, month: time.Month) -> Normal? {
   }
 
   average(totals, almanac.units)
+}
+
+// Returns the thousandths that were measured in the month, or none if it has no readings at all.
+pub spec fn measured_total(almanac: Almanac, year: Int, month: time.Month) -> Int? {
+  dates = YearMonth { year: try time.Year.of(year), month }
+  first = dates.first_day().day_number()
+  last = min(dates.last_day().day_number(), almanac.through.day_number())
+  readings = range_list(first, last + 1).map(number => almanac.station.day(number).rain)
+  if readings.all(reading => reading is none) { return none }
+  readings.sum(reading => if reading is some(depth) { depth.units } else { 0 })
+}
+
+// Says that the record is the most that was measured in this month of a year before `year`, that
+// none has matched it since, and that the complete months were all counted.
+spec fn is_wettest(almanac: Almanac, month: time.Month, year: Int, record: Record) -> Bool {
+  first_year = almanac.station.first_year()
+  record.date.month == month
+    and record.date.day == 1
+    and first_year <= record.date.year < year
+    and measured_total(almanac, record.date.year, month) == record.value.units
+    and every past in first_year..year {
+      if measured_total(almanac, past, month) is some(units) {
+        units < record.value.units or (units == record.value.units and past <= record.date.year)
+      }
+    }
+    and record.count == complete_years(almanac, month, year)
+}
+
+spec fn complete_years(almanac: Almanac, month: time.Month, year: Int) -> Int {
+  range_list(almanac.station.first_year(), year)
+    .count(past => complete_total(almanac, past, month) is not none)
+}
+
+// Says that no month that holds the record has a missing day.
+spec fn is_certain(almanac: Almanac, month: time.Month, year: Int, record: Record) -> Bool {
+  every past in almanac.station.first_year()..year {
+    if measured_total(almanac, past, month) == record.value.units {
+      complete_total(almanac, past, month) is not none
+    }
+  }
+}
+
+pub spec fn is_monthly_record(almanac: Almanac, month: time.Month, record: Record) -> Bool {
+  is_wettest(almanac, month, almanac.through.year, record)
+    and is_certain(almanac, month, almanac.through.year, record)
+}
+
+// Returns the month's record from the earlier years. It's dated the first of its month, and counts
+// the complete ones. It's none if a month that holds it has a missing day, since more may have
+// fallen.
+pub fn monthly_record(almanac: Almanac, month: time.Month) -> Record? {
+  claim every record: Record {
+    (result == record) == is_monthly_record(almanac, month, record)
+  }
+
+  var record: Record? = none, is_in_doubt = false
+  for year in almanac.station.first_year()..almanac.through.year {
+    invariant if record is some(held) {
+      is_wettest(almanac, month, year, held)
+        and is_in_doubt == not is_certain(almanac, month, year, held)
+    } else {
+      every past in almanac.station.first_year()..year {
+        measured_total(almanac, past, month) is none
+      } and complete_years(almanac, month, year) == 0
+    }
+
+    dates = YearMonth { year, month }
+    (depth, is_complete) = match total_in(almanac, dates) {
+      :exact(depth) => (depth, true)
+      :at_least(depth) => (depth, false)
+      :unknown => continue
+    }
+
+    count = (record?.count else 0) + (if is_complete { 1 } else { 0 })
+    if record is some(held) and depth < held.value {
+      record = Record { ..held, count }
+    } else {
+      is_in_doubt = not is_complete or (is_in_doubt and record?.value == depth)
+      record = Record { date: dates.first_day(), value: depth, count }
+    }
+  }
+
+  if is_in_doubt { none } else { record }
+}
+
+// Returns the month's rain through the last date shown.
+pub fn total_in(almanac: Almanac, month: YearMonth) -> Total {
+  claim if month.first_day().day_number() <= almanac.through.day_number() {
+    found = measured_total(almanac, month.year, month.month)
+    complete = complete_total(almanac, month.year, month.month)
+    match result {
+      :exact(depth) => found == depth.units and complete is not none
+      :at_least(depth) => found == depth.units and complete is none
+      :unknown => found is none and complete is none
+    }
+  }
+
+  total(readings_in(almanac, month))
 }

@@ -30,6 +30,25 @@ spec fn holds(almanac: Almanac, extreme: Extreme, date: Date, value: Amount, fac
     :streak(streak) => (extreme is :warm_day | :cold_day)
       and is_streak(almanac, extreme, streak)
       and is_peak(almanac, extreme, streak, date)
+    :monthly(how, record, so_far) => extreme is :wet_day
+      and stands(how, :wet, so_far.depth, record)
+      and (so_far.is_complete or how is :breaks)
+      and rainfall.is_monthly_record(almanac, date.month, record)
+      and rainfall.measured_total(almanac, date.year, date.month) == so_far.depth.units
+      and so_far.is_complete
+        == (rainfall.complete_total(almanac, date.year, date.month) is not none)
+      and is_wettest_of_month(almanac, date, value)
+  }
+}
+
+// Says that no day of the month so far had more rain than `value`, and none before `date` as much.
+spec fn is_wettest_of_month(almanac: Almanac, date: Date, value: Amount) -> Bool {
+  month = YearMonth { year: date.year, month: date.month }
+  last = min(month.last_day().day_number(), almanac.through.day_number())
+  every number in month.first_day().day_number()..last + 1 {
+    if almanac.station.day(number).rain is some(other) {
+      other < value or (other == value and number >= date.day_number())
+    }
   }
 }
 
@@ -124,7 +143,10 @@ spec fn is_unusual(almanac: Almanac, extreme: Extreme, date: Date) -> Bool {
 // Says which true remarks are worth making.
 spec fn is_news(almanac: Almanac, remark: Remark) -> Bool {
   if not almanac.shows(remark.date) { return false }
-  if not is_unusual(almanac, remark.extreme, remark.date) { return false }
+  if remark.fact is not :monthly(..) and not is_unusual(almanac, remark.extreme, remark.date) {
+    return false
+  }
+
   match remark.fact {
     :all_time(_, record) =>
       record.count >= 1825 and is_unsurpassed(almanac, remark.extreme, remark.value)
@@ -135,6 +157,7 @@ spec fn is_news(almanac: Almanac, remark: Remark) -> Bool {
       days = streak.last.day_number() - streak.first.day_number() + 1
       days >= 7 and streak.departure.units >= 100 * days
     }
+    :monthly(_, record, so_far) => record.count >= 5 and is_enough_rain(almanac, so_far.depth)
   }
 }
 
@@ -146,8 +169,12 @@ spec fn is_about(remark: Remark, about: Topic?) -> Bool {
   if remark.extreme is :wet_day { about != :temperature } else { about != :rain }
 }
 
+spec fn is_about_one_day(fact: Fact) -> Bool {
+  fact is :all_time(..) | :daily(..) | :since(_) | :best_of_year(_)
+}
+
 spec fn is_day_remark(almanac: Almanac, extreme: Extreme, remark: Remark) -> Bool {
-  remark.extreme == extreme and remark.fact is not :streak(_) and is_worth_making(almanac, remark)
+  remark.extreme == extreme and is_about_one_day(remark.fact) and is_worth_making(almanac, remark)
 }
 
 spec fn is_streak_remark(almanac: Almanac, extreme: Extreme, remark: Remark) -> Bool {
@@ -162,5 +189,13 @@ pub proof fn a_matched_record_is_never_broken(almanac: Almanac, remark: Remark, 
   claim remark.fact is not :all_time(:breaks, _)
   claim if past.month == remark.date.month and past.day == remark.date.day {
     remark.fact is not :daily(:breaks, _)
+  }
+}
+
+// The same harm for a month: announcing a record when as much was measured in an earlier year.
+pub proof fn a_matched_month_is_never_broken(almanac: Almanac, remark: Remark, year: Int) {
+  require is_true(almanac, remark) and year < almanac.through.year
+  claim if remark.fact is :monthly(:breaks, _, so_far) {
+    rainfall.measured_total(almanac, year, remark.date.month) != so_far.depth.units
   }
 }

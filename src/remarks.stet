@@ -1,14 +1,15 @@
 // Finds everything true that could be said about the year. Choosing comes later.
-part remark_rules
+part rain_remarks, remark_rules
 
-import time { Date, DayNumber }
+import time { Date, DayNumber, YearMonth }
 import ./almanac { Almanac, exact_departure, stands_out }
 import ./calendar { new_year }
+import ./rainfall
 import ./records {
   Extreme, Reading, Record, Side, Standing, Topic, daily_record, exceeds, outdoes_every_day,
   record_between, standing,
 }
-import ./station { Amount, Degrees }
+import ./station { Amount, Degrees, Depth }
 
 // Anything less than these isn't news.
 const min_record_years = 5
@@ -21,14 +22,19 @@ pub data Streak { first: Date, last: Date, departure: Degrees }
 
 pub fn Streak.days(self) -> Int { time.days_between(@first, @last) + 1 }
 
+// The rain that was measured in a month, through the last date shown.
+pub data MonthSoFar { depth: Depth, is_complete: Bool }
+
 pub type Fact =
   | all_time(Standing, Record)
   | daily(Standing, Record)
   | since(Reading)
   | best_of_year(departure: Degrees)
   | streak(Streak)
+  | monthly(Standing, Record, MonthSoFar)
 
-// A streak's remark has the date and the high of its most unusual day this year.
+// A streak's remark has the date and the high of its most unusual day this year, and a month's
+// has the date and the rain of its wettest day.
 pub data Remark { date: Date, extreme: Extreme, value: Amount, fact: Fact }
 
 pub fn whole_years(since: Date, to: Date) -> Int {
@@ -52,7 +58,7 @@ pub fn find(almanac: Almanac, about: Topic? = none) -> List<Remark> {
     invariant every remark: Remark {
       found.has(remark)
         == (Int(remark.extreme) < index
-          and remark.fact is not :streak(_)
+          and is_about_one_day(remark.fact)
           and is_worth_making(almanac, remark)
           and is_about(remark, about))
     }
@@ -64,6 +70,7 @@ pub fn find(almanac: Almanac, about: Topic? = none) -> List<Remark> {
     found.append(streaks(almanac, :warm_day) + streaks(almanac, :cold_day))
   }
 
+  if about != :temperature { found.append(wet_months(almanac)) }
   found
 }
 
@@ -120,7 +127,7 @@ fn facts(
   proved require is_unbeaten == is_unsurpassed(almanac, extreme, value)
   claim every fact: Fact {
     result.has(fact)
-      == (fact is not :streak(_)
+      == (is_about_one_day(fact)
         and is_worth_making(almanac, Remark { date, extreme, value, fact }))
   }
 

@@ -116,3 +116,54 @@ test "one topic leaves out the other" {
   expect not find(almanac, topic).is_empty()
   expect find(almanac, topic) == find(almanac).filter(remark => remark.extreme.side.topic == topic)
 }
+
+fn july_remark(changes: [(Text, Day)], through: Str = "2024-12-31") -> Remark? {
+  month_remark(mild_almanac(changes, through), 7)
+}
+
+test "a month ties its record or breaks it by a thousandth, and is dated its first wettest day" {
+  past: List<(Text, Day)> = [("2005-07-04", rainy(1.1)), ("2010-07-04", rainy(1.1))]
+  record = Record { date: date("2010-07-01"), value: 4.1, count: 24 }
+  twice = past + [("2024-07-09", rainy(0.6)), ("2024-07-20", rainy(0.6))]
+  expect july_remark(twice) == Remark {
+    date: date("2024-07-09"),
+    extreme: :wet_day,
+    value: 0.6,
+    fact: :monthly(:ties, record, MonthSoFar { depth: 4.1, is_complete: true }),
+  }
+
+  expect july_remark(twice + [("2024-07-31", rainy(0.101))])?.fact is some(:monthly(:breaks, _, _))
+  expect july_remark(twice + [("2024-07-31", rainy(0.099))]) is none
+  expect july_remark(twice, "2024-07-30") is none
+}
+
+test "a month with a missing day can break its record, but not tie it" {
+  gap = ("2024-07-01", rainy(none))
+  expect july_remark([gap, ("2024-07-02", rainy(0.3))]) is none
+  expect july_remark([gap, ("2024-07-02", rainy(0.301))])?.fact
+    is some(:monthly(:breaks, _, MonthSoFar { is_complete: false, .. }))
+}
+
+test "a missing day in any month that holds the record rules it out, until a complete one beats it" {
+  year = each("2005", "2015")
+  changes: List<(Text, Day)> = [
+    ("2010-07-04", rainy(1.1)),
+    ("{year}-07-04", rainy(1.2)),
+    ("{year}-07-05", rainy(none)),
+    ("2024-07-04", rainy(5)),
+  ]
+  expect july_remark(changes) is none
+  expect july_remark(changes + [("2010-07-05", rainy(0.101))]) is not none
+}
+
+test "a month needs five complete years, and 0.25 inches" {
+  storm = ("2005-07-04", rainy(1))
+  expect july_remark([storm], "2005-12-31") is not none
+  expect july_remark([storm, ("2001-07-04", rainy(none))], "2005-12-31") is none
+
+  // The Julys with no readings don't hold the record of 0.
+  desert =
+    days("2000-01-01", "2003-12-31", rainy(none)) + days("2004-01-01", "2024-12-31", rainy(0))
+  expect july_remark(desert + [("2024-07-04", rainy(0.25))]) is not none
+  expect july_remark(desert + [("2024-07-04", rainy(0.249))]) is none
+}

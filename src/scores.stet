@@ -10,6 +10,8 @@ pub fn score(almanac: Almanac, remark: Remark) -> F64 {
   points = match remark.fact {
     :all_time(:breaks, _) => 300.0
     :all_time(:ties, _) => 250.0
+    :monthly(:breaks, _, _) => 180.0
+    :monthly(:ties, _, _) => 160.0
     :since(last) => min(30.0 + 25.0 * F64(whole_years(last.date, remark.date)).ln(), 150.0)
     :daily(:breaks, record) => {
       margin = F64(remark.extreme.side.margin(remark.value, record.value))

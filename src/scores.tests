@@ -1,6 +1,6 @@
 import ./fixtures { date, mild_almanac }
 import ./records { Extreme, Reading, Record, Standing }
-import ./remarks { Fact, Streak }
+import ./remarks { Fact, MonthSoFar, Streak }
 import ./station { Amount, Degrees }
 
 // Scores a reading of 70° on July 1, 2024, where the weather's spread is one degree.
@@ -60,4 +60,11 @@ test "a margin counts for less where the weather varies more" {
 test "an all-time rain record, or the wettest day in years, scores as it would for a high" {
   fact = each(Fact.all_time(each(Standing.all), record(69, 9000)), since(each(2, 12, 2000)))
   expect points(fact, :wet_day) == points(fact, :warm_day)
+}
+
+test "a monthly rain record ranks below every all-time record, and above every daily one" {
+  so_far = MonthSoFar { depth: 90, is_complete: true }
+  month = points(:monthly(each(Standing.all), record(80, each(5, 9998)), so_far), :wet_day)
+  expect month < points(:all_time(:ties, record(70, 1825)), :warm_night)
+  expect month > points(:daily(:breaks, record(0, 9998)), each(Extreme.wet_day, Extreme.warm_day))
 }

@@ -1,8 +1,8 @@
 // Puts a remark into words.
-import time { Date }
+import time { Date, YearMonth }
 import ./calendar { short_date }
 import ./records { Extreme, Side, Standing }
-import ./remarks { Remark, Streak, whole_years }
+import ./remarks { MonthSoFar, Remark, Streak, whole_years }
 import ./station { Amount, Degrees, Depth, degrees_text }
 import ./units { Units }
 
@@ -71,11 +71,11 @@ spec fn is_nearest_tenth(figure: Degrees, total: Degrees, days: Int) -> Bool {
 // `through` is the last date that the picture shows.
 pub fn describe(remark: Remark, through: Date, units: Units) -> Words {
   // A tie stays one in the words that go on air.
-  claim if remark.fact is :all_time(:ties, _) | :daily(:ties, _) {
+  claim if remark.fact is :all_time(:ties, _) | :daily(:ties, _) | :monthly(:ties, _, _) {
     result.headline.ends_with(" tied") and result.context.starts_with("Matches ")
   }
 
-  claim if remark.fact is :all_time(:breaks, _) | :daily(:breaks, _) {
+  claim if remark.fact is :all_time(:breaks, _) | :daily(:breaks, _) | :monthly(:breaks, _, _) {
     result.headline.ends_with(" broken") and result.context.starts_with("Beats ")
   }
 
@@ -135,21 +135,34 @@ pub fn describe(remark: Remark, through: Date, units: Units) -> Words {
       context: departure_text(average_in_tenths(departure, days: 1), extreme.side),
     }
     :streak(streak) => describe_streak(streak, extreme)
+    :monthly(standing, record, so_far) => Words {
+      headline: "{time.month_names[remark.date.month - 1]} rain record {verb(standing)}",
+      detail: month_detail(
+        YearMonth { year: remark.date.year, month: remark.date.month },
+        so_far,
+        through,
+        units,
+      ),
+      context: comparison(standing, rain_text(record.value, units), "in {record.date.year}"),
+    }
   }
+}
+
+fn month_detail(month: YearMonth, so_far: MonthSoFar, through: Date, units: Units) -> Text {
+  dates = span_text(month.first_day(), min(month.last_day(), through))
+  "{dates}: {if so_far.is_complete { "" } else { "at least " }}{rain_text(so_far.depth, units)}"
+}
+
+fn span_text(first: Date, last: Date) -> Text {
+  "{if first.year == last.year { short_date(first) } else { long_date(first) }} to {short_date(last)}"
 }
 
 fn describe_streak(streak: Streak, extreme: Extreme) -> Words {
   adjective = if extreme.side is :warm { "warm" } else { "cool" }
-  first = if streak.first.year == streak.last.year {
-    short_date(streak.first)
-  } else {
-    long_date(streak.first)
-  }
-
   average = average_in_tenths(streak.departure, streak.days())
   Words {
     headline: "{streak.days()} {adjective} days in a row",
-    detail: "{first} to {short_date(streak.last)}",
+    detail: span_text(streak.first, streak.last),
     context: "Highs averaged {departure_text(average, extreme.side)}",
   }
 }

@@ -1,0 +1,67 @@
+// Finds the remarks about rain that are about more than one day.
+part of remarks
+
+fn wet_months(almanac: Almanac) -> List<Remark> {
+  claim every remark: Remark {
+    result.has(remark) == (remark.fact is :monthly(..) and is_worth_making(almanac, remark))
+  }
+
+  var found = List<Remark>()
+  for month in 1..almanac.through.month + 1 {
+    invariant every remark: Remark {
+      found.has(remark)
+        == (remark.fact is :monthly(..)
+          and is_worth_making(almanac, remark)
+          and remark.date.month < month)
+    }
+
+    if month_remark(almanac, month) is some(remark) { found.push(remark) }
+  }
+
+  found
+}
+
+fn month_remark(almanac: Almanac, month: time.Month) -> Remark? {
+  proved require month <= almanac.through.month
+  claim every remark: Remark {
+    (result == remark)
+      == (remark.fact is :monthly(..)
+        and remark.date.month == month
+        and is_worth_making(almanac, remark))
+  }
+
+  dates = YearMonth { year: almanac.through.year, month }
+  so_far = match rainfall.total_in(almanac, dates) {
+    :exact(depth) => MonthSoFar { depth, is_complete: true }
+    :at_least(depth) => MonthSoFar { depth, is_complete: false }
+    :unknown => return none
+  }
+
+  if so_far.depth < almanac.units.min_rain { return none }
+  record = try rainfall.monthly_record(almanac, month)
+  if record.count < min_record_years { return none }
+
+  // What fell on a missing day could have turned a tie into a break.
+  how = try standing(:wet, so_far.depth, record.value)
+  if how is :ties and not so_far.is_complete { return none }
+
+  wettest = wettest_day(almanac, dates) else panic("the month has a reading")
+  Remark {
+    date: wettest.date,
+    extreme: :wet_day,
+    value: wettest.value,
+    fact: :monthly(how, record, so_far),
+  }
+}
+
+// Returns the month's wettest day so far, or the first of several.
+fn wettest_day(almanac: Almanac, month: YearMonth) -> Reading? {
+  var wettest: Reading? = none
+  for date in month.first_day().through(min(month.last_day(), almanac.through)) {
+    value = almanac.station.on(date).rain else continue
+    if wettest is some(held) and value <= held.value { continue }
+    wettest = Reading { date, value }
+  }
+
+  wettest
+}
