@@ -113,12 +113,18 @@ fn scene_of(view: Plot) -> Scene {
   Scene { bounds: panel, obstacles, bars }
 }
 
-// Leaders and the shading of streaks go behind the bars, so that they hide no reading.
+// Leaders and the shading of streaks and dry spells go behind the bars, so that they hide no
+// reading.
 pub fn draw_behind(almanac: Almanac, arrangement: Arrangement, chosen: [Remark]) -> Html {
   var parts = List<Html>()
   for card in arrangement.layout.cards {
     remark = chosen[card.request]
     parts.push(svg.polyline("leader", arrangement.leader(card, remark)))
+    if remark.fact is :dry_spell(spell) {
+      first = max(spell.first, calendar.new_year(almanac.through))
+      parts.push(svg.rect("drought dry", rain_chart.band(first, spell.last)))
+    }
+
     :streak(streak) = remark.fact else continue
     first = max(streak.first, calendar.new_year(almanac.through))
     for slot in slot_of(first)..=slot_of(streak.last) {

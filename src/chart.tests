@@ -302,3 +302,21 @@ test "two storms in one week have dotted lines of their own" {
     else panic("each storm gets a card")
   expect (first.from.x - second.from.x).abs() >= 12
 }
+
+test "a dry spell's card is tan, and this year's days of it are shaded behind the rain" {
+  shapes = seen(mild_almanac(days("2023-12-20", "2024-02-10", rainy(0))))
+  [parts] = callouts_in(shapes) else panic("a dry spell gets one card")
+  expect parts[3].words == "53 dry days in a row"
+  expect hues_of_callout(parts) == List.filled(3, Hue.tan)
+
+  columns = shapes.filter(shape => shape.kind() == "rain").map(shape => shape.area())
+  [band] = shapes.filter(shape => shape.kind() == "drought") else panic("it has one band")
+  expect band.hue("fill") == :tan and not band.is_opaque()
+  expect (band.area().left, band.area().right) == (columns[0].left, columns[40].right)
+  expect columns.all(column => band.area().top < column.top)
+  expect parts[1].attribute("cx") == columns[40].left + 2
+  expect shapes.find_where(shape => shape.kind() == "rain") is some(first)
+    and shapes[first..].all(shape => shape.kind() != "drought")
+  check_callouts_hide_little(shapes)
+  check_labels_are_clear(shapes)
+}

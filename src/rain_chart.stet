@@ -24,6 +24,9 @@ const label_margin = 4
 const lane_gap = 12
 const shared_lane_cost = 100
 
+// A dry spell's shading reaches this far below the ground.
+const band_drop = 12
+
 const month_size = 26
 const total_size = 22
 const normal_size = 19
@@ -70,6 +73,16 @@ pub fn RainPlot.track(self, date: Date, lane: Int) -> List<Point> {
   ring = @point(date)
   y = panel.top - track_rise
   [ring, Point { x: ring.x, y }, Point { x: lane, y }]
+}
+
+// Returns the area to shade for a run of dates. It shows past the ends of even the tallest column.
+pub fn band(first: Date, last: Date) -> Rect {
+  Rect {
+    left: left_of(slot_of(first)),
+    top: panel.top - track_rise,
+    right: left_of(slot_of(last) + 1),
+    bottom: panel.bottom + band_drop,
+  }
 }
 
 fn middle_of(date: Date) -> Int { left_of(slot_of(date)) + slot_width / 2 }

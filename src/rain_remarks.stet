@@ -65,3 +65,40 @@ fn wettest_day(almanac: Almanac, month: YearMonth) -> Reading? {
 
   wettest
 }
+
+fn dry_spells(almanac: Almanac) -> List<Remark> {
+  claim every remark: Remark {
+    result.has(remark) == (remark.fact is :dry_spell(_) and is_worth_making(almanac, remark))
+  }
+
+  var found = List<Remark>()
+  for index, last in almanac.dates() {
+    invariant every remark: Remark {
+      found.has(remark)
+        == (remark.fact is :dry_spell(_)
+          and is_worth_making(almanac, remark)
+          and remark.date.day_number() < new_year(almanac.through).day_number() + index)
+    }
+
+    if dry_remark(almanac, last) is some(remark) { found.push(remark) }
+  }
+
+  found
+}
+
+// Returns the remark for the dry spell that ends on `last`, if one does and it's news.
+fn dry_remark(almanac: Almanac, last: Date) -> Remark? {
+  proved require almanac.shows(last)
+  claim every remark: Remark {
+    (result == remark)
+      == (remark.fact is :dry_spell(_) and remark.date == last and is_worth_making(almanac, remark))
+  }
+
+  goes_on = last.day_number() < almanac.through.day_number()
+    and almanac.station.day(last.day_number() + 1).rain == 0
+  if goes_on { return none }
+
+  spell = try droughts.dry_spell_through(almanac.station, last)
+  if spell.days() < min_dry_days or whole_years(spell.since, last) < min_years_since { return none }
+  Remark { date: last, extreme: :dry_day, value: 0, fact: :dry_spell(spell) }
+}

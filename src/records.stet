@@ -8,6 +8,7 @@ pub table Side | topic: Topic {
   warm         | :temperature
   cold         | :temperature
   wet          | :rain
+  dry          | :rain
 }
 
 // Returns how much further to this side `value` is than `mark`, which is negative if it falls
@@ -15,14 +16,14 @@ pub table Side | topic: Topic {
 pub fn Side.margin<D: Decimal>(self, value: D, mark: D) -> D {
   match self {
     :warm | :wet => value - mark
-    :cold => mark - value
+    :cold | :dry => mark - value
   }
 }
 
 // What claims mean by "warmer", "colder" and "wetter". It's kept apart from `margin`, which it
 // checks.
 pub spec fn exceeds(side: Side, value: Amount, mark: Amount) -> Bool {
-  ((side is :warm | :wet) and value > mark) or (side is :cold and value < mark)
+  ((side is :warm | :wet) and value > mark) or ((side is :cold | :dry) and value < mark)
 }
 
 // The ways that a day can stand out. A day's temperature is its high, and a night's is its low.
@@ -33,6 +34,7 @@ pub table Extreme | gauge: Gauge? | side: Side {
   cold_day        | :high         | :cold
   warm_night      | :low          | :warm
   wet_day         | none          | :wet
+  dry_day         | none          | :dry
 }
 
 // Returns the day's reading that this extreme goes by.
@@ -40,7 +42,7 @@ pub fn Extreme.reading(self, day: Day) -> Amount? {
   claim result?.units == match self {
     :warm_day | :cold_day => day.high.map(high => 10 * high.units)
     :warm_night | :cold_night => day.low.map(low => 10 * low.units)
-    :wet_day => day.rain?.units
+    :wet_day | :dry_day => day.rain?.units
   }
 
   gauge = @gauge else return day.rain

@@ -38,6 +38,10 @@ spec fn holds(almanac: Almanac, extreme: Extreme, date: Date, value: Amount, fac
       and so_far.is_complete
         == (rainfall.complete_total(almanac, date.year, date.month) is not none)
       and is_wettest_of_month(almanac, date, value)
+    :dry_spell(spell) => extreme is :dry_day
+      and spell.last == date
+      and droughts.is_dry_spell(station, spell)
+      and (date == almanac.through or station.day(today + 1).rain != 0)
   }
 }
 
@@ -143,7 +147,8 @@ spec fn is_unusual(almanac: Almanac, extreme: Extreme, date: Date) -> Bool {
 // Says which true remarks are worth making.
 spec fn is_news(almanac: Almanac, remark: Remark) -> Bool {
   if not almanac.shows(remark.date) { return false }
-  if remark.fact is not :monthly(..) and not is_unusual(almanac, remark.extreme, remark.date) {
+  if remark.fact is not :monthly(..) | :dry_spell(_)
+      and not is_unusual(almanac, remark.extreme, remark.date) {
     return false
   }
 
@@ -158,6 +163,8 @@ spec fn is_news(almanac: Almanac, remark: Remark) -> Bool {
       days >= 7 and streak.departure.units >= 100 * days
     }
     :monthly(_, record, so_far) => record.count >= 5 and is_enough_rain(almanac, so_far.depth)
+    :dry_spell(spell) => spell.last.day_number() - spell.first.day_number() + 1 >= 10
+      and anniversaries(spell.since, spell.last) >= 2
   }
 }
 
@@ -166,7 +173,7 @@ spec fn is_worth_making(almanac: Almanac, remark: Remark) -> Bool {
 }
 
 spec fn is_about(remark: Remark, about: Topic?) -> Bool {
-  if remark.extreme is :wet_day { about != :temperature } else { about != :rain }
+  if remark.extreme is :wet_day | :dry_day { about != :temperature } else { about != :rain }
 }
 
 spec fn is_about_one_day(fact: Fact) -> Bool {
@@ -197,5 +204,16 @@ pub proof fn a_matched_month_is_never_broken(almanac: Almanac, remark: Remark, y
   require is_true(almanac, remark) and year < almanac.through.year
   claim if remark.fact is :monthly(:breaks, _, so_far) {
     rainfall.measured_total(almanac, year, remark.date.month) != so_far.depth.units
+  }
+}
+
+// The harm of two callouts about one drought. Between any two dry spells, rain is known to have
+// fallen.
+pub proof fn rain_parts_two_dry_spells(almanac: Almanac, a: Remark, b: Remark) {
+  require is_worth_making(almanac, a) and a.fact is :dry_spell(_)
+  require is_worth_making(almanac, b) and b.fact is :dry_spell(_)
+  require a.date.day_number() < b.date.day_number()
+  claim any number in a.date.day_number()..b.date.day_number() {
+    almanac.station.day(number).rain is some(depth) and depth > 0
   }
 }

@@ -4,6 +4,7 @@ part rain_remarks, remark_rules
 import time { Date, DayNumber, YearMonth }
 import ./almanac { Almanac, exact_departure, stands_out }
 import ./calendar { new_year }
+import ./droughts { DrySpell }
 import ./rainfall
 import ./records {
   Extreme, Reading, Record, Side, Standing, Topic, daily_record, exceeds, outdoes_every_day,
@@ -15,6 +16,7 @@ import ./station { Amount, Degrees, Depth }
 const min_record_years = 5
 const min_years_since = 2
 const min_streak_days = 7
+const min_dry_days = 10
 const min_streak_average: Degrees = 1
 
 // Days in a row whose highs were all above normal, or all below. `departure` is their exact total.
@@ -32,9 +34,10 @@ pub type Fact =
   | best_of_year(departure: Degrees)
   | streak(Streak)
   | monthly(Standing, Record, MonthSoFar)
+  | dry_spell(DrySpell)
 
 // A streak's remark has the date and the high of its most unusual day this year, and a month's
-// has the date and the rain of its wettest day.
+// has the date and the rain of its wettest day. A dry spell's is dated its last day.
 pub data Remark { date: Date, extreme: Extreme, value: Amount, fact: Fact }
 
 pub fn whole_years(since: Date, to: Date) -> Int {
@@ -70,11 +73,12 @@ pub fn find(almanac: Almanac, about: Topic? = none) -> List<Remark> {
     found.append(streaks(almanac, :warm_day) + streaks(almanac, :cold_day))
   }
 
-  if about != :temperature { found.append(wet_months(almanac)) }
+  if about != :temperature { found.append(wet_months(almanac) + dry_spells(almanac)) }
   found
 }
 
-// Says whether a day's reading goes far enough to be worth a remark of its own.
+// Says whether a day's reading goes far enough to be worth a remark of its own, which one dry day
+// never does.
 fn is_notable(almanac: Almanac, extreme: Extreme, date: Date) -> Bool {
   claim result == is_unusual(almanac, extreme, date)
 

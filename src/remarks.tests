@@ -167,3 +167,20 @@ test "a month needs five complete years, and 0.25 inches" {
   expect july_remark(desert + [("2024-07-04", rainy(0.25))]) is not none
   expect july_remark(desert + [("2024-07-04", rainy(0.249))]) is none
 }
+
+fn dry_spell_dates(changes: [(Text, Day)], through: Str = "2024-12-31") -> List<Text> {
+  dry_spells(mild_almanac(changes, through)).map(remark => "{remark.date}")
+}
+
+test "a dry spell needs ten days, and two whole years since the last as long" {
+  past = days("2022-06-01", "2022-06-20", rainy(0))
+  expect dry_spell_dates(past + days("2024-06-11", "2024-06-20", rainy(0))) == ["2024-06-20"]
+  expect dry_spell_dates(past + days("2024-06-12", "2024-06-20", rainy(0))).is_empty()
+  expect dry_spell_dates(past + days("2024-06-10", "2024-06-19", rainy(0))).is_empty()
+}
+
+test "a dry spell stops at the last date shown, and has to reach this year" {
+  drought = days("2023-12-01", "2024-01-20", rainy(0))
+  expect dry_spell_dates(drought, "2024-01-01") == ["2024-01-01"]
+  expect dry_spell_dates(days("2023-12-01", "2023-12-31", rainy(0))).is_empty()
+}

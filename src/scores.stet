@@ -12,7 +12,8 @@ pub fn score(almanac: Almanac, remark: Remark) -> F64 {
     :all_time(:ties, _) => 250.0
     :monthly(:breaks, _, _) => 180.0
     :monthly(:ties, _, _) => 160.0
-    :since(last) => min(30.0 + 25.0 * F64(whole_years(last.date, remark.date)).ln(), 150.0)
+    :since(last) => points_for_years(whole_years(last.date, remark.date))
+    :dry_spell(spell) => points_for_years(whole_years(spell.since, spell.last))
     :daily(:breaks, record) => {
       margin = F64(remark.extreme.side.margin(remark.value, record.value))
       min(30.0 + 6.0 * F64(record.count).ln() + 20.0 * margin / spread, 150.0)
@@ -25,10 +26,12 @@ pub fn score(almanac: Almanac, remark: Remark) -> F64 {
 
   // Viewers remember hot afternoons and cold nights more than cool afternoons and mild nights.
   match remark.extreme {
-    :warm_day | :cold_night | :wet_day => points
+    :warm_day | :cold_night | :wet_day | :dry_day => points
     :cold_day | :warm_night => 0.75 * points
   }
 }
+
+fn points_for_years(years: Int) -> F64 { min(30.0 + 25.0 * F64(years).ln(), 150.0) }
 
 // Returns the size of margin that would be a surprise. Rain has no normal for a day, so its margin
 // is judged as a share of what fell, which comes to the same in any units.

@@ -1,3 +1,4 @@
+import ./droughts { DrySpell }
 import ./fixtures { date, mild_almanac }
 import ./records { Extreme, Reading, Record, Standing }
 import ./remarks { Fact, MonthSoFar, Streak }
@@ -43,7 +44,7 @@ test "nothing outscores an all-time record, even one that's only tied" {
 
 test "a cool afternoon or a mild night is worth three quarters as much" {
   expect Extreme.all.map(extreme => points(:all_time(:breaks, record(70, 9000)), extreme))
-    == [300.0, 300.0, 225.0, 225.0, 300.0]
+    == [300.0, 300.0, 225.0, 225.0, 300.0, 300.0]
 }
 
 test "the year's best day means little while the year is young" {
@@ -67,4 +68,15 @@ test "a monthly rain record ranks below every all-time record, and above every d
   month = points(:monthly(each(Standing.all), record(80, each(5, 9998)), so_far), :wet_day)
   expect month < points(:all_time(:ties, record(70, 1825)), :warm_night)
   expect month > points(:daily(:breaks, record(0, 9998)), each(Extreme.wet_day, Extreme.warm_day))
+}
+
+test "a dry spell scores by its years, as the warmest day would" {
+  spell = DrySpell {
+    first: date("2024-06-01"),
+    last: date("2024-07-01"),
+    since: date("2012-07-01"),
+    is_at_least: each(false, true),
+  }
+
+  expect points(:dry_spell(spell), :dry_day) == points(since(12))
 }

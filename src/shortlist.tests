@@ -197,3 +197,8 @@ test "each spell of a seasonal year gets its best remark, and the year's best le
     }
   }
 }
+
+test "two dry spells a day apart, and the storm between them, each get a callout" {
+  changes = days("2024-06-01", "2024-07-31", rainy(0)) + [("2024-06-15", rainy(2))]
+  expect chosen_dates(changes) == ["2024-06-15", "2024-07-31", "2024-06-14"]
+}

@@ -31,6 +31,7 @@ spec fn is_quiet(almanac: Almanac, side: Side, date: Date) -> Bool {
       and not stands_out(almanac, :cold_day, date)
       and not stands_out(almanac, :cold_night, date)
     :wet => day.rain is some(depth) and depth == 0
+    :dry => false
   }
 }
 
@@ -41,11 +42,13 @@ spec fn is_lull(almanac: Almanac, side: Side, number: Int) -> Bool {
     and is_quiet(almanac, side, Date.from_day_number(number + 1))
 }
 
+// A dry spell has only one remark, on its last day, so it needs no lulls to set it apart.
 pub spec fn share_a_spell(almanac: Almanac, a: Remark, b: Remark) -> Bool {
   first = min(a.date.day_number(), b.date.day_number())
   last = max(a.date.day_number(), b.date.day_number())
   a.date == b.date
     or (a.extreme.side == b.extreme.side
+      and a.extreme.side is not :dry
       and every number in first + 1..last { not is_lull(almanac, a.extreme.side, number) })
 }
 
@@ -79,6 +82,7 @@ fn lets_up(almanac: Almanac, side: Side, date: Date) -> Bool {
         extreme => extreme.side == side and almanac.is_beyond_normal(extreme, date)
       )
     :wet => almanac.station.on(date).rain == 0
+    :dry => false
   }
 }
 
@@ -131,6 +135,7 @@ pub fn Spells.are_same(self, a: Remark, b: Remark) -> Bool {
     :warm => not @warm_lulls.any(lull => first < lull < last)
     :cold => not @cold_lulls.any(lull => first < lull < last)
     :wet => not @wet_lulls.any(lull => first < lull < last)
+    :dry => a.date == b.date
   }
 }
 

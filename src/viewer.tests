@@ -203,7 +203,7 @@ pub fn overlap(a: Rect, b: Rect) -> Bool {
   a.left < b.right and b.left < a.right and a.top < b.bottom and b.top < a.bottom
 }
 
-pub type Hue = orange | blue | green | other
+pub type Hue = orange | blue | green | tan | other
 
 // Says what a viewer would call the shape's fill or stroke. Dull or dark colors are `other`.
 pub fn Shape.hue(self, property: Str) -> Hue {
@@ -213,6 +213,7 @@ pub fn Shape.hue(self, property: Str) -> Hue {
     at => digits[at..at + 2].parse_digits(16) else panic("{digits} isn't hex")
   ) else panic("a color has three parts")
   if red >= 200 and 80 <= green <= 180 and blue < 100 { return :orange }
+  if red >= 200 and red > green > 160 and 100 <= blue < 160 { return :tan }
   if green >= 160 and red < 120 and blue < green { return :green }
   if blue >= 200 and red < 120 and green <= 210 { :blue } else { :other }
 }

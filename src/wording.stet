@@ -14,6 +14,7 @@ table superlative(extreme: Extreme) -> Str {
   :cold_day   => "Coldest day"
   :warm_night => "Warmest night"
   :wet_day    => "Wettest day"
+  :dry_day    => panic("one dry day earns no remark")
 }
 
 table record_name(extreme: Extreme) -> Str {
@@ -22,6 +23,7 @@ table record_name(extreme: Extreme) -> Str {
   :cold_day   => "record cold high"
   :warm_night => "record warm low"
   :wet_day    => "rain record"
+  :dry_day    => panic("one dry day earns no remark")
 }
 
 table verb(standing: Standing) -> Str {
@@ -145,12 +147,21 @@ pub fn describe(remark: Remark, through: Date, units: Units) -> Words {
       ),
       context: comparison(standing, rain_text(record.value, units), "in {record.date.year}"),
     }
+    :dry_spell(spell) => Words {
+      headline: "{spell.days()} dry days in a row",
+      detail: span_text(spell.first, spell.last),
+      context: "Longest in {at_least(spell.is_at_least)}{whole_years(spell.since, spell.last)} years",
+    }
   }
+}
+
+fn at_least(is_lower_bound: Bool) -> Str {
+  if is_lower_bound { "at least " } else { "" }
 }
 
 fn month_detail(month: YearMonth, so_far: MonthSoFar, through: Date, units: Units) -> Text {
   dates = span_text(month.first_day(), min(month.last_day(), through))
-  "{dates}: {if so_far.is_complete { "" } else { "at least " }}{rain_text(so_far.depth, units)}"
+  "{dates}: {at_least(not so_far.is_complete)}{rain_text(so_far.depth, units)}"
 }
 
 fn span_text(first: Date, last: Date) -> Text {

@@ -1,3 +1,4 @@
+import ./droughts { DrySpell }
 import ./fixtures { date }
 import ./records { Reading, Record }
 import ./remarks { Fact }
@@ -39,7 +40,9 @@ test "one day's departure is given to the nearest tenth, and a half goes to the 
 
 test "no tie is worded as a break" {
   line = say(
-    each(Extreme.all),
+    each(
+      Extreme.warm_day, Extreme.cold_night, Extreme.cold_day, Extreme.warm_night, Extreme.wet_day,
+    ),
     each(Fact.daily(:ties, record(-3.5)), Fact.all_time(:ties, record(-3.5))),
   )
   expect line.contains(" tied. ") and line.contains("Matches")
@@ -84,4 +87,19 @@ test "a month's total says at least if a day is missing" {
     == "July rain record broken. Jul 1 to Jul 31: 9.12 inches. Beats 8.40 inches in 1993."
   expect say_rain(2, :monthly(:breaks, july, MonthSoFar { depth: 8.405, is_complete: false }))
     == "July rain record broken. Jul 1 to Jul 31: at least 8.405 inches. Beats 8.40 inches in 1993."
+}
+
+test "a dry spell says at least if a gap stopped the look back, and gives a year that isn't this one" {
+  (first, is_at_least, line) = each(
+    ("2026-06-03", false, "23 dry days in a row. Jun 3 to Jun 25. Longest in 12 years."),
+    (
+      "2025-12-31",
+      true,
+      "177 dry days in a row. Dec 31, 2025 to Jun 25. Longest in at least 12 years.",
+    ),
+  )
+  last = date("2026-06-25")
+  spell = DrySpell { first: date(first), last, since: date("2013-06-26"), is_at_least }
+  remark = Remark { date: last, extreme: :dry_day, value: 0, fact: :dry_spell(spell) }
+  expect describe(remark, date("2026-12-31"), :us).line() == line
 }

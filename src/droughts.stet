@@ -1,0 +1,97 @@
+// Finds runs of dry days, and how long it has been since one lasted as long.
+import time { Date }
+import ./station { Station }
+
+// No other run as long ended after `since`. That's the last day of one that did, or with
+// `is_at_least`, the first wet day after a missing reading, which could have hidden one.
+pub data DrySpell { first: Date, last: Date, since: Date, is_at_least: Bool }
+
+pub fn DrySpell.days(self) -> Int { time.days_between(@first, @last) + 1 }
+
+// Says that every day with a number in `from..to` has a reading of no rain.
+pub spec fn is_dry_run(station: Station, from: Int, to: Int) -> Bool {
+  every number in from..to { station.day(number).rain == 0 }
+}
+
+spec fn is_wet(station: Station, number: Int) -> Bool {
+  station.day(number).rain is some(depth) and depth > 0
+}
+
+// Says that every day in `from..to` has a reading, and that none is the last of `days` dry ones.
+spec fn has_no_rival(station: Station, days: Int, from: Int, to: Int) -> Bool {
+  every number in from..to {
+    station.day(number).rain is not none and not is_dry_run(station, number + 1 - days, number + 1)
+  }
+}
+
+// Says that the spell follows a wet day, and that `since` is where looking back from it has to
+// stop.
+pub spec fn is_dry_spell(station: Station, spell: DrySpell) -> Bool {
+  first = spell.first.day_number()
+  since = spell.since.day_number()
+  days = spell.last.day_number() - first + 1
+  days > 0
+    and is_dry_run(station, first, first + days)
+    and is_wet(station, first - 1)
+    and since < first
+    and has_no_rival(station, days, since + 1, first)
+    and if spell.is_at_least {
+      is_wet(station, since) and any gap in since - days..since {
+        station.day(gap).rain is none and is_dry_run(station, gap + 1, since)
+      }
+    } else {
+      is_dry_run(station, since + 1 - days, since + 1)
+    }
+}
+
+// Returns the dry days that lead up to `last`. It's none if there are none, or if they follow a
+// missing reading, since nothing is then known of how they compare.
+pub fn dry_spell_through(station: Station, last: Date) -> DrySpell? {
+  claim every spell: DrySpell {
+    (result == spell) == (spell.last == last and is_dry_spell(station, spell))
+  }
+
+  var first = last.day_number() + 1
+  while station.day(first - 1).rain == 0 {
+    invariant first <= last.day_number() + 1 and is_dry_run(station, first, last.day_number() + 1)
+
+    first -= 1
+  }
+
+  days = last.day_number() + 1 - first
+  if days == 0 or station.day(first - 1).rain is none { return none }
+
+  (since, is_at_least) = look_back(station, first - 1, days)
+  DrySpell {
+    first: Date.from_day_number(first),
+    last,
+    since: Date.from_day_number(since),
+    is_at_least,
+  }
+}
+
+// Goes back from the wet day `from` until it has met `days` dry ones in a row, or a missing
+// reading.
+fn look_back(station: Station, from: Int, days: Int) -> (Int, Bool) {
+  // `wet` is the earliest wet day so far, and those from `number` up to it were dry.
+  var wet = from, number = from
+  while wet - number < days {
+    depth = station.day(number - 1).rain else return (wet, true)
+    number -= 1
+    if depth > 0 { wet = number }
+  }
+
+  (wet - 1, false)
+}
+
+// The harm that a slip would do: calling a spell the longest in years, when a gap in the file hid
+// one as long. Whatever `full` has for the missing readings, none ended after `since`.
+pub proof fn no_gap_hides_a_rival(station: Station, full: Station, spell: DrySpell, end: Int) {
+  require is_dry_spell(station, spell)
+  require every number: Int {
+    if station.day(number).rain is some(depth) { full.day(number).rain == depth }
+  }
+
+  require spell.since.day_number() < end < spell.first.day_number()
+  claim not is_dry_run(full, end - (spell.last.day_number() - spell.first.day_number()), end + 1)
+}
