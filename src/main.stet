@@ -5,6 +5,7 @@ import time { Date }
 import ./almanac { Almanac }
 import ./chart
 import ./normals { Years }
+import ./records { Topic }
 import ./remarks
 import ./sample
 import ./shortlist
@@ -23,6 +24,7 @@ data ChartOptions {
   out: cli.File?,  // save the picture here, in place of printing it
   title: Text = "This year against the records",  // the picture's heading
   callouts: Size = 6,  // the most remarks to make
+  about: Topic?,  // make only this kind of remark
   script: Bool,  // give the remarks as text, best first, in place of the picture
   units: Units = :us,  // the file's units: °F and inches, or °C and millimeters
   through: Date?,  // show that date's year, as it stood on that date
@@ -36,7 +38,11 @@ data SampleOptions {
 Options is cli.Cli { command as "COMMAND" }
 
 ChartOptions is cli.Cli {
-  out as "-o --out", units as "--units", through as "--through DATE", normals as "--normals YEARS"
+  out as "-o --out",
+  about as "--about",
+  units as "--units",
+  through as "--through DATE",
+  normals as "--normals YEARS"
 }
 
 SampleOptions is cli.Cli
@@ -69,7 +75,7 @@ fn draw_chart(file: cli.FileOrDash, options: ChartOptions) {
   if options.out is some(out) and has_contents(out.path(), contents) { fail OutputIsInput {} }
 
   year = Almanac.of(station, options.units, options.through, options.normals)
-  best = shortlist.choose(year, remarks.find(year, :temperature), options.callouts)
+  best = shortlist.choose(year, remarks.find(year, options.about), options.callouts)
   output = if options.script {
     best.map(remark => "{wording.describe(remark, year.through, year.units).line()}\n").join("")
   } else {

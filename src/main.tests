@@ -74,8 +74,14 @@ test "the script has the best remarks in order" with scenarios {
     first = "All-time record low tied. Jan 20: low of 10°. Matches 10° on Jan 5, 2012.\n"
     second = "Warmest day in 21 years. Aug 4: high of 95°. Last as warm on Aug 4, 2003.\n"
     third = "Daily record high tied. Oct 1: high of 80°. Matches 80° in 2019.\n"
-    expect run_command("chart in.csv --script") == CommandResult { stdout: first + second + third }
+    rain = "December rain record tied. Dec 1 to Dec 31: 3.10 inches. Matches 3.10 inches in 2023.\n"
+    expect run_command("chart in.csv --script")
+      == CommandResult { stdout: first + rain + second + third }
     expect run_command("chart in.csv --script --callouts 1") == CommandResult { stdout: first }
+    expect run_command("chart in.csv --script --about temperature")
+      == CommandResult { stdout: first + second + third }
+    expect run_command("chart in.csv --script --about rain") == CommandResult { stdout: rain }
+    expect run_command("chart in.csv --about snow").exit_code == 2
   })
 }
 
@@ -225,5 +231,168 @@ test "a last line with no line ending is read like any other" with scenarios {
   with_tool(() => {
     expect script_of(steady_file("60", "60").replace("2027-01-03,60,40\n", "2027-01-03,60,31"))
       == "Coldest night of 2027 so far. Jan 3: low of 31°. 9° below normal.\n"
+  })
+}
+
+// Gives each day from `first` through `last` the same rain.
+fn span(first: Str, last: Str, depth: Str) -> List<(Text, Text)> {
+  date(first).through(date(last)).map(day => ("{day}", Text(depth)))
+}
+
+// Gives every third day from `first` on this rain, and the others none.
+fn showers(start: Str, first: Str, last: Str, depth: Str) -> List<(Text, Text)> {
+  date(start).through(date(last)).map(day => {
+    ("{day}", Text(if time.days_between(date(first), day) % 3 == 0 { depth } else { "0" }))
+  })
+}
+
+// Returns a station's file with steady temperatures from 2025 through `last`, and only this rain.
+// A later entry for a date replaces an earlier one.
+fn gauge_file(last: Str, rain: [(Text, Text)], temperatures: Str = "60,40") -> Text {
+  var rows = Map.of_pairs(span("2025-01-01", last, ""))
+  for (day, depth) in rain { rows[day] = depth }
+  "date,high,low,rain\n"
+    + rows
+      .map((day, depth) => "{day},{if day < "2025" { "," } else { temperatures }},{depth}\n")
+      .join("")
+}
+
+test "a daily rain record needs 0.25 inches and five readings, from any years" with scenarios {
+  var rain: List<(Text, Text)> = [
+    ("2019-03-01", "0.40"),
+    ("2020-02-29", "2.60"),
+    ("2020-03-01", "1.80"),
+    ("2021-03-01", "T"),
+    ("2022-03-01", "0"),
+    ("2023-03-01", "1.8"),
+    ("2024-02-29", "2.10"),
+    ("2024-03-01", "0.95"),
+    ("2027-01-10", "0.24"),
+    ("2027-02-10", "0.90"),
+    ("2027-03-01", "1.80"),
+  ]
+  for year in 2019..=2024 { rain.push(("{year}-01-10", "0.05")) }
+  for year in 2021..=2024 { rain.push(("{year}-02-10", "0.05")) }
+  rain += span("2027-01-11", "2027-01-12", "0") + span("2027-02-11", "2027-02-12", "0")
+  with_tool(() => {
+    expect script_of(gauge_file("2027-03-02", rain))
+      == "Daily rain record tied. Mar 1: 1.80 inches. Matches 1.80 inches in 2023.\n"
+  })
+}
+
+test "missing readings don't split a storm, and a trace is a dry day" with scenarios {
+  rain = showers("2021-01-01", "2021-01-03", "2027-01-15", "0.2") + [
+    ("2022-08-02", "45.6"),
+    ("2024-01-14", "4.5"),
+    ("2027-01-05", "45.8"),
+    ("2027-01-07", "M"),
+    ("2027-01-08", "0"),
+    ("2027-01-09", ""),
+    ("2027-01-10", ""),
+    ("2027-01-11", "30"),
+    ("2027-01-13", "T"),
+    ("2027-01-14", "6"),
+  ]
+  with_tool(() => {
+    expect script_of(gauge_file("2027-01-15", rain, "15,5"), "--units metric").lines() == [
+      "All-time rain record broken. Jan 5: 45.8 mm. Beats 45.6 mm on Aug 2, 2022.",
+      "Daily rain record broken. Jan 14: 6 mm. Beats 4.5 mm in 2024.",
+    ]
+  })
+}
+
+test "the wettest day in years looks back to its equal, and never past a gap" with scenarios {
+  rain = showers("2023-01-01", "2023-01-02", "2027-01-20", "0.01") + [
+    ("2023-05-06", "3.50"),
+    ("2023-11-20", "M"),
+    ("2024-01-06", "1.125"),
+    ("2027-01-05", "1.125"),
+    ("2027-01-15", "3.10"),
+  ]
+  with_tool(() => {
+    expect script_of(gauge_file("2027-01-20", rain))
+      == "Wettest day in 2 years. Jan 5: 1.125 inches. Last as wet on Jan 6, 2024.\n"
+  })
+}
+
+test "a month with a gap can only break a record, and only a complete month's" with scenarios {
+  var rain = List<(Text, Text)>()
+  for year in 2021..=2026 { rain += span("{year}-01-01", "{year}-03-31", "0.01") }
+  rain += span("2021-03-01", "2021-03-31", "0.10")
+    + span("2022-01-01", "2022-01-31", "0.10")
+    + span("2023-02-01", "2023-02-28", "0.10")
+    + span("2024-03-01", "2024-03-31", "0.10")
+    + span("2027-01-01", "2027-03-20", "0.20")
+    + span("2027-02-01", "2027-02-02", "0")
+    + span("2027-02-05", "2027-02-28", "0.10")
+    + span("2027-03-01", "2027-03-02", "0")
+    + [("2022-01-09", ""), ("2027-02-09", "M"), ("2027-02-10", "0.20"), ("2027-03-08", "")]
+  with_tool(() => {
+    expect script_of(gauge_file("2027-03-20", rain))
+      == "March rain record broken. Mar 1 to Mar 20: at least 3.40 inches. Beats 3.10 inches in 2024.\n"
+  })
+}
+
+test "a month's record speaks for the spell that has its wettest day, and no other" with scenarios {
+  var rain = List<(Text, Text)>()
+  for year in 2022..=2027 { rain += span("{year}-01-01", "{year}-01-31", "0") }
+  rain += [
+    ("2023-01-20", "2.50"),
+    ("2025-01-25", "0.30"),
+    ("2027-01-05", "1.20"),
+    ("2027-01-07", "0.80"),
+    ("2027-01-25", "0.50"),
+  ]
+  with_tool(() => {
+    expect script_of(gauge_file("2027-01-31", rain)).lines() == [
+      "January rain record tied. Jan 1 to Jan 31: 2.50 inches. Matches 2.50 inches in 2023.",
+      "Daily rain record broken. Jan 25: 0.50 inches. Beats 0.30 inches in 2025.",
+    ]
+  })
+}
+
+// Returns dry days from `first` through `last`, with a wet day on either side.
+fn dry_run(first: Str, last: Str) -> List<(Text, Text)> {
+  ends = [date(first).day_number() - 1, date(last).day_number() + 1]
+  span(first, last, "0") + ends.map(number => ("{time.Date.from_day_number(number)}", Text("0.10")))
+}
+
+test "a dry spell looks back past a shorter one to its equal" with scenarios {
+  rain = showers("2023-01-01", "2023-01-02", "2027-01-20", "0.01")
+    + dry_run("2023-12-23", "2024-01-12")
+    + dry_run("2025-06-01", "2025-06-20")
+    + dry_run("2026-12-23", "2027-01-12")
+    + [("2027-01-02", "T")]
+  with_tool(() => {
+    file = gauge_file("2027-01-20", rain).replace("2027-01-17,60", "2027-01-17,70")
+    expect script_of(file, "--about rain")
+      == "21 dry days in a row. Dec 23, 2026 to Jan 12. Longest in 3 years.\n"
+  })
+}
+
+test "a gap makes a dry spell's years a lower bound, or rules it out" with scenarios {
+  rain = showers("2023-01-01", "2023-01-02", "2027-02-10", "0.01")
+    + dry_run("2024-01-10", "2024-01-14")
+    + dry_run("2027-01-03", "2027-01-12")
+    + span("2027-01-14", "2027-02-10", "0")
+    + [("2024-01-09", "M"), ("2027-01-13", "")]
+  with_tool(() => {
+    expect script_of(gauge_file("2027-02-10", rain))
+      == "10 dry days in a row. Jan 3 to Jan 12. Longest in at least 2 years.\n"
+  })
+}
+
+test "rain and temperature share a spell's days, but not one date" with scenarios {
+  rain = showers("2021-01-01", "2021-01-03", "2027-01-10", "0.01")
+    + span("2027-01-05", "2027-01-07", "0.10")
+    + [("2021-09-14", "4.80"), ("2027-01-04", "4.801")]
+  with_tool(() => {
+    file = gauge_file("2027-01-10", rain)
+      .replace("2027-01-04,60", "2027-01-04,70")
+      .replace("2027-01-07,60,40", "2027-01-07,60,31")
+    expect script_of(file).lines() == [
+      "All-time rain record broken. Jan 4: 4.801 inches. Beats 4.80 inches on Sep 14, 2021.",
+      "Coldest night of 2027 so far. Jan 7: low of 31°. 9° below normal.",
+    ]
   })
 }

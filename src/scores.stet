@@ -34,8 +34,9 @@ pub fn score(almanac: Almanac, remark: Remark) -> F64 {
 fn points_for_years(years: Int) -> F64 { min(30.0 + 25.0 * F64(years).ln(), 150.0) }
 
 // Returns the size of margin that would be a surprise. Rain has no normal for a day, so its margin
-// is judged as a share of what fell, which comes to the same in any units.
+// is judged as a share of what fell, which comes to the same in any units. The factor keeps rain
+// under a third of the samples' callouts.
 fn spread_of(almanac: Almanac, remark: Remark) -> F64 {
-  gauge = remark.extreme.gauge else return F64(remark.value)
+  gauge = remark.extreme.gauge else return 3.0 * F64(remark.value)
   almanac.normals.at(gauge, slot_of(remark.date)).spread
 }

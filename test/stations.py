@@ -43,7 +43,7 @@ class Station:
     def __init__(self, name, rows, through, units="us", normal_years=None):
         self.name, self.through, self.year, self.units = name, through, through.year, units
         self.text = "\n".join(["date,high,low,rain", *rows])
-        self.options = ["chart", "-", "--through", str(through), "--units", units]
+        self.options = ["chart", "-", "--through", str(through), "--units", units, "--about", "temperature"]
         if normal_years:
             self.options += ["--normals", "{}-{}".format(*normal_years)]
 
