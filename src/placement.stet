@@ -1,4 +1,5 @@
 // Finds empty space for cards, each near the point that it's about.
+import random
 import ./geometry { Point, Rect, Segment }
 
 // Cards are tried at every multiple of `grid_step`, and keep `gap` away from each other.
@@ -9,6 +10,9 @@ const gap = 12
 const bar_crossing_cost = 25
 const leader_crossing_cost = 600
 const blocking_cost = 1000
+
+// The search for room for one more card gives up after this many moves.
+const max_moves = 200
 
 // `obstacles` may never be covered. `bars` are within them, and leaders would rather not cross
 // those.
@@ -139,25 +143,45 @@ pub fn place(scene: Scene, requests: [Request]) -> Layout {
   best
 }
 
-// Tries to add the best request that's left out, and keep the rest. Whichever finds no room in one
-// round goes first in the next.
+// Tries to add the best request that's left out, and keep the rest. It takes a place that upsets
+// the fewest others, and those that it puts out do the same in turn. Chance settles ties, with a
+// fixed seed, or two cards could trade one place forever.
 fn with_one_more(layout: Layout, all_choices: [List<Card>]) -> Layout? {
-  claim if result is some(fuller) {
-    fuller.scene == layout.scene and every card in fuller.cards { is_offered(card, all_choices) }
+  claim if result is some(found) {
+    found.scene == layout.scene and every card in found.cards { is_offered(card, all_choices) }
   }
 
-  var order = layout.cards.map(card => card.request)
-  var left_out = try List
+  left_out = try List
     .filled_by(all_choices.size, index => Size(index))
-    .first_where(request => not order.has(request))
-  for _ in 0..=layout.cards.size {
-    order = [left_out] + order.filter(other => other != left_out)
-    trial = first_come(layout.scene, all_choices, order)
-    left_out = order.first_where(request => not trial.cards.any(card => card.request == request))
-      else return trial
+    .first_where(request => not layout.cards.any(card => card.request == request))
+  var cards = copy layout.cards, waiting: List<Size> = [left_out], rng = random.new(1)
+  for _ in 0..max_moves {
+    request = waiting.pop() else return tidied(layout.scene, all_choices, cards)
+    ranked =
+      all_choices[request].map(choice => (cards.count(other => clash(choice, other)), rng.float()))
+    card = all_choices[request][try ranked.find_min_by(rank => rank)]
+    waiting.append(cards.filter(other => clash(card, other)).map(other => other.request))
+    cards.retain(other => not clash(card, other))
+    cards.push(card)
   }
 
   none
+}
+
+// Moves each card in turn to its cheapest choice that's free.
+fn tidied(scene: Scene, all_choices: [List<Card>], cards: [Card]) -> Layout {
+  claim result.scene == scene and every card in result.cards { is_offered(card, all_choices) }
+
+  var layout = Layout { scene }
+  for index, card in cards {
+    for choice in all_choices[card.request] {
+      if not cards[index + 1..].any(other => clash(choice, other)) and layout.try_add(choice) {
+        break
+      }
+    }
+  }
+
+  layout
 }
 
 // An early card can take the only good place for a later one, so this lets each try going first.

@@ -30,7 +30,7 @@ test "a card leaves another's approach open, though it would be nearer on top of
   expect areas([request_at(190, 115), Request { ..request_at(210, 180), approach }]).size == 2
 }
 
-test "a request that's shut in goes first, if the others still find room" {
+test "a request that's shut in moves the others, if they still find room" {
   niche = Rect { left: 0, top: 0, right: 99, bottom: 200 }
   scene = Scene {
     bounds,

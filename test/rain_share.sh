@@ -6,6 +6,7 @@ for seed in $(seq 100); do
   "$PROGRAM" sample --seed "$seed" > station.csv
   "$PROGRAM" chart station.csv --script > "$seed.txt"
   "$PROGRAM" chart station.csv -o year.svg 2>> warnings
+  "$PROGRAM" chart station.csv --about rain -o year.svg 2>> warnings
 done
 
 test ! -s warnings
