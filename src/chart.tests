@@ -320,3 +320,15 @@ test "a dry spell's card is tan, and this year's days of it are shaded behind th
   check_callouts_hide_little(shapes)
   check_labels_are_clear(shapes)
 }
+
+test "in any rainy year, callouts cross no label and hide no bar, and cards hold their words" (
+  seed: Int,
+) {
+  set_time_limit(120s)
+  shapes = seen(fixtures.drawn_rainy_almanac(seed))
+  check_labels_are_clear(shapes)
+  check_callouts_hide_little(shapes)
+  layers = layers_at_bars(shapes)
+  first = layers.find("bar") else panic("the year has bars")
+  expect layers[first..].all(layer => layer is "bar" | "ring")
+}

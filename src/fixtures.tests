@@ -4,7 +4,7 @@ import random
 import time { Date }
 import ./almanac { Almanac }
 import ./normals { Years }
-import ./station { Day, Degrees, Rain, Station, Temperature }
+import ./station { Day, Degrees, Depth, Rain, Station, Temperature }
 
 pub fn date(text: Str) -> Date { Date.parse(text) else panic("a test's date is well formed") }
 
@@ -50,6 +50,22 @@ pub fn drawn_almanac(seed: Int) -> Almanac {
 
   last = date("{year}-12-31").day_number() - (if rng.chance(0.5) { 0 } else { rng.below(365) })
   Almanac.of(Station.of(rows), :us, Date.from_day_number(last))
+}
+
+// Returns the same year with rain, in few sizes so that there are ties. Its labels may be short or
+// long.
+pub fn drawn_rainy_almanac(seed: Int) -> Almanac {
+  almanac = drawn_almanac(seed)
+  var rng = random.new(seed), rows = Map<Date, Day>()
+  step = rng.choice([100, 1125, 8000]) else panic("there are steps")
+  gaps = if rng.chance(0.5) { 0.0 } else { 0.05 }
+  for day in date("2017-01-01").through(almanac.through) {
+    rain = Rain(Depth.units(if rng.chance(0.15) { step * rng.below(10) } else { 0 }))
+    is_missing = day.year == almanac.through.year and rng.chance(gaps)
+    rows[day] = Day { ..almanac.station.on(day), rain: if is_missing { none } else { rain } }
+  }
+
+  Almanac.of(Station.of(rows), if rng.chance(0.5) { :us } else { :metric }, almanac.through)
 }
 
 fn half_degrees(value: F64) -> Temperature {

@@ -82,6 +82,18 @@ test "a second record high gives way to a slightly lesser record low" {
   ]) == ["2024-03-01", "2024-09-01", "2024-05-01"]
 }
 
+test "a second daily rain record gives way to a slightly lesser record of another kind" {
+  dry = days("2024-04-01", "2024-04-02", rainy(0))
+  storms: List<(Text, Day)> = [
+    ("2023-03-02", Day { high: 99, low: 0, rain: 9 }),
+    ("2023-05-02", rainy(9)),
+    ("2024-03-01", rainy(2)),
+    ("2024-05-01", rainy(1)),
+    ("2024-09-01", Day { high: 60.1, low: 40 }),
+  ]
+  expect chosen_dates(dry + storms) == ["2024-03-01", "2024-09-01", "2024-05-01"]
+}
+
 test "a hundredth of a degree decides which of two streaks scores better" {
   almanac = mild_almanac(
     days("2024-03-01", "2024-03-07", Day { high: 65.01, low: 40 })

@@ -2,11 +2,11 @@
 """Checks the built program's remarks against their station files, sharing none of its code."""
 import re
 from collections import Counter
-from datetime import date, timedelta
+from datetime import date
 
-from stations import HIGH, LOW, SVG, all_stations, dates, parse_date, rounded
+from rain_model import rain_remarks, spell_of
+from stations import DAY, HIGH, LOW, SVG, all_stations, dates, parse_date, rounded, whole_years
 
-DAY = timedelta(1)
 RECORDS = {"high": (HIGH, 1), "low": (LOW, -1), "cold high": (HIGH, -1), "warm low": (LOW, 1)}
 SIDES = {1: "above", -1: "below"}
 
@@ -59,7 +59,7 @@ def check_words(station, headline, detail, context):
     if years := re.search(r"in (\d+) years", headline):
         since = parse_date(context.removeprefix(f"Last as {'warm' if sign == 1 else 'cold'} on "), None)
         assert sign * readings[since] >= sign * value
-        assert int(years[1]) == day.year - since.year - ((day.month, day.day) < (since.month, since.day))
+        assert int(years[1]) == whole_years(since, day)
         kind, rivals = "since", dates(since + DAY, day)
     else:
         is_over = station.through == date(station.year, 12, 31)
@@ -85,14 +85,39 @@ def check_spells(station, remarks):
             assert any(map(all, zip(quiet, quiet[1:]))), (earlier, later)
 
 
-kinds = Counter()
-for station in all_stations():
+def check_script(station, script, rain):
+    """Returns the remarks, once each has been found true and the only one about its spell and its date."""
     remarks = []
-    script = station.script("--callouts", "999")
     for line in script:
         print(f"{station.name}: {line}")
-        remarks.append(check_words(station, *line.rstrip(".").split(". ")))
+        remarks.append(rain.get(line) or check_words(station, *line.rstrip(".").split(". ")))
     check_spells(station, remarks)
+    spells = [spell_of(station, rain[line]) for line in script if line in rain]
+    assert len(set(spells)) == len(spells)
+
+    # A streak's words don't give its date.
+    days = [day for kind, day, _ in remarks if "streak" not in kind]
+    assert len(set(days)) == len(days)
+    return remarks
+
+
+def check_rain_alone(station, rain):
+    """Every spell that has a remark gets one, and that's an all-time record or else a monthly one if it has any."""
+    def rank(remark):
+        return 2 if remark.kind == "All-time rain" else 1 if "monthly" in remark.kind else 0
+
+    best = {spell_of(station, remark): rank(remark) for remark in sorted(rain.values(), key=rank)}
+    chosen = [rain[line] for line in station.script("--callouts", "999", "--about", "rain")]
+    assert len(chosen) == len(best) and {spell_of(station, remark): rank(remark) for remark in chosen} == best
+    assert [*map(rank, chosen)] == sorted(best.values(), reverse=True)
+
+
+kinds = Counter()
+for station in all_stations():
+    rain, script = rain_remarks(station), station.script("--callouts", "999")
+    remarks = check_script(station, script, rain)
+    remarks += check_script(station, station.script("--callouts", "999", "--about", "temperature"), {})
+    check_rain_alone(station, rain)
     kinds.update(kind for kind, _, _ in remarks)
 
     picture = station.picture()
@@ -101,4 +126,5 @@ for station in all_stations():
     assert sorted(cards) == sorted(script[:6])
 
 records = {f"{scope} {verb}" for scope in ("Daily", "All-time") for verb in ("broken", "tied")}
-assert set(kinds) == records | {"streak", "streak from last year", "since", "of the year", "so far"}, kinds
+about_rain = {"All-time rain", "Daily rain", "wettest", "monthly", "monthly at least", "dry", "dry at least"}
+assert set(kinds) == records | about_rain | {"streak", "streak from last year", "since", "of the year", "so far"}, kinds

@@ -6,7 +6,8 @@ from collections import defaultdict
 from datetime import date
 from decimal import ROUND_DOWN, Decimal
 
-from stations import COLUMNS, HIGH, LOW, RAIN, SVG, all_stations, column_of, dates, parse_date, rounded
+from rain_model import rain_remarks
+from stations import COLUMNS, HIGH, LOW, RAIN, SVG, all_stations, column_of, dates, days_of, parse_date, rounded
 
 LEFT, TOP, RIGHT, BOTTOM = 130, 170, 1960, 870
 COLUMN_WIDTH = 5
@@ -116,10 +117,20 @@ def bar_spans(station, picture):
             yield high, low, top, bottom
 
 
+def callouts(picture, *sides):
+    """Pairs each card of these sides with its leader. The rain's cards come last, but its leaders needn't."""
+    leaders = with_class(picture, "path", "leader")
+    cards = [*picture.iter(SVG + "g")]
+    leaders.sort(key=lambda leader: points(leader)[0][1] > BOTTOM)
+    for card, leader in zip(cards, leaders, strict=True):
+        if with_class(card, "rect", "card")[0].get("class") in [f"card {side}-edge" for side in sides]:
+            yield card, leader
+
+
 def callout_marks(station, picture):
     """Each card's leader ends at the reading that it's about, and a streak's days are shaded."""
     shaded = []
-    for card, leader in zip(picture.iter(SVG + "g"), with_class(picture, "path", "leader"), strict=True):
+    for card, leader in callouts(picture, "warm", "cold"):
         headline, detail, _ = (words.text for words in card.iter(SVG + "text"))
         sign = -1 if re.search(r"Coldest|cool|cold high|record low", headline) else 1
         [anchor], [box] = with_class(card, "circle", "anchor"), with_class(card, "rect", "card")
@@ -153,10 +164,6 @@ def check_temperatures(station, picture):
     assert all(slope * float(high - low) < 3 for high, low, top, bottom in spans if bottom - top == 2)
     heights = [y for _, y in weather]
     assert TOP <= min(heights) and max(heights) <= BOTTOM and max(heights) - min(heights) > (BOTTOM - TOP) / 2
-
-
-def days_of(year, month):
-    return [date(year, month, day + 1) for day in range(calendar.monthrange(year, month)[1])]
 
 
 def check_rain(station, picture):
@@ -203,6 +210,28 @@ def check_rain(station, picture):
     one_scale(marks + [(deepest, RAIN_TOP)])
 
 
+def check_rain_callouts(station, picture):
+    """Each ring is on its date in the rain panel, its leader reaches its card, and a dry spell's days are shaded."""
+    remarks, shaded = rain_remarks(station), []
+    tops = {left: top for left, top, _, _ in rects(picture, "rain") + rects(picture, "rain-missing")}
+    for card, leader in callouts(picture, "wet", "dry"):
+        lines = [words.text for words in card.iter(SVG + "text")]
+        remark = remarks[". ".join(lines) + "."]
+        [anchor], [box] = with_class(card, "circle", "anchor"), with_class(card, "rect", "card")
+        assert box.get("class") == f"card {remark.side}-edge"
+
+        column, (left, top, right, bottom) = left_of(column_of(remark.day)), edges(box)
+        ring, *_, (x, y), end = points(leader)
+        assert ring == (int(anchor.get("cx")), int(anchor.get("cy")))
+        assert ring == (column + COLUMN_WIDTH // 2, max(tops[column], RAIN_TOP + 6))
+        assert end == (min(max(x, left), right), min(max(y, top), bottom))
+        if remark.side == "dry":
+            first = max(parse_date(lines[1].split(" to ")[0], station.year), date(station.year, 1, 1))
+            shaded.append((left_of(column_of(first)), column + COLUMN_WIDTH))
+    assert [(left, right) for left, _, right, _ in rects(picture, "drought")] == shaded
+    assert len([*callouts(picture, "warm", "cold", "wet", "dry")]) == len(rects(picture, "card"))
+
+
 def check_space(picture):
     cards = rects(picture, "card")
     taken = cards + [area for name in ("bar", "warm", "cold", "streak", "rain") for area in rects(picture, name)]
@@ -231,4 +260,5 @@ for station in all_stations():
     check_headings(station, picture)
     check_temperatures(station, picture)
     check_rain(station, picture)
+    check_rain_callouts(station, picture)
     check_space(picture)

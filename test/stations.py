@@ -1,4 +1,5 @@
 """Stations for the scripts to chart, and what's true of them. This shares no code with the program."""
+import calendar
 import cmath
 import math
 import os
@@ -11,6 +12,7 @@ from xml.etree import ElementTree
 
 SVG = "{http://www.w3.org/2000/svg}"
 HIGH, LOW, RAIN = 0, 1, 2
+DAY = timedelta(1)
 
 
 def run(*arguments, text=""):
@@ -20,6 +22,14 @@ def run(*arguments, text=""):
 
 def dates(first, last):
     return [first + timedelta(n) for n in range((last - first).days + 1)]
+
+
+def days_of(year, month):
+    return [date(year, month, day + 1) for day in range(calendar.monthrange(year, month)[1])]
+
+
+def whole_years(since, day):
+    return day.year - since.year - ((day.month, day.day) < (since.month, since.day))
 
 
 def parse_date(text, year):
@@ -43,7 +53,7 @@ class Station:
     def __init__(self, name, rows, through, units="us", normal_years=None):
         self.name, self.through, self.year, self.units = name, through, through.year, units
         self.text = "\n".join(["date,high,low,rain", *rows])
-        self.options = ["chart", "-", "--through", str(through), "--units", units, "--about", "temperature"]
+        self.options = ["chart", "-", "--through", str(through), "--units", units]
         if normal_years:
             self.options += ["--normals", "{}-{}".format(*normal_years)]
 
@@ -145,7 +155,23 @@ def interrupted(seed):
     return Station(f"interrupted {seed}", rows, date(2024, 12, 31), normal_years=[None, (1991, 2020), (1961, 1990)][seed % 3])
 
 
+def rainy(seed):
+    """This measured only rain at first. It comes in few sizes, so that there are ties, with long dry spells."""
+    rng, through = random.Random(seed), date.fromisoformat(LAST_DATES[seed % len(LAST_DATES)])
+    units, depths = [("us", ["0.249", "0.25", "1.125"]), ("metric", ["5.9", "6", "45.6"])][seed % 2]
+    rows, gaps = [], [0, 0.002, 0.02][seed % 3]
+    for day in dates(date(through.year - 8, rng.randint(1, 12), 1), through + timedelta(40)):
+        is_wet = rng.random() < (0.1 if day.year == through.year and seed % 4 else 0.05)
+        rain = "" if rng.random() < gaps else rng.choice(depths) if is_wet else "0"
+        if is_wet and seed % 5 == 0 and day.year == through.year:
+            rain = rng.choice([rain, str(rounded(Decimal(depths[2]) * Decimal(rng.uniform(1, 2)), "0.001"))])
+        temperatures = f"{rng.randint(20, 30)},{rng.randint(5, 15)}" if day.year >= through.year - 3 else ","
+        rows.append(f"{day},{temperatures},{rain}")
+    return Station(f"rainy {seed}", rows, through, units)
+
+
 def all_stations():
     yield from map(sample, range(12))
     yield from map(invented, range(28))
     yield from map(interrupted, range(6))
+    yield from map(rainy, range(21))
