@@ -1,5 +1,5 @@
 // Finds runs of dry days, and how long it has been since one lasted as long.
-import time { Date }
+import time { Date, DayNumber }
 import ./station { Station }
 
 // No other run as long ended after `since`. That's the last day of one that did, or with
@@ -24,24 +24,27 @@ spec fn has_no_rival(station: Station, days: Int, from: Int, to: Int) -> Bool {
   }
 }
 
-// Says that the spell follows a wet day, and that `since` is where looking back from it has to
-// stop.
-pub spec fn is_dry_spell(station: Station, spell: DrySpell) -> Bool {
-  first = spell.first.day_number()
-  since = spell.since.day_number()
-  days = spell.last.day_number() - first + 1
-  days > 0
-    and is_dry_run(station, first, first + days)
-    and is_wet(station, first - 1)
-    and since < first
-    and has_no_rival(station, days, since + 1, first)
-    and if spell.is_at_least {
+// Says that `since` is where looking back from the day `from` for `days` dry ones has to stop.
+spec fn is_stop(station: Station, from: Int, days: Int, since: Int, is_at_least: Bool) -> Bool {
+  since <= from
+    and has_no_rival(station, days, since + 1, from + 1)
+    and if is_at_least {
       is_wet(station, since) and any gap in since - days..since {
         station.day(gap).rain is none and is_dry_run(station, gap + 1, since)
       }
     } else {
       is_dry_run(station, since + 1 - days, since + 1)
     }
+}
+
+// Says that the spell is a run of dry days that follows a wet one, and that `since` is right.
+pub spec fn is_dry_spell(station: Station, spell: DrySpell) -> Bool {
+  first = spell.first.day_number()
+  days = spell.last.day_number() - first + 1
+  days > 0
+    and is_dry_run(station, first, first + days)
+    and is_wet(station, first - 1)
+    and is_stop(station, first - 1, days, spell.since.day_number(), spell.is_at_least)
 }
 
 // Returns the dry days that lead up to `last`. It's none if there are none, or if they follow a
@@ -72,10 +75,25 @@ pub fn dry_spell_through(station: Station, last: Date) -> DrySpell? {
 
 // Goes back from the wet day `from` until it has met `days` dry ones in a row, or a missing
 // reading.
-fn look_back(station: Station, from: Int, days: Int) -> (Int, Bool) {
+fn look_back(station: Station, from: DayNumber, days: Size) -> (Int, Bool) {
+  proved require days > 0 and is_wet(station, from)
+  claim is_stop(station, from, days, result.0, result.1)
+
+  // There's no other place to stop.
+  claim every since: DayNumber {
+    every is_at_least: Bool {
+      if is_stop(station, from, days, since, is_at_least) {
+        result.0 == since and result.1 == is_at_least
+      }
+    }
+  }
+
   // `wet` is the earliest wet day so far, and those from `number` up to it were dry.
   var wet = from, number = from
   while wet - number < days {
+    invariant wet - days <= number <= wet <= from and is_wet(station, wet)
+    invariant is_dry_run(station, number, wet) and has_no_rival(station, days, wet, from + 1)
+
     depth = station.day(number - 1).rain else return (wet, true)
     number -= 1
     if depth > 0 { wet = number }

@@ -56,11 +56,29 @@ fn month_remark(almanac: Almanac, month: time.Month) -> Remark? {
 
 // Returns the month's wettest day so far, or the first of several.
 fn wettest_day(almanac: Almanac, month: YearMonth) -> Reading? {
+  claim every reading: Reading {
+    (result == reading)
+      == (reading.date.year == month.year
+        and reading.date.month == month.month
+        and reading.date.day_number() <= almanac.through.day_number()
+        and almanac.station.on(reading.date).rain == reading.value
+        and is_wettest_of_month(almanac, reading.date, reading.value))
+  }
+
+  first = month.first_day().day_number()
   var wettest: Reading? = none
-  for date in month.first_day().through(min(month.last_day(), almanac.through)) {
-    value = almanac.station.on(date).rain else continue
+  for number in first..min(month.last_day().day_number(), almanac.through.day_number()) + 1 {
+    invariant if wettest is some(held) {
+      first <= held.date.day_number() < number
+        and almanac.station.on(held.date).rain == held.value
+        and is_first_wettest(almanac, first, number, held.date, held.value)
+    } else {
+      every past in first..number { almanac.station.day(past).rain is none }
+    }
+
+    value = almanac.station.day(number).rain else continue
     if wettest is some(held) and value <= held.value { continue }
-    wettest = Reading { date, value }
+    wettest = Reading { date: Date.from_day_number(number), value }
   }
 
   wettest

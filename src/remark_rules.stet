@@ -45,11 +45,15 @@ spec fn holds(almanac: Almanac, extreme: Extreme, date: Date, value: Amount, fac
   }
 }
 
-// Says that no day of the month so far had more rain than `value`, and none before `date` as much.
 spec fn is_wettest_of_month(almanac: Almanac, date: Date, value: Amount) -> Bool {
   month = YearMonth { year: date.year, month: date.month }
   last = min(month.last_day().day_number(), almanac.through.day_number())
-  every number in month.first_day().day_number()..last + 1 {
+  is_first_wettest(almanac, month.first_day().day_number(), last + 1, date, value)
+}
+
+// Says that no day in `from..to` had more rain than `value`, and none before `date` as much.
+spec fn is_first_wettest(almanac: Almanac, from: Int, to: Int, date: Date, value: Amount) -> Bool {
+  every number in from..to {
     if almanac.station.day(number).rain is some(other) {
       other < value or (other == value and number >= date.day_number())
     }

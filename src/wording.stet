@@ -169,6 +169,12 @@ fn span_text(first: Date, last: Date) -> Text {
 }
 
 fn describe_streak(streak: Streak, extreme: Extreme) -> Words {
+  claim every figure: Degrees {
+    if streak.departure > 0 and is_nearest_tenth(figure, streak.departure, streak.days()) {
+      result.context == "Highs averaged {departure_text(figure, extreme.side)}"
+    }
+  }
+
   adjective = if extreme.side is :warm { "warm" } else { "cool" }
   average = average_in_tenths(streak.departure, streak.days())
   Words {
