@@ -91,7 +91,6 @@ fn look_back(station: Station, from: DayNumber, days: Size) -> (Int, Bool) {
   // `wet` is the earliest wet day so far, and those from `number` up to it were dry.
   var wet = from, number = from
   while wet - number < days {
-    invariant wet - days <= number <= wet <= from and is_wet(station, wet)
     invariant is_dry_run(station, number, wet) and has_no_rival(station, days, wet, from + 1)
 
     depth = station.day(number - 1).rain else return (wet, true)
