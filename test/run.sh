@@ -29,3 +29,11 @@ grep -q 'Warmest day in 9998 years' long.svg
 # The most years that a normal can average. February's is 2.8242 inches, with its leap days.
 "$PROGRAM" chart long.csv --normals 1-9998 -o long.svg
 grep -q '>normal 2.82<' long.svg
+
+# Every one of those years holds each month's rain record.
+grep -q 'Matches 3.10 inches in 9998' long.svg
+
+# The longest possible dry spell, which follows the file's first day.
+sed '3,$s/0\.1$/0/' long.csv | "$PROGRAM" chart - --about rain -o long.svg
+grep -q '>3652058 dry days in a row<' long.svg
+grep -q '>Longest in at least 9998 years<' long.svg
