@@ -24,7 +24,8 @@ None.
 15. Neither the ring nor the dotted line of a rain callout crosses a label.
 
 ## Other rules
-- The current year is that of the file's last temperature, and not the clock's.
+- The current year is that of the file's last temperature, and not the clock's. Later rain is
+  neither shown nor called out, unless `--through` reaches it.
 - A warm or cold spell ends after two days in a row with neither a high nor a low beyond normal on
   its side. Days with no readings don't end it.
 - A wet spell ends after two days in a row with readings of no rain. The remarks dated within it,
@@ -46,9 +47,9 @@ None.
   reading is beyond normal if it's at least 0.05° past it.
 - A departure, or the exact average of a streak's, is rounded once, when it's put into words. An
   exact half goes to the larger figure, both above and below normal.
-- A remark about temperature needs a reading that's beyond normal, and one about a day's or a month's
-  rain needs 0.25 inches or 6 mm. A daily record needs five earlier readings for the date, an
-  all-time record five years of them, and "in N years" two whole years, rounded down.
+- A remark about temperature needs a reading that's beyond normal, and one about a day's or a
+  month's rain needs 0.25 inches or 6 mm. A daily record needs five earlier readings for the date,
+  an all-time record five years of them, and "in N years" two whole years, rounded down.
 - Remarks compare and write rain exactly: inches with two decimals, or three if needed, and
   millimeters with only the decimals that they need. They use all the rain on file, even from years
   before the first temperature.
@@ -56,30 +57,32 @@ None.
   measured in that month of any earlier year, and its latest holder is named. If any holder has a
   missing day, there's no remark. A month with no readings at all holds nothing, even a record of 0.
 - This year's month counts through the last date shown. With a missing day it says "at least", and
-  can break the record but not tie it. The remark's date is its wettest day, or the first of several.
-- A dry spell is a whole run of ten days or more with readings of no rain. It may begin in an earlier
-  year, and its date is its last day. Its years are counted to that from the last day of the latest
-  run that was as long, with every reading between. If looking back meets a missing reading first,
-  or the file's start, they're counted from the first wet day after that, and it says "at least".
-  With no such day before the spell, or under two years, there's no remark.
+  can break the record but not tie it. The remark's date is its wettest day, or the first of
+  several.
+- A dry spell is a whole run of ten days or more with readings of no rain. It may begin in an
+  earlier year, and its date is its last day. Its years are counted to that from the last day of the
+  latest run that was as long, with every reading between. If looking back meets a missing reading
+  first, or the file's start, they're counted from the first wet day after that, and it says "at
+  least". With no such day before the spell, or under two years, there's no remark.
 - A streak is seven days or more with highs beyond normal on one side, by a full degree on average.
   It may begin in the year before, and a missing day ends it. Its ring marks its most unusual day
   this year, or the first of several. That day, the full degree and the streak's score all go by
   unrounded departures, so an average of 0.95° is no streak.
 - A remark is true as of its own date, but an all-time record that has fallen again isn't mentioned.
 - If several days hold a record, the latest is named.
-- One day gets at most one callout, even if it set a warm, a cold and a rain record.
+- One day gets at most one callout, even if it set a warm, a cold and a rain record. If its rain and
+  its temperature both break all-time records and score the same, the temperature gets it.
 - A spell's callout is its best-scoring remark, or the later of two that score the same. A daily
   record or a streak then loses 12% of its score for each better one of the same kind, such as
   another record high, so that other stories get a turn.
 - All-time rain records, and "in N years" for a wet day or a dry spell, score as they do for highs.
   A monthly rain record ranks below every all-time record and above every daily one. Rain takes a
   sixth to a third of the callouts in samples 1 to 100.
-- Rain and temperature compete for the same callouts, unless `--about` allows only one of them. There
-  are six by default. Any that find no room are left out of the picture, with a warning, but stay in
-  the script.
-- A rain card is green, or tan for a dry spell. Its ring marks its date in the rain panel, where a dry
-  spell's days are shaded.
+- Rain and temperature compete for the same callouts, unless `--about` allows only one of them.
+  There are six by default. Any that find no room are left out of the picture, with a warning, but
+  stay in the script.
+- A rain card is green, or tan for a dry spell. Its ring marks its date in the rain panel, where a
+  dry spell's days are shaded.
 - A month's normal rainfall is the average of its complete months in the normal years. Normals and
   complete totals are shown to the nearest hundredth of an inch or whole millimeter, and an exact
   half goes up.

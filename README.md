@@ -2,7 +2,7 @@
 
 `thisyear` draws a year of daily highs and lows over the normal and record ranges, as a 1920×1080
 SVG for television. It calls out the few records and spells most worth mentioning, such as "Coldest
-day in 14 years", and shows each month's rain accumulating below.
+day in 14 years" or "July rain record broken", and shows each month's rain accumulating below.
 
 ## Running it
 Build it with `stet build -o thisyear`, and then try it on invented weather:
@@ -10,9 +10,11 @@ Build it with `stet build -o thisyear`, and then try it on invented weather:
     ./thisyear sample --seed 14 > station.csv
     ./thisyear chart station.csv --title "Riverton against the records" -o year.svg
     ./thisyear chart station.csv --through 2024-08-15 --normals 1991-2020 -o august.svg
-    ./thisyear chart station.csv --script --callouts 3
+    ./thisyear chart station.csv --script --callouts 3 --about rain
 
-The last one prints the remarks for a presenter to read. `./thisyear chart --help` lists the options.
+The last one prints the remarks for a presenter to read. Rain and temperature compete for the same
+callouts, unless `--about rain` or `--about temperature` allows only one. `./thisyear chart --help`
+lists the options.
 
 A station's file is CSV, in °F and inches, or with `--units metric` in °C and millimeters:
 
@@ -26,7 +28,8 @@ It exits with 1 for a bad file, or options that don't suit it, and 2 for a malfo
 
 One spell of weather gets at most one callout, and a missing high or low holds a spell open for a
 week. So eight days with ordinary lows and no highs don't split a heat wave, but nine do, and each
-half may then get a callout.
+half may then get a callout. A wet spell ends only after two days in a row with readings of no rain,
+so however many readings are missing between two storms, they share a callout.
 
 **Make sure that a download is complete.** The last line needs no line ending, so a file that's cut
 off in its last cell can't be recognized. A low of 59 would be read as 5, and could be called a
@@ -37,32 +40,42 @@ The proofs start from the rows that were read, and from the temperature normals.
 otherwise, they end before a remark is put into words or a shape is drawn.
 
 **Remarks**
-- From the first year with a temperature on, every reading is kept under its own date. None is made
-  up.
-- A remark that a record was broken has a reading beyond every earlier one on file, for that date
-  or for all time. A remark that it was tied has a reading that equals the record, and its words are
-  "tied" and "Matches". The record that's named is the latest of any that are equal.
+- Every reading is kept under its own date. None is made up.
+- A remark that a day's temperature or rain broke a record has a reading beyond every earlier one on
+  file, for that date or for all time. A remark that it was tied has a reading that equals the
+  record, and its words are "tied" and "Matches". The record that's named is the latest of any that
+  are equal.
 - A date's record comes only from the same month and day, and two dates share a place on the
   calendar only if they have the same month and day. So leap days shift nothing.
-- A remark of warmest or coldest since a date, or of the year, has a reading for every other day in
-  that time, and none was as warm or as cold. Years are counted as birthdays are.
+- A remark of warmest, coldest or wettest since a date, or of warmest or coldest of the year, has a
+  reading for every other day in that time, and none was as warm, as cold or as wet. Years are
+  counted as birthdays are.
+- A monthly rain record is the most that was measured in that month of any earlier year. Its latest
+  holder is named, and no holder has a missing day. This year's month breaks it only with more, and
+  ties it only with the same and no missing day, and its words are then "tied" and "Matches". The
+  remark is dated the month's first wettest day.
+- Every day of a dry spell has a reading of no rain, and no such day adjoins it through the last
+  date shown. No earlier run as long ended after the day that its years are counted from, whatever
+  fell on the days with no reading. Writing out the years, and "at least", is only tested.
 - Every day of a streak has a high beyond normal on its side, and the streak can't be extended at
   either end. Its total departure is the exact sum of its days', and its date is the one this year
   that's furthest from normal.
 - The figure in "6.2° above normal", for a day or for a streak's average, is the nearest tenth to the
   exact one, with a half going to the larger. Writing out its digits, and "above" or "below", is
   only tested.
-- Every true remark that meets the thresholds in NOTES.md is found, and no other.
+- Every true remark that meets the thresholds in NOTES.md is found, and no other. Asking for rain or
+  for temperature finds just that kind.
 
 **Choosing**
 - No two chosen remarks are from the same day, or from the same spell as NOTES.md defines it.
-- Missing readings can't split a spell in two, in a year that never lacks highs or lows for more than
-  a week in a row.
+- Missing readings can't split a warm or cold spell in two, in a year that never lacks highs or lows
+  for more than a week in a row. They can never split a wet spell, and rain was measured between any
+  two dry spells that have remarks.
 - Every remark makes a shortlist, or gives way to one from its own day or spell that scores at least
   as well.
-- As many as were asked for are chosen from the shortlist, or all of it if it has fewer. They're those
-  with the best scores after the discount for repeats, best first. The scores themselves are only
-  tested.
+- As many as were asked for are chosen from the shortlist, or all of it if it has fewer. They're
+  those with the best scores after the discount for repeats, best first. The scores themselves are
+  only tested.
 
 **Cards**
 - Cards stay in the chart, clear of each other and of the area reserved for each date's weather. That
@@ -80,18 +93,22 @@ otherwise, they end before a remark is put into words or a shape is drawn.
 The rest of reading the file, the choice of normal years, the temperature normals, the scores, the
 rest of the wording, and all of the drawing, including the rain's labels.
 
-- test/fact_check.py checks every remark's words, and one callout for each spell, against 46
+- test/fact_check.py checks every remark's words, and one callout for each spell, against 67
   stations' files. They cover both units, fractions of a degree, missing readings, years of closure,
-  leap and common years, and years that aren't over.
+  leap and common years, and years that aren't over. test/rain_model.py works out each station's
+  rain remarks, and every spell that has one has to be in the script with `--about rain`.
 - test/picture_check.py reads the same stations' pictures back. Every bar, both bands, the axis, each
   callout's anchor and the rain have to be within half a pixel, and no card may cover them.
 - src/chart.tests reads pictures back with their style sheet, for one fixed station and for random
   years. Nothing but a ring is drawn over the bars, rings are hollow with a radius of 10, and cards
   hold their words in Arial. Warm is orange, cold is blue, and each swatch has its own band's color.
+  Rain is green and a dry spell tan, and no ring or dotted line crosses a label in a rainy year.
   No browser is used: src/viewer.tests knows only the SVG and CSS that the picture has today, and
   fails on any other.
 - src/shortlist.tests checks spells and the choice of remarks for random years, and
   src/rain_chart.tests checks the rain panel's figures for random stations.
+- test/rain_share.sh checks that rain takes a sixth to a third of the callouts in samples 1 to 100,
+  and that all their cards find room.
 - test/overwrite.sh checks that `--out` can't replace the station's file, however either is named.
 - test/run.sh charts 9,999 years.
 
