@@ -22,6 +22,9 @@ None.
 13. One wet spell earns at most one callout, and missing readings never split it.
 14. Tying a rain record is never called breaking it.
 15. Neither the ring nor the dotted line of a rain callout crosses a label.
+16. With `--recent`, if there's a recent remark to make and a callout is allowed, the script opens
+    with a recent remark.
+17. There are never more callouts than `--callouts` allows.
 
 ## Other rules
 - The current year is that of the file's last temperature, and not the clock's. Later rain is
@@ -75,6 +78,10 @@ None.
 - A spell's callout is its best-scoring remark, or the later of two that score the same. A daily
   record or a streak then loses 12% of its score for each better one of the same kind, such as
   another record high, so that other stories get a turn.
+- With `--recent`, the lead takes the callout for its spell and for its ring's date, even from a
+  remark that scores better. The other places go to the rest of the usual callouts, in their usual
+  order, going as far down that order as it takes to fill them.
+- If recent remarks score the same and have their rings on one date, temperature leads before rain.
 - All-time rain records, and "in N years" for a wet day or a dry spell, score as they do for highs.
   A monthly rain record ranks below every all-time record and above every daily one. Rain takes a
   sixth to a third of the callouts in samples 1 to 100.
