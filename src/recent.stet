@@ -3,9 +3,28 @@ import time { Date, YearMonth }
 import ./almanac { Almanac }
 import ./remarks { Remark }
 import ./scores { score }
+import ./shortlist
+import ./spells { Spells }
 
 // How many days count as recent, ending with the last date shown.
 pub data Days { count: Size } where count >= 1
+
+// Returns at most `limit` callouts. They're the usual ones, unless `days` has a remark to lead
+// with.
+pub fn choose(almanac: Almanac, found: [Remark], limit: Size, days: Days?) -> List<Remark> {
+  if days is some(recent) and find_lead(almanac, found, recent) is some(lead) {
+    led_by(almanac, lead, shortlist.choose(almanac, found, found.size)).first_items(limit)
+  } else {
+    shortlist.choose(almanac, found, limit)
+  }
+}
+
+// One spell earns one callout, so the lead replaces any from its spell or its day, even a better
+// one.
+fn led_by(almanac: Almanac, lead: Remark, usual: [Remark]) -> List<Remark> {
+  weather = Spells.of(almanac)
+  [lead] + usual.filter(remark => not weather.are_same(lead, remark))
+}
 
 // Returns the last date that a remark reports on. A streak's ring or a month's may be well before
 // it.

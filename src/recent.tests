@@ -86,3 +86,48 @@ test "the last date that a remark reports on is the last that its words give" (s
     expect short_date(last_reported(remark, almanac.through)) == (last else first)
   }
 }
+
+fn chosen_dates(changes: [(Text, Day)], limit: Size, count: Size?) -> List<Text> {
+  almanac = mild_almanac(changes, "2024-07-20")
+  choose(almanac, remarks.find(almanac), limit, count.map(size => Days { count: size }))
+    .map(remark => short_date(remark.date))
+}
+
+// These are three spells, from the best to the least.
+const spring: List<(Text, Day)> = [
+  ("2024-03-01", Day { high: 99, low: 40, rain: 0.1 }),
+  ("2024-04-01", Day { high: 61, low: 40, rain: 0.1 }),
+  ("2024-05-01", Day { high: 60.1, low: 40, rain: 0.1 }),
+]
+
+test "the lead counts toward the limit, and isn't said twice" {
+  limit = each(0..6)
+  usual: List<Text> = ["Mar 1", "Apr 1", "May 1"]
+  led: List<Text> = ["May 1", "Mar 1", "Apr 1"]
+  expect chosen_dates(spring, limit, 81) == led.first_items(limit)
+  expect chosen_dates(spring, limit, each(none, 80, 366)) == usual.first_items(limit)
+}
+
+test "the lead replaces a better callout from its own spell" {
+  wave = days("2024-07-16", "2024-07-20", hot) + [("2024-07-16", Day { ..hot, high: 100 })]
+  expect chosen_dates(spring + wave, 3, none) == ["Jul 16", "Mar 1", "Apr 1"]
+  expect chosen_dates(spring + wave, 3, 1) == ["Jul 20", "Mar 1", "Apr 1"]
+}
+
+test "a lead that replaces two callouts leaves no place empty" {
+  // July's rain record has its ring on a day of record heat, in a storm that began in June.
+  summer: List<(Text, Day)> = [
+    ("2024-06-30", rainy(3)),
+    ("2024-07-02", Day { high: 100, low: 40, rain: 2 }),
+  ]
+  expect chosen_dates(spring + summer, 3, none) == ["Jul 2", "Jun 30", "Mar 1"]
+
+  almanac = mild_almanac(spring + summer, "2024-07-20")
+  expect choose(almanac, remarks.find(almanac), 3, Days { count: 1 })
+      .map(remark => opening(almanac, remark))
+    == [
+      "July rain record broken. Jul 1 to Jul 20: 3.90 inches",
+      "Daily record high broken. Mar 1: high of 99°",
+      "Daily record high broken. Apr 1: high of 61°",
+    ]
+}
