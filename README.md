@@ -11,10 +11,20 @@ Build it with `stet build -o thisyear`, and then try it on invented weather:
     ./thisyear chart station.csv --title "Riverton against the records" -o year.svg
     ./thisyear chart station.csv --through 2024-08-15 --normals 1991-2020 -o august.svg
     ./thisyear chart station.csv --script --callouts 3 --about rain
+    ./thisyear chart station.csv --script --through 2026-10-15 --recent 7
 
-The last one prints the remarks for a presenter to read. Rain and temperature compete for the same
-callouts, unless `--about rain` or `--about temperature` allows only one. `./thisyear chart --help`
-lists the options.
+The last two print the remarks for a presenter to read, best first. Rain and temperature compete for
+the same callouts, unless `--about rain` or `--about temperature` allows only one.
+`./thisyear chart --help` lists the options.
+
+`--recent DAYS` leads with the latest news. With `--recent 7`, the script opens with the best remark
+from the last date shown and the six days before it, and the picture has the same callouts.
+- DAYS is a whole number, 1 or more. Days before January 1 add nothing.
+- A streak, a month or a dry spell is as recent as the date after its "to", wherever its ring is.
+- The lead has the best score before any discount for repeats, or the later ring of two that score
+  the same. `--about` applies to it, and it counts toward `--callouts`.
+- The usual callouts follow, apart from any about the lead's spell or its ring's date. If no remark
+  is recent, they're all as usual.
 
 A station's file is CSV, in °F and inches, or with `--units metric` in °C and millimeters:
 

@@ -5,10 +5,10 @@ import time { Date }
 import ./almanac { Almanac }
 import ./chart
 import ./normals { Years }
+import ./recent { Days }
 import ./records { Topic }
 import ./remarks
 import ./sample
-import ./shortlist
 import ./station_file
 import ./units { Units }
 import ./wording
@@ -25,7 +25,8 @@ data ChartOptions {
   title: Text = "This year against the records",  // the picture's heading
   callouts: Size = 6,  // the most remarks to make
   about: Topic?,  // make only this kind of remark
-  script: Bool,  // give the remarks as text, best first, in place of the picture
+  recent: Days?,  // lead with the best remark from this many days, ending with the last date shown
+  script: Bool,  // give the remarks as text, in order, in place of the picture
   units: Units = :us,  // the file's units: °F and inches, or °C and millimeters
   through: Date?,  // show that date's year, as it stood on that date
   normals: Years?,  // the years to average, such as 1991-2020 (default: the thirty before)
@@ -40,6 +41,7 @@ Options is cli.Cli { command as "COMMAND" }
 ChartOptions is cli.Cli {
   out as "-o --out",
   about as "--about",
+  recent as "--recent DAYS",
   units as "--units",
   through as "--through DATE",
   normals as "--normals YEARS"
@@ -75,7 +77,7 @@ fn draw_chart(file: cli.FileOrDash, options: ChartOptions) {
   if options.out is some(out) and has_contents(out.path(), contents) { fail OutputIsInput {} }
 
   year = Almanac.of(station, options.units, options.through, options.normals)
-  best = shortlist.choose(year, remarks.find(year, options.about), options.callouts)
+  best = recent.choose(year, remarks.find(year, options.about), options.callouts, options.recent)
   output = if options.script {
     best.map(remark => "{wording.describe(remark, year.through, year.units).line()}\n").join("")
   } else {

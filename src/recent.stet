@@ -9,6 +9,20 @@ import ./spells { Spells }
 // How many days count as recent, ending with the last date shown.
 pub data Days { count: Size } where count >= 1
 
+Days is Shown {
+  fn text(self) -> Text { "{@count}" }
+}
+
+pub Days is FromText {
+  misfit = "must be a whole number of days, 1 or more"
+
+  // A number that's too large for a Size means the same as the largest: the whole year so far.
+  fn read(text: Str) -> Days? {
+    count = try text.trim_prefix("+").bytes.parse_size_clamped()
+    if count >= 1 { Days { count } } else { none }
+  }
+}
+
 // Returns at most `limit` callouts. They're the usual ones, unless `days` has a remark to lead
 // with.
 pub fn choose(almanac: Almanac, found: [Remark], limit: Size, days: Days?) -> List<Remark> {
