@@ -3,6 +3,7 @@
 import re
 from collections import Counter
 from datetime import date
+from itertools import cycle
 
 from rain_model import rain_remarks, spell_of
 from stations import DAY, HIGH, LOW, SVG, all_stations, dates, parse_date, rounded, whole_years
@@ -101,30 +102,66 @@ def check_script(station, script, rain):
     return remarks
 
 
+def rank(remark):
+    return 2 if remark.kind == "All-time rain" else 1 if "monthly" in remark.kind else 0
+
+
 def check_rain_alone(station, rain):
     """Every spell that has a remark gets one, and that's an all-time record or else a monthly one if it has any."""
-    def rank(remark):
-        return 2 if remark.kind == "All-time rain" else 1 if "monthly" in remark.kind else 0
-
     best = {spell_of(station, remark): rank(remark) for remark in sorted(rain.values(), key=rank)}
     chosen = [rain[line] for line in station.script("--callouts", "999", "--about", "rain")]
     assert len(chosen) == len(best) and {spell_of(station, remark): rank(remark) for remark in chosen} == best
     assert [*map(rank, chosen)] == sorted(best.values(), reverse=True)
 
 
-kinds = Counter()
-for station in all_stations():
+def is_recent(station, line, days):
+    """This goes by the last date in the remark's words, as a viewer would."""
+    last = line.split(". ")[1].split(":")[0].split(" to ")[-1]
+    return (station.through - parse_date(last, station.year)).days < days
+
+
+def check_recent(station, days, usual, rain):
+    """The script opens with a recent remark if one is known, and goes on with the usual ones. Returns the script."""
+    script = station.script("--callouts", "999", "--recent", str(days))
+    check_script(station, script, rain)
+    if script and is_recent(station, script[0], days):
+        assert script[1:] == [line for line in usual if line in script[1:]]
+
+        # Only the lead's spell and its day can lose a callout.
+        assert len(script) >= len(usual) - 1
+    else:
+        assert script == usual and not any(is_recent(station, line, days) for line in [*usual, *rain])
+
+    # The model has every remark about rain, so it knows exactly which of those could lead.
+    fresh = [line for line in rain if is_recent(station, line, days)]
+    lead = station.script("--callouts", "1", "--recent", str(days), "--about", "rain")
+    if fresh:
+        assert len(lead) == 1 and lead[0] in fresh and rank(rain[lead[0]]) == max(rank(rain[line]) for line in fresh)
+    else:
+        assert lead == station.script("--callouts", "1", "--about", "rain")
+    return script
+
+
+def cards_of(picture):
+    return sorted(" ".join(f"{words.text}." for words in card.iter(SVG + "text")) for card in picture.iter(SVG + "g"))
+
+
+kinds, leads = Counter(), Counter()
+for days, station in zip(cycle([1, 7, 14, 30, 400]), all_stations()):
     rain, script = rain_remarks(station), station.script("--callouts", "999")
     remarks = check_script(station, script, rain)
     remarks += check_script(station, station.script("--callouts", "999", "--about", "temperature"), {})
     check_rain_alone(station, rain)
     kinds.update(kind for kind, _, _ in remarks)
 
-    picture = station.picture()
-    cards = [" ".join(f"{words.text}." for words in card.iter(SVG + "text")) for card in picture.iter(SVG + "g")]
     assert station.script() == script[:6]
-    assert sorted(cards) == sorted(script[:6])
+    assert cards_of(station.picture()) == sorted(script[:6])
+
+    led = check_recent(station, days, script, rain)
+    assert cards_of(station.picture("--recent", str(days))) == sorted(led[:6])
+    leads["usual" if led == script else "moved up" if led[0] in script else "new"] += 1
 
 records = {f"{scope} {verb}" for scope in ("Daily", "All-time") for verb in ("broken", "tied")}
 about_rain = {"All-time rain", "Daily rain", "wettest", "monthly", "monthly at least", "dry", "dry at least"}
 assert set(kinds) == records | about_rain | {"streak", "streak from last year", "since", "of the year", "so far"}, kinds
+assert set(leads) == {"usual", "moved up", "new"}, leads

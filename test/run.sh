@@ -33,6 +33,11 @@ grep -q '>normal 2.82<' long.svg
 # Every one of those years holds each month's rain record.
 grep -q 'Matches 3.10 inches in 9998' long.svg
 
+# The most days that can be recent are the same as the whole year, which is one wet spell.
+"$PROGRAM" chart long.csv --script --recent 99999999999999999999 > long.txt
+head -n 1 long.txt | grep -q '^December rain record tied'
+test "$(grep -c 'rain record' long.txt)" -eq 1
+
 # The longest possible dry spell, which follows the file's first day.
 sed '3,$s/0\.1$/0/' long.csv | "$PROGRAM" chart - --about rain -o long.svg
 grep -q '>3652058 dry days in a row<' long.svg

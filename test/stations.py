@@ -98,8 +98,8 @@ class Station:
     def script(self, *options):
         return run(*self.options, "--script", *options, text=self.text).splitlines()
 
-    def picture(self):
-        return ElementTree.fromstring(run(*self.options, text=self.text))
+    def picture(self, *options):
+        return ElementTree.fromstring(run(*self.options, *options, text=self.text))
 
 
 def sample(seed):
