@@ -3,8 +3,8 @@ import time { Date, YearMonth }
 import ./almanac { Almanac }
 import ./remarks { Remark }
 import ./scores { score }
-import ./shortlist
-import ./spells { Spells }
+import ./shortlist { are_apart, outscores }
+import ./spells { Spells, share_a_spell }
 
 // How many days count as recent, ending with the last date shown.
 pub data Days { count: Size } where count >= 1
@@ -23,9 +23,53 @@ pub Days is FromText {
   }
 }
 
+// Says that the remark reports on the first of the days, or on a later one. It's kept apart from
+// `last_reported`, which it checks.
+spec fn is_recent(almanac: Almanac, days: Days, remark: Remark) -> Bool {
+  first = almanac.through.day_number() - days.count + 1
+  date = remark.date
+  match remark.fact {
+    :streak(streak) => streak.last.day_number() >= first
+    :dry_spell(spell) => spell.last.day_number() >= first
+    :monthly(..) =>
+      date.day_number() - date.day + time.days_in_month(date.year, date.month) >= first
+    else => date.day_number() >= first
+  }
+}
+
+spec fn has_news(almanac: Almanac, found: [Remark], days: Days?) -> Bool {
+  days is some(recent) and any remark in found { is_recent(almanac, recent, remark) }
+}
+
+// Says that `lead` is recent, and that no recent remark scores better, or the same with a later
+// ring.
+spec fn is_lead(almanac: Almanac, found: [Remark], days: Days, lead: Remark) -> Bool {
+  found.has(lead) and is_recent(almanac, days, lead) and every other in found {
+    if is_recent(almanac, days, other) {
+      not outscores(almanac, other, lead)
+        and (score(almanac, other) != score(almanac, lead)
+          or other.date.day_number() <= lead.date.day_number())
+    }
+  }
+}
+
 // Returns at most `limit` callouts. They're the usual ones, unless `days` has a remark to lead
 // with.
 pub fn choose(almanac: Almanac, found: [Remark], limit: Size, days: Days?) -> List<Remark> {
+  // Whatever leads, there are never too many callouts, and no weather is called out twice.
+  claim result.size <= limit and are_apart(almanac, result)
+  claim every remark in result { found.has(remark) }
+
+  claim if not has_news(almanac, found, days) { result == shortlist.choose(almanac, found, limit) }
+  claim if days is some(recent) and has_news(almanac, found, days) and limit > 0 {
+    result.size > 0
+      and is_lead(almanac, found, recent, result[0])
+      and result[1..]
+        == shortlist.choose(almanac, found, found.size)
+          .filter(remark => not share_a_spell(almanac, result[0], remark))
+          .first_items(limit - 1)
+  }
+
   if days is some(recent) and find_lead(almanac, found, recent) is some(lead) {
     led_by(almanac, lead, shortlist.choose(almanac, found, found.size)).first_items(limit)
   } else {
@@ -54,6 +98,9 @@ fn last_reported(remark: Remark, through: Date) -> Date {
 
 // Returns the recent remark with the best score, or of several, the one whose ring is latest.
 fn find_lead(almanac: Almanac, found: [Remark], days: Days) -> Remark? {
+  claim (result is not none) == has_news(almanac, found, days)
+  claim if result is some(lead) { is_lead(almanac, found, days, lead) }
+
   through = almanac.through
   found
     .filter(remark => time.days_between(last_reported(remark, through), through) < days.count)

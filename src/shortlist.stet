@@ -7,7 +7,7 @@ import ./spells { Spells, share_a_spell }
 // A remark keeps this share of its score for each better one that sounds like it.
 const repeat_discount = 0.88
 
-spec fn are_apart(almanac: Almanac, chosen: [Remark]) -> Bool {
+pub spec fn are_apart(almanac: Almanac, chosen: [Remark]) -> Bool {
   every later in 0..chosen.size {
     every earlier in 0..later { not share_a_spell(almanac, chosen[earlier], chosen[later]) }
   }
@@ -20,7 +20,7 @@ spec fn is_spoken_for(almanac: Almanac, chosen: [Remark], remark: Remark) -> Boo
   }
 }
 
-spec fn outscores(almanac: Almanac, a: Remark, b: Remark) -> Bool {
+pub spec fn outscores(almanac: Almanac, a: Remark, b: Remark) -> Bool {
   score(almanac, a) > score(almanac, b)
 }
 
