@@ -83,9 +83,15 @@ otherwise, they end before a remark is put into words or a shape is drawn.
   two dry spells that have remarks.
 - Every remark makes a shortlist, or gives way to one from its own day or spell that scores at least
   as well.
-- As many as were asked for are chosen from the shortlist, or all of it if it has fewer. They're
-  those with the best scores after the discount for repeats, best first. The scores themselves are
-  only tested.
+- The usual callouts are as many as were asked for from the shortlist, or all of it if it has fewer.
+  They're those with the best scores after the discount for repeats, best first. The scores
+  themselves are only tested.
+- With `--recent`, if a remark is recent and a callout is allowed, a recent remark comes first. No
+  other recent one scores better, or the same with a later ring. The other places go to the
+  shortlist in its usual order, less any remark from the lead's day or spell. Reading DAYS is only
+  tested, and so is that a remark's words end on the date that makes it recent.
+- Without `--recent`, or with no recent remark, the usual callouts are chosen. There are never more
+  than were asked for, with a lead or without.
 
 **Cards**
 - Cards stay in the chart, clear of each other and of the area reserved for each date's weather. That
@@ -106,7 +112,8 @@ rest of the wording, and all of the drawing, including the rain's labels.
 - test/fact_check.py checks every remark's words, and one callout for each spell, against 67
   stations' files. They cover both units, fractions of a degree, missing readings, years of closure,
   leap and common years, and years that aren't over. test/rain_model.py works out each station's
-  rain remarks, and every spell that has one has to be in the script with `--about rain`.
+  rain remarks, and every spell that has one has to be in the script with `--about rain`. Each
+  station is checked with `--recent` too, and its picture has to have its script's callouts.
 - test/picture_check.py reads the same stations' pictures back. Every bar, both bands, the axis, each
   callout's anchor and the rain have to be within half a pixel, and no card may cover them.
 - src/chart.tests reads pictures back with their style sheet, for one fixed station and for random
@@ -118,7 +125,8 @@ rest of the wording, and all of the drawing, including the rain's labels.
 - src/shortlist.tests checks spells and the choice of remarks for random years, and
   src/rain_chart.tests checks the rain panel's figures for random stations.
 - test/rain_share.sh checks that rain takes a sixth to a third of the callouts in samples 1 to 100,
-  and that all their cards find room.
+  and that all their cards find room. test/recent_share.sh checks that 71 of them lead with a remark
+  from the week through October 15, and that those pictures' cards find room too.
 - test/overwrite.sh checks that `--out` can't replace the station's file, however either is named.
 - test/run.sh charts 9,999 years.
 
