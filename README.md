@@ -15,7 +15,8 @@ Build it with `stet build -o thisyear`, and then try it on invented weather:
 
 The last two print the remarks for a presenter to read, best first. Rain and temperature compete for
 the same callouts, unless `--about rain` or `--about temperature` allows only one.
-`./thisyear chart --help` lists the options.
+`./thisyear chart --help` lists the options. A card that finds no room is left out of the picture,
+with a warning, but its remark stays in the script.
 
 `--recent DAYS` leads with the latest news. With `--recent 7`, the script opens with the best remark
 from the last date shown and the six days before it, and the picture has the same callouts.
@@ -46,68 +47,73 @@ off in its last cell can't be recognized. A low of 59 would be read as 5, and co
 record.
 
 ## What's proved
-The proofs start from the rows that were read, and from the temperature normals. Unless they say
-otherwise, they end before a remark is put into words or a shape is drawn.
+The proofs cover which remarks are found and chosen, where cards go, and the rain's figures. They
+take the rows that were read, the options, the last date shown and the temperature normals as given.
+Unless a rule says otherwise, the words and the drawing are only tested. That includes the N of "in
+N years", and every date and number as it's written out.
+
+A record is the most extreme reading on file, so a day that's missing could have beaten it.
 
 **Remarks**
 - Every reading is kept under its own date. None is made up.
-- A remark that a day's temperature or rain broke a record has a reading beyond every earlier one on
-  file, for that date or for all time. A remark that it was tied has a reading that equals the
-  record, and its words are "tied" and "Matches". The record that's named is the latest of any that
-  are equal.
+- A day's temperature or rain breaks a record only if it's beyond every earlier reading on file, for
+  that date or for all time. It ties only if it equals the record, and the words then say "tied" and
+  "Matches". If several days hold the record, the latest is named.
 - A date's record comes only from the same month and day, and two dates share a place on the
   calendar only if they have the same month and day. So leap days shift nothing.
-- A remark of warmest, coldest or wettest since a date, or of warmest or coldest of the year, has a
-  reading for every other day in that time, and none was as warm, as cold or as wet. Years are
-  counted as birthdays are.
+- A day is the warmest, coldest or wettest since some date only if every day between has a reading,
+  and none was as warm, as cold or as wet. The warmest or coldest of the year needs the same of
+  every other day in the year so far.
 - A monthly rain record is the most that was measured in that month of any earlier year. Its latest
   holder is named, and no holder has a missing day. This year's month breaks it only with more, and
   ties it only with the same and no missing day, and its words are then "tied" and "Matches". The
   remark is dated the month's first wettest day.
-- Every day of a dry spell has a reading of no rain, and no such day adjoins it through the last
-  date shown. No earlier run as long ended after the day that its years are counted from, whatever
-  fell on the days with no reading. Writing out the years, and "at least", is only tested.
+- Every day of a dry spell has a reading of no rain, and the spell can't be extended at either end.
+  It's the longest since the day that its years are counted from, whatever fell on days with no
+  reading.
 - Every day of a streak has a high beyond normal on its side, and the streak can't be extended at
   either end. Its total departure is the exact sum of its days', and its date is the one this year
   that's furthest from normal.
-- The figure in "6.2° above normal", for a day or for a streak's average, is the nearest tenth to the
-  exact one, with a half going to the larger. Writing out its digits, and "above" or "below", is
-  only tested.
-- Every true remark that meets the thresholds in NOTES.md is found, and no other. Asking for rain or
-  for temperature finds just that kind.
+- The figure in "6.2° above normal", for a day or for a streak's average, is the nearest tenth to
+  the exact one, with a half going to the larger.
+- Every remark that NOTES.md allows is found, and no other. Gaps in the file rule some out: a dry
+  spell that follows a missing reading gets none, however long it lasts. Asking for rain or for
+  temperature finds just that kind.
 
 **Choosing**
-- No two chosen remarks are from the same day, or from the same spell as NOTES.md defines it.
+- No two callouts are from the same day, or from the same spell as NOTES.md defines it. A streak, a
+  month or a dry spell counts as being from the day that its ring marks.
 - Missing readings can't split a warm or cold spell in two, in a year that never lacks highs or lows
   for more than a week in a row. They can never split a wet spell, and rain was measured between any
   two dry spells that have remarks.
-- Every remark makes a shortlist, or gives way to one from its own day or spell that scores at least
-  as well.
-- The usual callouts are as many as were asked for from the shortlist, or all of it if it has fewer.
-  They're those with the best scores after the discount for repeats, best first. The scores
-  themselves are only tested.
+- Callouts come from a shortlist. A remark is left off it only for one from its own day or spell
+  that scores at least as well.
+- The usual callouts are the shortlist's best after the discount for repeats, best first. There are
+  as many as were asked for, if it has that many. The scores themselves are only tested.
 - With `--recent`, if a remark is recent and a callout is allowed, a recent remark comes first. No
   other recent one scores better, or the same with a later ring. The other places go to the
-  shortlist in its usual order, less any remark from the lead's day or spell. Reading DAYS is only
-  tested, and so is that a remark's words end on the date that makes it recent.
+  shortlist in its usual order, less any remark from the lead's day or spell, even an all-time
+  record. Which one leads when both the score and the ring's date are the same isn't proved.
 - Without `--recent`, or with no recent remark, the usual callouts are chosen. There are never more
   than were asked for, with a lead or without.
 
 **Cards**
-- Cards stay in the chart, clear of each other and of the area reserved for each date's weather. That
-  those areas cover what's drawn, and that a card finds room at all, are only tested. This doesn't
-  cover a card's dotted line or its ring, which can overlap the weather.
+- The cards that find room stay in the chart, clear of each other and of the area reserved for each
+  date's weather. That those areas cover what's drawn is only tested. A card's dotted line and its
+  ring can overlap the weather.
 
 **Rain**
-- A blank or an `M` is read as missing, and a month's total is exact only if no day is missing.
+- A blank or an `M` in the rain column is read as missing. A month's total is given as complete only
+  if no day is missing.
 - A month's total adds up its own days, through the last date shown. Its normal averages all the
   complete months in the normal years, and no others.
 - Complete totals and normals are rounded to the nearest hundredth of an inch or whole millimeter,
   with an exact half going up. An "at least" figure is never more than was measured.
 
 ## What's only tested
-The rest of reading the file, the choice of normal years, the temperature normals, the scores, the
-rest of the wording, and all of the drawing, including the rain's labels.
+Reading the options and the rest of the file, the choice of the last date shown and of the normal
+years, the temperature normals, the scores, the rest of the wording, and all of the drawing,
+including the rain's labels.
 
 - test/fact_check.py checks every remark's words, and one callout for each spell, against 67
   stations' files. They cover both units, fractions of a degree, missing readings, years of closure,
