@@ -63,3 +63,66 @@ gives a warning unless it says so. "The sample" is `thisyear sample --seed 14`.
 9. **Nine days with no highs split a heat wave,** and each half got a callout. Eight days didn't.
 10. **The picture can have fewer callouts than the script,** with a warning. The sample loses 14
     cards at `--callouts 25`. With the usual six, one picture in 2,858 lost its last card.
+
+## 2027-01-09, second review, at bfa0100
+The code is the same as in the review above, so its bug and its ten cases still stand. One more small
+bug was found. No panic was seen. "The sample" is `thisyear sample --seed 14`.
+
+### What was tried
+- Saving: 13 odd paths for `--out`, by name and through a pipe, a write cut short, a full standard
+  output, twelve runs saving to one file at once, and a station's file that grows during the run.
+- 4,000 pictures against their scripts, from 500 stations of 2 to 100 years in seven climates,
+  including monsoon, polar and the wettest, with many in January and with up to 40 callouts. None
+  failed or took over 0.6 s, and no card said anything that its script didn't.
+- 500 of them measured in Chromium, with Liberation Sans. No words overran a card or the page, or met
+  other words, a ring or a dotted line, and no card covered a bar or a ring.
+- The normal highs, read back from pictures in those climates. They were within 1.3 °C of plain
+  15-day averages, and exactly average weather made no streak of its own.
+- Titles with markup, control characters and bad UTF-8, which all gave well-formed SVG. Stray quotes,
+  spreadsheet leftovers, mistyped years, and the gaps in NOTES.md that the first review left.
+
+### Bug: `--out` can replace the station's file when that file is standard input
+This loses data, but it's minor, since it also takes the slip of naming that file in `--out`. It's
+close to case 7 above, but here there's no filter or pipe: the program reads the file itself. The
+program refuses a line above the headings, so this skips one:
+
+    { echo '# Riverton'; thisyear sample --seed 14; } > a.csv
+    { read -r banner; thisyear chart - -o a.csv; } < a.csv
+
+- **Right answer:** it exits with 1, says "--out names the station's file", and leaves a.csv alone.
+  Rule 9 in NOTES.md is that "`--out` never replaces the file that was charted".
+- **What it did:** it exits with 0 and says nothing. a.csv holds the picture, and the readings are
+  gone.
+
+The same happens to a plain `thisyear chart - -o a.csv < a.csv` if a logger adds a row at the wrong
+moment. With a row added 0 to 19 ms after the start, 3 runs of 20 lost the file.
+
+### For the owner to decide
+As above, these follow the written rules, all were seen, and none gives a warning unless it says so.
+
+11. **One old missing reading can put a cooler day on air in place of today's hotter one.** Give the
+    sample highs of 101 on 2026-07-20 and 104 on 2026-07-22. With `--through 2026-07-22 --recent 7`,
+    it leads with "Warmest day in 32 years. Jul 22: high of 104°." Blank the high of 1998-01-15, and
+    it leads with "Warmest day in 23 years. Jul 20: high of 101°." The 104° isn't mentioned, even
+    with `--callouts 30`. The whole year's script, without `--recent`, also gives the 101°.
+12. **A storm that takes out the thermometer isn't reported.** End the sample with
+    `2026-09-11,,,9.00`. The picture stops at September 10, and `--recent 7` leads with a warm
+    streak. It takes `--through 2026-09-11` to get "All-time rain record broken".
+13. **The legend's years can be far more than the rain's.** Blank the sample's rain before 2025, and
+    August's "normal 3.58" becomes "normal 0.74", which is one year's total, under "Normal,
+    1996–2025". Blank it before 2021, and five years give "All-time rain record broken" and four
+    monthly records, under "Records, 1967–2025".
+14. **Temperature normals can come from far fewer years than it seems.** Remove the sample's rows
+    from 1996-01-02 to the end of 2023. Two years and a day are still "Normal, 1996–2025". On the
+    whole sample, `--normals 1931-1970` averages four years, which the legend shows but a script
+    doesn't. `--normals 1931-1960` is rightly refused, but with "there are no earlier years to
+    compare with", though the file has 59.
+15. **A file that leaves dry days blank gets one rain callout a year,** since it's all one wet spell.
+    With `--about rain --callouts 30`, the sample has 11, and with each 0.00 blanked it has one.
+16. **A rain column under another heading is ignored.** With `precipitation` or `Rain (in)`, the
+    sample's script loses its three rain remarks, including its first, and it exits with 0.
+17. **A mistyped year can blank the script.** Change the sample's last date to 2028-12-31. That's
+    taken for the current year, and it prints no remarks and exits with 0.
+18. **A common font overruns the cards.** The style sheet's last resort is `sans-serif`. With the
+    sample's picture set in DejaVu Sans, five of its six headlines run out of their cards, and one
+    is cut to "Wettest day in 6 year" by the next card.
