@@ -61,6 +61,25 @@ test "a station's file that comes by standard input isn't saved over" with scena
   })
 }
 
+test "a station's file isn't saved over when only part of it was read" with scenarios {
+  with_tool(() => {
+    input = steady_file("60", "60")
+    file = "# Riverton\n" + input.replace("date,high,low", "DATE,TMAX,TMIN")
+    write_file("a.csv", file)
+    expect run_command("chart - -o a.csv", input) == refusal("--out names the station's file")
+    expect read_file("a.csv") == file
+  })
+}
+
+test "a file that only mentions the headings is saved over" with scenarios {
+  with_tool(() => {
+    write_file("script.txt", "Check the date, high and low before air.\n" + january_3)
+    expect run_command("chart - --script -o script.txt", input: steady_file("60", "60"))
+      == CommandResult {}
+    expect read_file("script.txt") == ""
+  })
+}
+
 test "the script has the best remarks in order" with scenarios {
   with_tool(() => {
     write_file("in.csv", mild_file([
