@@ -15,7 +15,7 @@ None.
 7. Every rain normal and complete total in the picture is the figure nearest to the exact one from
    the station's file.
 8. "At least" never claims more rain than was measured.
-9. `--out` never replaces the file that was charted, or an exact copy of it.
+9. `--out` never replaces the file that was charted, or any file that has a station's headings.
 10. Every figure for degrees above or below normal is the nearest tenth to the exact one.
 11. Nothing but a callout's ring is drawn over this year's bars.
 12. "In N years" about rain is true, whatever fell on the days with no reading.

@@ -37,6 +37,12 @@ Rows come in any order, and the rain column is optional. NOAA's headings (DATE, 
 work too, and other columns are ignored. A blank, an `M` or an absent row is a missing reading.
 It exits with 1 for a bad file, or options that don't suit it, and 2 for a malformed option.
 
+`--out` won't replace a station's file. It refuses any file with a line that's a row of headings
+with date, high and low columns, under any of their names, and a file that it can't read to find
+out. **That's all that protects a file that comes through a pipe or a filter.** One with no
+headings, with other names for them, with tabs or semicolons for commas, or that's compressed or in
+UTF-16 isn't recognized, and would be replaced.
+
 One spell of weather gets at most one callout, and a missing high or low holds a spell open for a
 week. So eight days with ordinary lows and no highs don't split a heat wave, but nine do, and each
 half may then get a callout. A wet spell ends only after two days in a row with readings of no rain,
@@ -134,6 +140,7 @@ including the rain's labels.
   and that all their cards find room. test/recent_share.sh checks that 71 of them lead with a remark
   from the week through October 15, and that those pictures' cards find room too.
 - test/overwrite.sh checks that `--out` can't replace the station's file, however either is named.
+  src/main.tests checks which files it refuses, for random headings among other lines.
 - test/run.sh charts 9,999 years.
 
 It isn't proved that the program never panics: arithmetic and indexes that the compiler couldn't

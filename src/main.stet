@@ -55,11 +55,10 @@ OutputIsInput is Shown {
   fn text(self) -> LogLine { "--out names the station's file" }
 }
 
-fn has_contents(path: Path, contents: [u8]) -> Bool {
+fn is_station_file(path: Path) -> Bool {
   io.stat(path) is some(found)
     and found.kind is :file
-    and found.size == contents.size
-    and io.read(path) == contents
+    and station_file.has_headings(io.read(path).utf8_lossy())
 }
 
 fn draw_chart(file: cli.FileOrDash, options: ChartOptions) {
@@ -74,7 +73,7 @@ fn draw_chart(file: cli.FileOrDash, options: ChartOptions) {
   station = station_file.parse(contents.utf8_lossy(), options.units)
 
   // A file that came through a pipe can only be recognized by what's in it.
-  if options.out is some(out) and has_contents(out.path(), contents) { fail OutputIsInput {} }
+  if options.out is some(out) and is_station_file(out.path()) { fail OutputIsInput {} }
 
   year = Almanac.of(station, options.units, options.through, options.normals)
   best = recent.choose(year, remarks.find(year, options.about), options.callouts, options.recent)

@@ -52,6 +52,32 @@ fn Columns.of(headings: [Text]) -> Columns {
   }
 }
 
+fn opens_with_headings(text: Str) -> Bool {
+  var reader = csv.reader(text, ',')
+  has_row = reader.next() catch csv.ParseError(_) { false }
+  has_row
+    and ["date", "high", "low"].all(name => reader.row.any(heading => column_name(heading) == name))
+}
+
+const line_ends = ascii_set("\r\n")
+
+// Says whether any line is a row of headings for a station, even in a file that `parse` refuses.
+pub fn has_headings(text: Str) -> Bool {
+  var start = 0
+  for line in text.split_in(line_ends) {
+    alone = csv.repair(line, ',', csv.Leniency { quotes: :allow_stray, trim_around_quotes: true })
+
+    // A heading in quotes may run on to the next line.
+    if opens_with_headings(alone) or (line.has('"') and opens_with_headings(text[start..])) {
+      return true
+    }
+
+    start += line.size + 1
+  }
+
+  false
+}
+
 fn is_missing(cell: Str) -> Bool { cell == "" or cell == "M" }
 
 fn parse_temperature(cell: Str, units: Units) -> Temperature? {

@@ -94,6 +94,16 @@ expect parse("date,high,low,rain,{each("date", "TMAX", "Low", "PRCP")}\n", :us) 
 expect parse("\u{feff}date,high,low\n\n2024-01-01,9,2\n\n", :us).last_date() == date("2024-01-01")
 expect parse_rows("").last_date() is none
 
+test "headings are recognized in a file that would need mending to be read" {
+  expect has_headings(
+    each(
+      "# Riverton\rdate,high,low\r2024-01-01,9,2\r",
+      "date,high,low,snow (\")\n",
+      "\"date\", \"high\", \"low\"\n",
+    )
+  )
+}
+
 test "rain from before the first temperature is kept" {
   station = parse_rows("1890-01-01,,,1\n1950-01-01,9,2,0")
   expect station.on(date("1890-01-01")) == Day { rain: 1 }

@@ -25,12 +25,14 @@ for way in by_name by_link by_device by_redirect by_pipe by_filter; do
     fi
   done
 
-  # Any other file is replaced, even one of the same size, and a stream is written to.
+  # A file with no headings is replaced, even one of the same size, and a stream is written to.
   cp original.csv station.csv
-  tr 0 1 < original.csv > year.svg
+  tr d x < original.csv > year.svg
   $way -o year.svg
   grep -q '</svg>' year.svg
   $way -o /dev/stdout | cmp - year.svg
+  $way -o /dev/stdout > printed.svg
+  cmp printed.svg year.svg
 done
 
 # Here the shell has already read a banner line from the file.
