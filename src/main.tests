@@ -374,8 +374,10 @@ test "the wettest day in years looks back to its equal, and never past a gap" wi
     ("2027-01-15", "3.10"),
   ]
   with_tool(() => {
-    expect script_of(gauge_file("2027-01-20", rain))
-      == "Wettest day in 2 years. Jan 5: 1.125 inches. Last as wet on Jan 6, 2024.\n"
+    expect script_of(gauge_file("2027-01-20", rain)).lines() == [
+      "Wettest day in at least 3 years. Jan 15: 3.10 inches. Readings complete since Nov 21, 2023.",
+      "Wettest day in 2 years. Jan 5: 1.125 inches. Last as wet on Jan 6, 2024.",
+    ]
   })
 }
 
@@ -577,5 +579,62 @@ test "--recent takes any whole number from 1 up, and nothing else" with scenario
 
     expect run_command("chart in.csv --script --recent 0").exit_code == 2
     expect run_command("chart --help").stdout.contains("--recent DAYS")
+  })
+}
+
+// Returns a station's file where the days from `first` through `last` have the `usual` cells, apart
+// from `changes`, which may add rows.
+fn plain_file(first: Str, last: Str, usual: Str, changes: [(Text, Text)]) -> Text {
+  rows = Map.of_pairs(span(first, last, usual) + changes)
+  "date,high,low,rain\n" + rows.map((day, cells) => "{day},{cells}\n").join("")
+}
+
+// Returns the sample for seed 14, with each row's date, high, low and rain passed through `change`.
+fn changed_sample(change: fn(Str, Str, Str, Str) -> Text) -> Text {
+  rows = run_command("sample --seed 14").stdout.lines()[1..].map(row => {
+    cells = row.split(',').list()
+    "{cells[0]},{change(cells[0], cells[1], cells[2], cells[3])}\n"
+  })
+
+  "date,high,low,rain\n" + rows.join("")
+}
+
+test "an old gap doesn't put a cooler day on air in place of a hotter one" with scenarios {
+  with_tool(() => {
+    sample_file = changed_sample((day, high, low, rain) => match day {
+      "1998-01-15" => ",{low},{rain}"
+      "2026-07-20" => "101,{low},{rain}"
+      "2026-07-22" => "104,{low},{rain}"
+      else => "{high},{low},{rain}"
+    })
+
+    expect script_of(sample_file, "--through 2026-07-22 --recent 7").lines()[0]
+      == "Warmest day in at least 28 years. Jul 22: high of 104°. Readings complete since Jan 16, 1998."
+
+    file = plain_file("2023-06-01", "2027-01-09", "60,40,", [
+      ("2023-07-01", "70,40,"),
+      ("2023-08-15", ",40,"),
+      ("2024-07-07", "66,40,"),
+      ("2027-01-05", "65,40,"),
+      ("2027-01-07", "68,40,"),
+    ])
+    expect script_of(file, "--recent 7")
+      == "Warmest day in at least 3 years. Jan 7: high of 68°. Readings complete since Aug 16, 2023.\n"
+  })
+}
+
+test "at least takes two whole years since a gap, and the file's start isn't one" with scenarios {
+  with_tool(() => {
+    file = plain_file("2024-12-01", "2027-01-20", "60,40,0", [
+      ("2025-01-02", "60,,0"),
+      ("2025-01-10", "60,40,"),
+      ("2027-01-03", "60,31,0"),
+      ("2027-01-10", "60,40,1.5"),
+      ("2027-01-17", "67,40,0"),
+    ])
+    expect script_of(file).lines() == [
+      "Coldest night in at least 2 years. Jan 3: low of 31°. Readings complete since Jan 3, 2025.",
+      "Warmest day of 2027 so far. Jan 17: high of 67°. 7° above normal.",
+    ]
   })
 }
