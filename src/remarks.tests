@@ -1,6 +1,8 @@
-import ./fixtures { date, days, mild_almanac, rainy }
-import ./station { Day, Rain, Temperature }
+import random
+import ./fixtures { date, days, drawn_rainy_almanac, mild_almanac, rainy }
+import ./station { Day, Rain, Station, Temperature }
 import ./units { Units }
+import ./wording
 
 fn high(value: Temperature) -> Day { Day { high: value, low: 40 } }
 
@@ -183,4 +185,63 @@ test "a dry spell stops at the last date shown, and has to reach this year" {
   drought = days("2023-12-01", "2024-01-20", rainy(0))
   expect dry_spell_dates(drought, "2024-01-01") == ["2024-01-01"]
   expect dry_spell_dates(days("2023-12-01", "2023-12-31", rainy(0))).is_empty()
+}
+
+// Returns the almanac with a few readings lost, mostly old ones, but none from the file's first
+// day.
+fn with_gaps(full: Almanac, seed: Int) -> Almanac {
+  var rng = random.new(seed)
+  dates = date("2017-01-01").through(full.through)
+  var rows = Map.of(dates, day => (day, full.station.on(day)))
+  for _ in 0..3 + rng.below(5) {
+    lost = dates[1 + rng.below(if rng.chance(0.8) { dates.size / 2 } else { dates.size - 1 })]
+    day = full.station.on(lost)
+    choices = [
+      Day {},
+      Day { ..day, high: none },
+      Day { ..day, low: none },
+      Day { ..day, rain: none },
+    ]
+    rows[lost] = choices[rng.below(choices.size)]
+  }
+
+  Almanac { ..full, station: Station.of(rows) }
+}
+
+// Says whether each day of the `years` up to `day` has a reading, and none was as extreme.
+fn leads_for(station: Station, extreme: Extreme, day: Date, years: Int) -> Bool {
+  value = extreme.reading(station.on(day)) else return false
+  for number in reverse station.start..day.day_number() {
+    if whole_years(Date.from_day_number(number), day) >= years { return true }
+    past = extreme.reading(station.day(number)) else return false
+    if (if extreme.side is :cold { past <= value } else { past >= value }) { return false }
+  }
+
+  false
+}
+
+test "gaps never overstate a day's years, or silence one with three complete years" (seed: Int) {
+  set_time_limit(120s)
+  full = drawn_rainy_almanac(seed)
+  gappy = with_gaps(full, seed)
+  var said = Map<(Extreme, Date), Int>()
+  for remark in find(gappy) {
+    headline = wording.describe(remark, gappy.through, gappy.units).headline
+    rest = headline.strip_suffix(" years") else continue
+    years = rest.cut_last(' ').1?.to_int() else panic("{headline} gives its years")
+    expect leads_for(full.station, remark.extreme, remark.date, years)
+    said[(remark.extreme, remark.date)] = years
+  }
+
+  // Only a day that outdoes a whole column with no gaps is left to the all-time record.
+  for extreme in Extreme.all {
+    for day in gappy.dates().filter(day => is_notable(gappy, extreme, day)) {
+      if not leads_for(gappy.station, extreme, day, 3) { continue }
+      has_gap =
+        date("2017-01-01").through(day).any(past => extreme.reading(gappy.station.on(past)) is none)
+      if has_gap {
+        expect said.get((extreme, day)) is some(years) and years >= 2
+      }
+    }
+  }
 }
