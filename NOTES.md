@@ -18,7 +18,7 @@ None.
 9. `--out` never replaces the file that was charted, or any file that has a station's headings.
 10. Every figure for degrees above or below normal is the nearest tenth to the exact one.
 11. Nothing but a callout's ring is drawn over this year's bars.
-12. "In N years" about rain is true, whatever fell on the days with no reading.
+12. "In N years" and "in at least N years" are true, whatever the missing readings were.
 13. One wet spell earns at most one callout, and missing readings never split it.
 14. Tying a rain record is never called breaking it.
 15. Neither the ring nor the dotted line of a rain callout crosses a label.
@@ -39,6 +39,10 @@ None.
   nine do.
 - A record is the most extreme reading on file, and needs no complete history. Only "since", "in N
   years" and "of the year" need every day between.
+- If looking back for a day as extreme meets a missing reading first, and its column has an older
+  one, the remark is "in at least N years", with "Readings complete since" the day after that gap.
+  Its years are counted from that day, and it otherwise qualifies and scores as "in N years" does.
+  The days before a column's first reading aren't a gap.
 - Normals average the thirty years before the one that's shown, or as many as there are. Each date
   needs 20 highs and 20 lows within a week of it, which is about two years, or the file is refused.
 - The normal years, and the years of records in the legend, begin and end with a year that has a

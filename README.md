@@ -70,6 +70,9 @@ A record is the most extreme reading on file, so a day that's missing could have
 - A day is the warmest, coldest or wettest since some date only if every day between has a reading,
   and none was as warm, as cold or as wet. The warmest or coldest of the year needs the same of
   every other day in the year so far.
+- A day is the warmest, coldest or wettest "in at least N years" only if its column has a gap after
+  an older reading, and every day since the gap has a reading that fell short. So no day in the whole
+  years since then was as extreme, whatever the missing readings were.
 - A monthly rain record is the most that was measured in that month of any earlier year. Its latest
   holder is named, and no holder has a missing day. This year's month breaks it only with more, and
   ties it only with the same and no missing day, and its words are then "tied" and "Matches". The
@@ -121,7 +124,7 @@ Reading the options and the rest of the file, the choice of the last date shown 
 years, the temperature normals, the scores, the rest of the wording, and all of the drawing,
 including the rain's labels.
 
-- test/fact_check.py checks every remark's words, and one callout for each spell, against 67
+- test/fact_check.py checks every remark's words, and one callout for each spell, against 73
   stations' files. They cover both units, fractions of a degree, missing readings, years of closure,
   leap and common years, and years that aren't over. test/rain_model.py works out each station's
   rain remarks, and every spell that has one has to be in the script with `--about rain`. Each
@@ -134,6 +137,8 @@ including the rain's labels.
   Rain is green and a dry spell tan, and no ring or dotted line crosses a label in a rainy year.
   No browser is used: src/viewer.tests knows only the SVG and CSS that the picture has today, and
   fails on any other.
+- src/remarks.tests loses readings from random years, and checks each day's "in N years" and "in at
+  least N years" against the readings with none lost.
 - src/shortlist.tests checks spells and the choice of remarks for random years, and
   src/rain_chart.tests checks the rain panel's figures for random stations.
 - test/rain_share.sh checks that rain takes a sixth to a third of the callouts in samples 1 to 100,

@@ -229,19 +229,60 @@ pub spec fn is_last_match(
     and outdoes_every_day(station, extreme, value, last.date.day_number() + 1, date.day_number())
 }
 
-// Returns the last reading before `date` that was at least as extreme as `value`. It's none if
-// there never was one, or if a reading is missing on the way, since that day might have been one.
-pub fn last_match(station: Station, extreme: Extreme, date: Date, value: Amount) -> Reading? {
+// Says that the day before `first` has no reading though an older day has, and that every day from
+// `first` up to `date` has one that wasn't as extreme as `value`.
+pub spec fn is_after_last_gap(
+  station: Station,
+  extreme: Extreme,
+  date: Date,
+  value: Amount,
+  first: Date,
+) -> Bool {
+  gap = first.day_number() - 1
+  gap < date.day_number()
+    and extreme.reading(station.day(gap)) is none
+    and any number in station.start..gap { extreme.reading(station.day(number)) is not none }
+    and outdoes_every_day(station, extreme, value, gap + 1, date.day_number())
+}
+
+// Looking back stops at a reading that was as extreme, or at a missing one that might have been.
+// `after_gap` has the day after that one.
+pub type Stop = matched(Reading) | after_gap(Date)
+
+// Goes back from `date` for a reading that was at least as extreme as `value`. It's none if it gets
+// past the oldest reading, since the file's start isn't a gap.
+pub fn look_back(station: Station, extreme: Extreme, date: Date, value: Amount) -> Stop? {
   claim every last: Reading {
-    (result == last) == is_last_match(station, extreme, date, value, last)
+    (result == :matched(last)) == is_last_match(station, extreme, date, value, last)
+  }
+
+  claim every first: Date {
+    (result == :after_gap(first)) == is_after_last_gap(station, extreme, date, value, first)
   }
 
   for number in reverse station.start..date.day_number() {
-    past = try extreme.reading(station.day(number))
+    invariant outdoes_every_day(station, extreme, value, number, date.day_number())
+
+    past = extreme.reading(station.day(number)) else {
+      if not has_reading_before(station, extreme, number) { return none }
+      return :after_gap(Date.from_day_number(number + 1))
+    }
+
     if extreme.side.margin(past, value) >= 0 {
-      return Reading { date: Date.from_day_number(number), value: past }
+      return :matched(Reading { date: Date.from_day_number(number), value: past })
     }
   }
 
   none
+}
+
+fn has_reading_before(station: Station, extreme: Extreme, end: Int) -> Bool {
+  claim result
+    == any number in station.start..end { extreme.reading(station.day(number)) is not none }
+
+  for number in reverse station.start..end {
+    if extreme.reading(station.day(number)) is not none { return true }
+  }
+
+  false
 }

@@ -25,6 +25,7 @@ spec fn holds(almanac: Almanac, extreme: Extreme, date: Date, value: Amount, fac
     :daily(how, record) => stands(how, extreme.side, value, record)
       and records.is_daily_record(station, extreme, date, date.year, record)
     :since(last) => records.is_last_match(station, extreme, date, value, last)
+    :since_gap(first) => records.is_after_last_gap(station, extreme, date, value, first)
     :best_of_year(departure) => outdoes_the_year(almanac, extreme, date, value)
       and exact_departure(almanac, extreme, date) == departure.units
     :streak(streak) => (extreme is :warm_day | :cold_day)
@@ -161,6 +162,7 @@ spec fn is_news(almanac: Almanac, remark: Remark) -> Bool {
       record.count >= 1825 and is_unsurpassed(almanac, remark.extreme, remark.value)
     :daily(_, record) => record.count >= 5
     :since(last) => anniversaries(last.date, remark.date) >= 2
+    :since_gap(first) => anniversaries(first, remark.date) >= 2
     :best_of_year(_) => true
     :streak(streak) => {
       days = streak.last.day_number() - streak.first.day_number() + 1
@@ -181,7 +183,7 @@ spec fn is_about(remark: Remark, about: Topic?) -> Bool {
 }
 
 spec fn is_about_one_day(fact: Fact) -> Bool {
-  fact is :all_time(..) | :daily(..) | :since(_) | :best_of_year(_)
+  fact is :all_time(..) | :daily(..) | :since(_) | :since_gap(_) | :best_of_year(_)
 }
 
 spec fn is_day_remark(almanac: Almanac, extreme: Extreme, remark: Remark) -> Bool {
@@ -208,6 +210,21 @@ pub proof fn a_matched_month_is_never_broken(almanac: Almanac, remark: Remark, y
   require is_true(almanac, remark) and year < almanac.through.year
   claim if remark.fact is :monthly(:breaks, _, so_far) {
     rainfall.measured_total(almanac, year, remark.date.month) != so_far.depth.units
+  }
+}
+
+// The harm of saying "in at least N years" when a gap in the file hid a day as extreme. Whatever
+// `full` has for the missing readings, every day in those years fell short.
+pub proof fn no_gap_hides_a_match(almanac: Almanac, full: Station, remark: Remark, past: Date) {
+  require is_true(almanac, remark) and past.day_number() < remark.date.day_number()
+  require if remark.extreme.reading(almanac.station.on(past)) is some(value) {
+    remark.extreme.reading(full.on(past)) == value
+  }
+
+  claim if remark.fact is :since_gap(first)
+      and anniversaries(past, remark.date) < anniversaries(first, remark.date) {
+    remark.extreme.reading(full.on(past)) is some(value)
+      and exceeds(remark.extreme.side, remark.value, value)
   }
 }
 

@@ -10,7 +10,7 @@ import ./records {
   Extreme, Reading, Record, Side, Standing, Topic, daily_record, exceeds, outdoes_every_day,
   record_between, standing,
 }
-import ./station { Amount, Degrees, Depth }
+import ./station { Amount, Degrees, Depth, Station }
 
 // Anything less than these isn't news.
 const min_record_years = 5
@@ -31,6 +31,7 @@ pub type Fact =
   | all_time(Standing, Record)
   | daily(Standing, Record)
   | since(Reading)
+  | since_gap(complete_from: Date)
   | best_of_year(departure: Degrees)
   | streak(Streak)
   | monthly(Standing, Record, MonthSoFar)
@@ -150,9 +151,14 @@ fn facts(
     found.push(:daily(how, record))
   }
 
-  if records.last_match(station, extreme, date, value) is some(last)
-      and whole_years(last.date, date) >= min_years_since {
-    found.push(:since(last))
+  match records.look_back(station, extreme, date, value) {
+    some(:matched(last)) => if whole_years(last.date, date) >= min_years_since {
+      found.push(:since(last))
+    }
+    some(:after_gap(first)) => if whole_years(first, date) >= min_years_since {
+      found.push(:since_gap(first))
+    }
+    none => {}
   }
 
   if is_unbeaten

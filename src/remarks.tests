@@ -36,10 +36,12 @@ test "an all-time record is news until it's beaten" {
   expect facts_on("2024-07-04", twice, "2024-07-31") is [:all_time(:breaks, _), ..]
 }
 
-test "a gap rules out `since` and `of the year`, but not a record" {
+test "a gap cuts `since` short and rules out `of the year`, but not a record" {
   cold: List<(Text, Day)> = [("2012-01-20", high(41)), ("2024-01-25", high(45))]
   expect facts_on("2024-01-25", cold) is [:daily(:breaks, _), :since(_), :best_of_year(_)]
-  expect facts_on("2024-01-25", cold + [("2018-06-01", Day {})]) is [:daily(..), :best_of_year(_)]
+  expect facts_on("2024-01-25", cold + [("2018-06-01", Day {})])
+    is [:daily(..), :since_gap(_), :best_of_year(_)]
+  expect facts_on("2024-01-25", cold + [("2022-01-25", Day {})]) is [:daily(..), :best_of_year(_)]
   expect facts_on("2024-01-25", cold + [("2024-06-01", Day {})]) is [:daily(..), :since(_)]
 }
 
@@ -106,10 +108,11 @@ test "a wet day needs 0.25 inches or 6 mm" {
   expect single_days(almanac, :wet_day).size == count
 }
 
-test "a missing rain reading rules out the wettest day in years" {
+test "a missing rain reading cuts the wettest day in years short" {
   wet: List<(Text, Day)> = [("2010-08-02", rainy(3)), ("2024-07-04", rainy(2))]
   expect facts_on("2024-07-04", wet, "2024-07-04") is [:daily(..), :since(_)]
-  expect facts_on("2024-07-04", wet + [("2018-06-01", rainy(none))], "2024-07-04") is [:daily(..)]
+  expect facts_on("2024-07-04", wet + [("2018-06-01", rainy(none))], "2024-07-04")
+    is [:daily(..), :since_gap(_)]
 }
 
 test "one topic leaves out the other" {

@@ -13,6 +13,7 @@ pub fn score(almanac: Almanac, remark: Remark) -> F64 {
     :monthly(:breaks, _, _) => 180.0
     :monthly(:ties, _, _) => 160.0
     :since(last) => points_for_years(whole_years(last.date, remark.date))
+    :since_gap(first) => points_for_years(whole_years(first, remark.date))
     :dry_spell(spell) => points_for_years(whole_years(spell.since, spell.last))
     :daily(:breaks, record) => {
       margin = F64(remark.extreme.side.margin(remark.value, record.value))

@@ -80,3 +80,9 @@ test "a dry spell scores by its years, as the warmest day would" {
 
   expect points(:dry_spell(spell), :dry_day) == points(since(12))
 }
+
+test "at least N years scores as N years does" {
+  extreme = each(Extreme.all)
+  expect points(:since_gap(date("2012-07-01")), extreme) == points(since(12), extreme)
+  expect points(:since_gap(date("2012-07-02")), extreme) == points(since(11), extreme)
+}

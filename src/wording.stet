@@ -131,6 +131,11 @@ pub fn describe(remark: Remark, through: Date, units: Units) -> Words {
       detail,
       context: "Last as {extreme.side.name} on {long_date(last.date)}",
     }
+    :since_gap(first) => Words {
+      headline: "{superlative(extreme)} in at least {whole_years(first, remark.date)} years",
+      detail,
+      context: "Readings complete since {long_date(first)}",
+    }
     :best_of_year(departure) => Words {
       headline: "{superlative(extreme)} of {through.year}{if is_year_over { "" } else { " so far" }}",
       detail,

@@ -62,6 +62,11 @@ def check_words(station, headline, detail, context):
         assert sign * readings[since] >= sign * value
         assert int(years[1]) == whole_years(since, day)
         kind, rivals = "since", dates(since + DAY, day)
+    elif years := re.search(r"in at least (\d+) years", headline):
+        first = parse_date(context.removeprefix("Readings complete since "), None)
+        assert first - DAY not in readings and min(readings) < first
+        assert int(years[1]) == whole_years(first, day) >= 2
+        kind, rivals = "at least", dates(first, day)
     else:
         is_over = station.through == date(station.year, 12, 31)
         assert headline.endswith(f" of {station.year}" if is_over else f" of {station.year} so far")
@@ -162,6 +167,6 @@ for days, station in zip(cycle([1, 7, 14, 30, 400]), all_stations()):
     leads["usual" if led == script else "moved up" if led[0] in script else "new"] += 1
 
 records = {f"{scope} {verb}" for scope in ("Daily", "All-time") for verb in ("broken", "tied")}
-about_rain = {"All-time rain", "Daily rain", "wettest", "monthly", "monthly at least", "dry", "dry at least"}
-assert set(kinds) == records | about_rain | {"streak", "streak from last year", "since", "of the year", "so far"}, kinds
+about_rain = {"All-time rain", "Daily rain", "wettest", "wettest at least", "monthly", "monthly at least", "dry", "dry at least"}
+assert set(kinds) == records | about_rain | {"streak", "streak from last year", "since", "at least", "of the year", "so far"}, kinds
 assert set(leads) == {"usual", "moved up", "new"}, leads

@@ -50,6 +50,10 @@ def day_remarks(station, day):
     if last and whole_years(last, day) >= 2 and all(past in rain for past in dates(last, day)):
         yield f"Wettest day in {whole_years(last, day)} years. {detail}. Last as wet on {long(last)}.", "wettest"
 
+    gap = max((past for past in dates(min(rain), day) if past not in rain), default=None)
+    if gap and (last is None or last < gap) and (years := whole_years(gap + DAY, day)) >= 2:
+        yield f"Wettest day in at least {years} years. {detail}. Readings complete since {long(gap + DAY)}.", "wettest at least"
+
 
 def month_remarks(station, month):
     rain = station.readings[RAIN]

@@ -170,8 +170,19 @@ def rainy(seed):
     return Station(f"rainy {seed}", rows, through, units)
 
 
+def patchy(seed):
+    """This lost the last earlier readings that matched the year's warmest day, coldest night and wettest day."""
+    rows = [row.split(",") for row in run("sample", "--seed", str(seed)).splitlines()[1:]]
+    for column, sign in (1, 1), (2, -1), (3, 1):
+        best = max(sign * Decimal(row[column]) for row in rows if row[0].startswith("2024"))
+        for row in [row for row in rows if row[0] < "2024" and sign * Decimal(row[column]) >= best][-1:]:
+            row[column] = ""
+    return Station(f"patchy {seed}", [*map(",".join, rows)], date(2024, 12, 31))
+
+
 def all_stations():
     yield from map(sample, range(12))
     yield from map(invented, range(28))
     yield from map(interrupted, range(6))
     yield from map(rainy, range(21))
+    yield from map(patchy, range(6))
