@@ -638,3 +638,29 @@ test "at least takes two whole years since a gap, and the file's start isn't one
     ]
   })
 }
+
+test "a storm that takes out the thermometer is reported" with scenarios {
+  with_tool(() => {
+    (before, _) = run_command("sample --seed 14").stdout.cut_text("2026-09-11")
+    sample_file = "{before}2026-09-11,,,9.00\n"
+    expect script_of(sample_file, "--recent 7").starts_with("All-time rain record broken. Sep 11")
+    expect saved_picture(sample_file).contains("through Sep 11, 2026")
+
+    // Rain in a later year than the last temperature still isn't shown.
+    file = plain_file(
+      "2025-01-01",
+      "2027-01-09",
+      "60,40,0",
+      span("2024-12-21", "2024-12-31", ",,0") + [
+        ("2024-12-20", ",,4"),
+        ("2027-01-03", "60,40,0.1"),
+        ("2027-01-10", ",,3.5"),
+        ("2028-01-02", ",,9"),
+      ],
+    )
+    expect script_of(file, "--about rain --recent 1").lines() == [
+      "Wettest day in 2 years. Jan 10: 3.50 inches. Last as wet on Dec 20, 2024.",
+      "743 dry days in a row. Dec 21, 2024 to Jan 2. Longest in at least 2 years.",
+    ]
+  })
+}
