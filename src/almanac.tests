@@ -7,6 +7,25 @@ test "by default the last year is shown, against the years before it" {
   expect almanac.baseline == Years { first: 2000, last: 2023 }
 }
 
+table Row   | day: Day {
+  blank     | Day {}
+  high_only | Day { high: 60 }
+  low_only  | Day { low: 40 }
+  wet       | Day { rain: 9 }
+  dry       | Day { rain: 0 }
+}
+
+test "however a file ends, its last temperature's year is shown through its last reading" {
+  dates = date("2025-12-30").through(date("2026-01-01"))
+  rows = [each(Row.all), each(Row.all), each(Row.all)]
+  station = mild_station(List.filled_by(3, index => ("{dates[index]}", rows[index].day)))
+  last_temperature = rows.find_last_where(row => row is :high_only | :low_only)
+  year = if last_temperature is some(index) { dates[index].year } else { 2024 }
+  through = Almanac.of(station, :us).through
+  expect through.year == year and station.on(through) != Day {}
+  expect dates.all(day => day <= through or day.year > year or station.on(day) == Day {})
+}
+
 test "normals come from thirty years at most, unless others are asked for" {
   station = mild_station(fixtures.days("1950-01-01", "1999-12-31", fixtures.mild))
   expect Almanac.of(station, :us, date("2021-02-01")).baseline == Years { first: 1991, last: 2020 }
