@@ -32,7 +32,8 @@ Problem is Shown {
   fn text(self) -> LogLine { @message }
 }
 
-// By default, it runs through the last temperature, with normals from the thirty years before.
+// By default, it runs through the last reading in the year of the last temperature, with normals
+// from the thirty years before.
 pub fn Almanac.of(
   take station: Station,
   units: Units,

@@ -68,10 +68,11 @@ pub fn Station.first_date(self) -> Date? {
   Date.from_day_number(@start + index)
 }
 
-// Returns the last date that has a high or a low.
+// Returns the last date with any reading, in the last year that has a high or a low.
 pub fn Station.last_date(self) -> Date? {
   index = try @days.find_last_where(day => day.has_temperature())
-  Date.from_day_number(@start + index)
+  last = Date.from_day_number(@start + index)
+  last.through(Date { year: last.year, month: 12, day: 31 }).last_where(date => @on(date) != Day {})
 }
 
 pub fn Station.first_year(self) -> Int {

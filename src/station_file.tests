@@ -17,7 +17,7 @@ test "a blank or M is missing, and a trace is no measurable rain" {
   expect station.on(date("2024-01-01")) == Day { high: 40, rain: 0 }
   expect station.on(date("2024-01-02")) == Day { rain: 1 }
   expect station.on(date("2024-01-03")) == Day {}
-  expect station.last_date() == date("2024-01-01")
+  expect station.last_date() == date("2024-01-02")
 }
 
 test "NOAA's headings are understood, and rain is optional" {
