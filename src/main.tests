@@ -664,3 +664,32 @@ test "a storm that takes out the thermometer is reported" with scenarios {
     ]
   })
 }
+
+test "one year's rain doesn't pass for a thirty-year normal" with scenarios {
+  with_tool(() => {
+    picture = saved_picture(
+      changed_sample(
+        (day, high, low, rain) => "{high},{low},{if day < "2025" { "" } else { rain }}"
+      )
+    )
+    expect labels(picture, "rain-key").is_empty() and not picture.contains("class='rain-normal'")
+    expect labels(picture, "key")
+      == ["Records, 1967–2025", "Normal, 1996–2025", "2026", "Rain readings from 2025"]
+  })
+}
+
+test "ten Aprils in thirty years make a normal, and nine Mays don't" with scenarios {
+  var changes: List<(Text, Text)> = [("1997-01-01", "60,40,")]
+  for year in 2015..=2024 {
+    changes += span("{year}-04-01", "{year}-05-31", ",,0")
+      + [("{year}-04-10", ",,3"), ("{year}-05-10", if year == 2020 { ",," } else { ",,2" })]
+  }
+
+  with_tool(() => {
+    picture = saved_picture(plain_file("2025-01-01", "2027-01-09", "60,40,", changes))
+    expect labels(picture, "rain-key") == ["normal 3.00"]
+    expect picture.count("class='rain-normal'") == 1
+    expect labels(picture, "key")
+      == ["Records, 1997–2026", "Normal, 1997–2026", "2027", "Rain readings from 2015"]
+  })
+}
