@@ -124,7 +124,7 @@ Reading the options and the rest of the file, the choice of the last date shown 
 years, the temperature normals, the scores, the rest of the wording, and all of the drawing,
 including the rain's labels.
 
-- test/fact_check.py checks every remark's words, and one callout for each spell, against 73
+- test/fact_check.py checks every remark's words, and one callout for each spell, against 78
   stations' files. They cover both units, fractions of a degree, missing readings, years of closure,
   leap and common years, and years that aren't over. test/rain_model.py works out each station's
   rain remarks, and every spell that has one has to be in the script with `--about rain`. Each

@@ -1,7 +1,7 @@
 import ./fixtures { days, drawn_almanac, labels, mild_almanac, mild_station, rainy, steady_file }
 import ./normals { Years }
 import ./shortlist
-import ./station { Day, Rain }
+import ./station { Day, Rain, Station }
 import ./station_file
 import ./viewer { Hue, Shape, overlap, shapes_of }
 import ./wording
@@ -331,4 +331,24 @@ test "in any rainy year, callouts cross no label and hide no bar, and cards hold
   layers = layers_at_bars(shapes)
   first = layers.find("bar") else panic("the year has bars")
   expect layers[first..].all(layer => layer is "bar" | "ring")
+}
+
+test "rain that starts in a later year than the records is owned up to, in the clear" (seed: Int) {
+  set_time_limit(120s)
+  full = fixtures.drawn_rainy_almanac(seed)
+  first_year = 2017 + seed.floor_mod(9)
+  rows = Map.of(fixtures.date("2017-01-01").through(full.through), date => {
+    day = full.station.on(date)
+    (date, Day { ..day, rain: if date.year < first_year { none } else { day.rain } })
+  })
+
+  shapes = seen(Almanac { ..full, station: Station.of(rows) })
+  notes = shapes.filter(shape => shape.words.starts_with("Rain readings"))
+  is_late = first_year > 2017 and rows.any((_, day) => day.rain is not none)
+  expect notes.size == (if is_late { 1 } else { 0 })
+  for note in notes {
+    expect note.words == "Rain readings from {first_year}" and page.holds(note.area())
+    expect shapes.filter(shape => overlap(shape.area(), note.area())).map(shape => shape.tag)
+      == [shapes[0].tag, note.tag]
+  }
 }

@@ -36,10 +36,11 @@ test "every figure in the rain panel is true to the readings" (seed: Int, units:
     // Most months stay close to halfway between two figures, where a slip in rounding shows.
     half = (1 + rng.below(500)) * step + step / 2
     spread = if rng.chance(0.75) { 2 } else { step }
+    share_complete = if rng.chance(0.5) { 0.75 } else { 0.33 }
     var complete = List<Int>()
     for year in first_year..=2024 {
       depth = half - spread + rng.below(2 * spread)
-      is_complete = rng.chance(0.75)
+      is_complete = rng.chance(share_complete)
       add_month(edit rows, YearMonth { year, month }, depth, is_complete)
       if year < 2024 {
         if is_complete { complete.push(depth) }
@@ -50,7 +51,9 @@ test "every figure in the rain panel is true to the readings" (seed: Int, units:
       }
     }
 
-    if not complete.is_empty() { normals.push("normal {nearest_to_average(complete, units)}") }
+    if complete.size >= (2024 - first_year).ceil_div(3) {
+      normals.push("normal {nearest_to_average(complete, units)}")
+    }
   }
 
   picture = draw(RainPlot.of(Almanac.of(Station.of(rows), units))).xml()

@@ -127,12 +127,16 @@ pub spec fn complete_total(almanac: Almanac, year: Int, month: time.Month) -> In
 }
 
 // Says that the normal is the figure nearest to the average of the complete months in the normal
-// years, and that there's one whenever there's such a month.
+// years, and that there's one just when at least a third of those years have such a month.
 spec fn is_normal_of(almanac: Almanac, month: time.Month, found: Normal?) -> Bool {
   years = range_list(almanac.baseline.first, almanac.baseline.last + 1)
   count = years.count(year => complete_total(almanac, year, month) is not none)
   sum = years.sum(year => complete_total(almanac, year, month) else 0)
-  if found is some(mean) { is_nearest(mean.figure, sum, count, almanac.units) } else { count == 0 }
+  if found is some(mean) {
+    3 * count >= years.size and is_nearest(mean.figure, sum, count, almanac.units)
+  } else {
+    3 * count < years.size
+  }
 }
 
 // A month with a missing day is left out, since it would drag the average down.

@@ -182,7 +182,8 @@ def check_rain(station, picture):
             totals.append((month, "no readings"))
 
         past = [days_of(year, month) for year in range(station.normal_years[0], station.normal_years[1] + 1)]
-        if complete := [sum(map(rain.get, days)) for days in past if all(day in rain for day in days)]:
+        complete = [sum(map(rain.get, days)) for days in past if all(day in rain for day in days)]
+        if len(complete) >= len(past) / 3:
             normals.append((month, sum(complete) / len(complete)))
 
     def month_at(x):
@@ -246,11 +247,13 @@ def check_space(picture):
 
 def check_headings(station, picture):
     scale, last = "°F" if station.units == "us" else "°C", station.through
+    rain_from = min((day.year for day in station.readings[RAIN]), default=0)
     assert [words.text for words in with_class(picture, "text", "subtitle", "key")] == [
         f"Daily highs and lows in {scale}, through {last:%b} {last.day}, {last.year}",
         "Records, {}–{}".format(*station.record_years),
         "Normal, {}–{}".format(*station.normal_years),
         str(station.year),
+        *([f"Rain readings from {rain_from}"] if rain_from > station.record_years[0] else []),
     ]
 
 

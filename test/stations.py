@@ -180,9 +180,18 @@ def patchy(seed):
     return Station(f"patchy {seed}", [*map(",".join, rows)], date(2024, 12, 31))
 
 
+def late_gauge(seed):
+    """This measured only temperatures at first. The last of them has no rain until after the last date shown."""
+    opened = ["1967-12-31", "1968-01-01", "2014-05-02", "2024-03-01", "2024-08-16"][seed]
+    rows = run("sample", "--seed", str(seed)).splitlines()[1:]
+    rows = [row if row >= opened else row.rpartition(",")[0] + "," for row in rows]
+    return Station(f"late gauge {seed}", rows, date(2024, 8, 15))
+
+
 def all_stations():
     yield from map(sample, range(12))
     yield from map(invented, range(28))
     yield from map(interrupted, range(6))
     yield from map(rainy, range(21))
     yield from map(patchy, range(6))
+    yield from map(late_gauge, range(5))
