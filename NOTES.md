@@ -95,9 +95,13 @@ None.
   stay in the script.
 - A rain card is green, or tan for a dry spell. Its ring marks its date in the rain panel, where a
   dry spell's days are shaded.
-- A month's normal rainfall is the average of its complete months in the normal years. Normals and
-  complete totals are shown to the nearest hundredth of an inch or whole millimeter, and an exact
-  half goes up.
+- A month's normal rainfall is the average of its complete months in the normal years. It has no
+  normal, and no dashed line, unless it's complete in at least a third of the years that the
+  legend's normal spans. Normals and complete totals are shown to the nearest hundredth of an inch
+  or whole millimeter, and an exact half goes up.
+- If the first rain reading is in a later year than the legend's records begin, the picture says
+  "Rain readings from" that year, under the rain panel and clear of all other words. With no rain
+  reading through the last date shown, it doesn't.
 - A month with missing rain is labeled "at least", and its total is rounded down. A trace counts as
   no rain. Rain from the years before the first temperature isn't in the normals.
 - A file is refused for a repeated date, a low above its high, or a reading outside −98 to 150 °F,

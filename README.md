@@ -115,14 +115,15 @@ A record is the most extreme reading on file, so a day that's missing could have
 - A blank or an `M` in the rain column is read as missing. A month's total is given as complete only
   if no day is missing.
 - A month's total adds up its own days, through the last date shown. Its normal averages all the
-  complete months in the normal years, and no others.
+  complete months in the normal years, and no others. It has a normal just when at least a third of
+  those years have it complete.
 - Complete totals and normals are rounded to the nearest hundredth of an inch or whole millimeter,
   with an exact half going up. An "at least" figure is never more than was measured.
 
 ## What's only tested
 Reading the options and the rest of the file, the choice of the last date shown and of the normal
 years, the temperature normals, the scores, the rest of the wording, and all of the drawing,
-including the rain's labels.
+including the rain's labels and the note "Rain readings from".
 
 - test/fact_check.py checks every remark's words, and one callout for each spell, against 78
   stations' files. They cover both units, fractions of a degree, missing readings, years of closure,

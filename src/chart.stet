@@ -28,6 +28,7 @@ pub fn draw(almanac: Almanac, title: Str, chosen: [Remark]) -> Picture {
     svg.rect("sky", page),
     heading(almanac, title),
     legend(almanac),
+    rain_note(almanac),
     record_range(view),
     normal_range(view),
     grid(view),
@@ -81,6 +82,14 @@ fn legend(almanac: Almanac) -> Html {
   }
 
   "{parts}"
+}
+
+// The legend's years are the temperatures', so this says when the rain's are fewer. It goes under
+// the rain panel, below the reach of any ring or shading.
+fn rain_note(almanac: Almanac) -> Html {
+  first = almanac.station.first_rain_date() else return ""
+  if first > almanac.through or first.year <= almanac.history.first { return "" }
+  svg.text("key", panel.left, 1136, "Rain readings from {first.year}")
 }
 
 // A date that lacks a record leaves a gap.

@@ -168,20 +168,20 @@ fn saved_picture(file: Str, options: Str = "") -> Text {
   read_file("out.svg") else panic("the picture was saved")
 }
 
-fn april_normal(file: Str, options: Str = "") -> Text {
-  labels(saved_picture(file, options), "rain-key")[3]
+fn rain_normals(file: Str, options: Str = "") -> List<Text> {
+  labels(saved_picture(file, options), "rain-key")
 }
 
 test "a rain normal that's just short of a half goes down" with scenarios {
   with_tool(() => {
-    // These eleven total 33.05, and average 3.004545.
+    // These eleven total 33.05, and average 3.004545. No other month has enough years for a normal.
     var aprils: List<(Text, Text)> = [("2020-04-20", "0.05")]
     for year in 2015..=2025 { aprils.push(("{year}-04-10", "3")) }
-    expect april_normal(rain_file(aprils)) == "normal 3.00"
+    expect rain_normals(rain_file(aprils)) == ["normal 3.00"]
 
     // A twelfth has a day missing, so it isn't counted.
-    expect april_normal(rain_file(aprils + [("2014-04-10", "9"), ("2014-04-11", "")]))
-      == "normal 3.00"
+    expect rain_normals(rain_file(aprils + [("2014-04-10", "9"), ("2014-04-11", "")]))
+      == ["normal 3.00"]
   })
 }
 
@@ -196,7 +196,7 @@ test "a rain normal goes up from an exact half, and no sooner" with scenarios {
       [("2024-04-10", first), ("2025-04-10", second)],
       if units == "us" { "60,40" } else { "15,5" },
     )
-    expect april_normal(file, "--units {units}") == label
+    expect rain_normals(file, "--units {units}")[3] == label
   })
 }
 

@@ -139,7 +139,8 @@ spec fn is_normal_of(almanac: Almanac, month: time.Month, found: Normal?) -> Boo
   }
 }
 
-// A month with a missing day is left out, since it would drag the average down.
+// A month with a missing day is left out, since it would drag the average down. It takes a third
+// of the years that the legend names, or a few would pass for them all.
 fn normal(almanac: Almanac, month: time.Month) -> Normal? {
   claim is_normal_of(almanac, month, result)
 
@@ -155,6 +156,8 @@ fn normal(almanac: Almanac, month: time.Month) -> Normal? {
     }
   }
 
+  years = almanac.baseline.last - almanac.baseline.first + 1
+  if 3 * totals.size < years { return none }
   average(totals, almanac.units)
 }
 

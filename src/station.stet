@@ -68,6 +68,12 @@ pub fn Station.first_date(self) -> Date? {
   Date.from_day_number(@start + index)
 }
 
+// Returns the first date that has a rain reading, even one of no rain.
+pub fn Station.first_rain_date(self) -> Date? {
+  index = try @days.find_where(day => day.rain is not none)
+  Date.from_day_number(@start + index)
+}
+
 // Returns the last date with any reading, in the last year that has a high or a low.
 pub fn Station.last_date(self) -> Date? {
   index = try @days.find_last_where(day => day.has_temperature())
