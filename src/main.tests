@@ -693,3 +693,41 @@ test "ten Aprils in thirty years make a normal, and nine Mays don't" with scenar
       == ["Records, 1997–2026", "Normal, 1997–2026", "2027", "Rain readings from 2015"]
   })
 }
+
+test "a streak comes before a wet day with the same score and ring" with scenarios {
+  set_time_limit(120s)
+  changes = span("1900-07-01", "1900-07-31", "100,40,0")
+    + span("2026-07-12", "2026-07-31", "70,40,0")
+    + [("1895-07-01", "60,40,5"), ("2026-01-05", "75,40,0"), ("2026-07-30", "71,40,3")]
+  with_tool(() => {
+    file = plain_file("1890-01-01", "2026-07-31", "60,40,0", changes)
+    expect script_of(file, "--recent 7").starts_with("20 warm days in a row. Jul 12 to Jul 31.")
+    expect script_of(file).contains("20 warm days in a row. Jul 12 to Jul 31.")
+  })
+}
+
+test "of two rain records by the same share, the later comes first" with scenarios {
+  var rain = span("2027-01-01", "2027-01-20", "0")
+  for year in 2022..=2026 { rain += [("{year}-01-15", "0"), ("{year}-01-19", "0")] }
+  rain += [
+    ("2023-01-15", "0.4"),
+    ("2024-01-19", "0.6"),
+    ("2027-01-15", "0.7"),
+    ("2027-01-19", "1.05"),
+  ]
+  with_tool(() => {
+    expect script_of(gauge_file("2027-01-20", rain), each("", "--recent 7")).lines() == [
+      "Daily rain record broken. Jan 19: 1.05 inches. Beats 0.60 inches in 2024.",
+      "Daily rain record broken. Jan 15: 0.70 inches. Beats 0.40 inches in 2023.",
+    ]
+  })
+}
+
+test "a warm day comes before a wet one with the same years since a gap" with scenarios {
+  changes: List<(Text, Text)> = [("2024-12-01", ",,"), ("2027-01-07", "70,40,1.25")]
+  with_tool(() => {
+    file = plain_file("2024-11-01", "2027-01-09", "60,40,0", changes)
+    expect script_of(file, each("", "--recent 7"))
+      == "Warmest day in at least 2 years. Jan 7: high of 70°. Readings complete since Dec 2, 2024.\n"
+  })
+}
