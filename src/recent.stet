@@ -3,7 +3,7 @@ import time { Date, YearMonth }
 import ./almanac { Almanac }
 import ./remarks { Remark }
 import ./scores { score }
-import ./shortlist { are_apart, outscores }
+import ./shortlist { are_apart, outranks }
 import ./spells { Spells, share_a_spell }
 
 // How many days count as recent, ending with the last date shown.
@@ -41,15 +41,10 @@ spec fn has_news(almanac: Almanac, found: [Remark], days: Days?) -> Bool {
   days is some(recent) and any remark in found { is_recent(almanac, recent, remark) }
 }
 
-// Says that `lead` is recent, and that no recent remark scores better, or the same with a later
-// ring.
+// Says that `lead` is recent, and that no recent remark outranks it.
 spec fn is_lead(almanac: Almanac, found: [Remark], days: Days, lead: Remark) -> Bool {
   found.has(lead) and is_recent(almanac, days, lead) and every other in found {
-    if is_recent(almanac, days, other) {
-      not outscores(almanac, other, lead)
-        and (score(almanac, other) != score(almanac, lead)
-          or other.date.day_number() <= lead.date.day_number())
-    }
+    if is_recent(almanac, days, other) { not outranks(almanac, other, lead) }
   }
 }
 

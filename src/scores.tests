@@ -1,8 +1,9 @@
+import random
 import ./droughts { DrySpell }
 import ./fixtures { date, mild_almanac }
 import ./records { Extreme, Reading, Record, Standing }
 import ./remarks { Fact, MonthSoFar, Streak }
-import ./station { Amount, Degrees }
+import ./station { Amount, Day, Degrees }
 
 // Scores a reading of 70° on July 1, 2024, where the weather's spread is one degree.
 fn points(fact: Fact, extreme: Extreme = :warm_day, through: Str = "2024-12-31") -> F64 {
@@ -85,4 +86,59 @@ test "at least N years scores as N years does" {
   extreme = each(Extreme.all)
   expect points(:since_gap(date("2012-07-01")), extreme) == points(since(12), extreme)
   expect points(:since_gap(date("2012-07-02")), extreme) == points(since(11), extreme)
+}
+
+// Returns the remark for a daily record that was broken. The readings are in thousandths.
+fn broken(extreme: Extreme, value: Int, mark: Int, day: Str = "2024-07-01") -> Remark {
+  fact = Fact.daily(:breaks, record(Amount.units(mark), 50))
+  Remark { date: date(day), extreme, value: Amount.units(value), fact }
+}
+
+test "daily rain records rank by their exact shares, however close those are" (seed: Int) {
+  almanac = mild_almanac([])
+  var rng = random.new(seed)
+  for _ in 0..500 {
+    whole = 2 + rng.below(1000)
+    part = rng.below(whole)
+    a = 1 + rng.below(1990)
+    b = 1 + rng.below(1990)
+    first = score(almanac, broken(:wet_day, a * whole, a * part))
+    expect first == score(almanac, broken(:wet_day, b * whole, b * part))
+
+    // No two shares are closer than these.
+    most = 2_000_000 - rng.below(1000)
+    expect score(almanac, broken(:wet_day, most - 1, 1)) < score(almanac, broken(:wet_day, most, 1))
+  }
+}
+
+test "scores that are equal on paper are equal, by whatever route" (seed: Int) {
+  almanac = mild_almanac([])
+  var rng = random.new(seed)
+  for _ in 0..500 {
+    // A hundredth of a degree is worth as much as three hundredths of the day's rain.
+    hundredths = 1 + rng.below(33)
+    size = 3 + rng.below(500)
+    expect score(almanac, broken(:warm_day, 70_000, 70_000 - 10 * hundredths))
+      == score(almanac, broken(:wet_day, 100 * size, (100 - 3 * hundredths) * size))
+
+    // A day more in a streak is worth as much as a degree more.
+    total = Degrees.units(3000 + rng.below(3000))
+    streaks = [(0, total), (1, total - 1)].map(((extra, departure)) => {
+      first = date("2024-06-{20 - extra}")
+      fact = Fact.streak(Streak { first, last: date("2024-07-01"), departure })
+      Remark { date: first, extreme: :warm_day, value: 70, fact }
+    })
+
+    expect score(almanac, streaks[0]) == score(almanac, streaks[1])
+  }
+}
+
+test "where the weather varies as much all year, a margin scores the same on any date" {
+  almanac = mild_almanac(
+    fixtures.days("2000-01-01", "2000-12-31", Day { high: 55, low: 40 })
+      + fixtures.days("2001-01-01", "2001-12-31", Day { high: 65, low: 40 })
+      + [("2000-02-29", Day {})]
+  )
+  scores = almanac.dates().map(day => score(almanac, broken(:warm_day, 79_000, 70_000, "{day}")))
+  expect scores.all(other => other == scores[0])
 }

@@ -13,15 +13,24 @@ pub spec fn are_apart(almanac: Almanac, chosen: [Remark]) -> Bool {
   }
 }
 
-// Says that one of `chosen` is from the remark's spell, and that the remark doesn't outscore it.
+// Says that one of `chosen` is from the remark's spell, and that the remark doesn't outrank it.
 spec fn is_spoken_for(almanac: Almanac, chosen: [Remark], remark: Remark) -> Bool {
   any other in chosen {
-    share_a_spell(almanac, other, remark) and not outscores(almanac, remark, other)
+    share_a_spell(almanac, other, remark) and not outranks(almanac, remark, other)
   }
 }
 
-pub spec fn outscores(almanac: Almanac, a: Remark, b: Remark) -> Bool {
+// The later ring wins a tie, and on one date temperature wins over rain.
+spec fn wins_a_tie(a: Remark, b: Remark) -> Bool {
+  a.date.day_number() > b.date.day_number()
+    or (a.date.day_number() == b.date.day_number()
+      and a.extreme is not :wet_day | :dry_day
+      and b.extreme is :wet_day | :dry_day)
+}
+
+pub spec fn outranks(almanac: Almanac, a: Remark, b: Remark) -> Bool {
   score(almanac, a) > score(almanac, b)
+    or (score(almanac, a) == score(almanac, b) and wins_a_tie(a, b))
 }
 
 // Returns the score of `ranked[index]`, less 12% for each remark before it that's also a daily
@@ -36,14 +45,16 @@ spec fn discounted(almanac: Almanac, ranked: [Remark], index: Int) -> F64 {
   score(almanac, remark) * 0.88.pow(F64(repeats))
 }
 
-// Says that whatever in `ranked` has a better discounted score than a chosen remark was chosen too,
-// and comes before it.
+// Says that whatever in `ranked` has a better discounted score than a chosen remark, or the same
+// and wins the tie, was chosen too, and comes before it.
 spec fn has_the_best(almanac: Almanac, ranked: [Remark], chosen: [Remark]) -> Bool {
   every place, remark in chosen {
     every worse in 0..ranked.size {
       every better in 0..ranked.size {
         if ranked[worse] == remark
-            and discounted(almanac, ranked, better) > discounted(almanac, ranked, worse) {
+            and (discounted(almanac, ranked, better) > discounted(almanac, ranked, worse)
+              or (discounted(almanac, ranked, better) == discounted(almanac, ranked, worse)
+                and wins_a_tie(ranked[better], remark))) {
           chosen[..place].has(ranked[better])
         }
       }
@@ -76,13 +87,13 @@ fn leaders(almanac: Almanac, found: [Remark]) -> List<Remark> {
   claim every remark in result { found.has(remark) }
   claim every remark in found { is_spoken_for(almanac, result, remark) }
   claim every later in 0..result.size {
-    every earlier in 0..later { not outscores(almanac, result[later], result[earlier]) }
+    every earlier in 0..later { not outranks(almanac, result[later], result[earlier]) }
   }
 
   weather = Spells.of(almanac)
   ranked = found.sorted_by(remark => (-score(almanac, remark), -remark.date.day_number()))
   prove every later in 0..ranked.size {
-    every earlier in 0..later { not outscores(almanac, ranked[later], ranked[earlier]) }
+    every earlier in 0..later { not outranks(almanac, ranked[later], ranked[earlier]) }
   }
 
   var chosen = List<Remark>()

@@ -214,3 +214,14 @@ test "two dry spells a day apart, and the storm between them, each get a callout
   changes = days("2024-06-01", "2024-07-31", rainy(0)) + [("2024-06-15", rainy(2))]
   expect chosen_dates(changes) == ["2024-06-15", "2024-07-31", "2024-06-14"]
 }
+
+test "a tie that the discount makes goes to the later ring" {
+  // The second streak's 40 points come down to 35.2, which the year's coldest night has by day 252.
+  (streak, night) = each(("05", "07"), ("07", "05"))
+  changes = days("2024-03-01", "2024-03-10", Day { high: 70, low: 40 })
+    + days("2024-{streak}-01", "2024-{streak}-10", Day { high: 61, low: 40 })
+    + [("2024-{night}-01", Day { high: 60, low: 30 })]
+  almanac = mild_almanac(changes, "2024-09-08")
+  found = remarks.find(almanac).filter(remark => remark.fact is :streak(_) | :best_of_year(_))
+  expect choose(almanac, found, 9).map(remark => remark.date.month) == [3, 7, 5]
+}
