@@ -78,15 +78,16 @@ None.
   unrounded departures, so an average of 0.95° is no streak.
 - A remark is true as of its own date, but an all-time record that has fallen again isn't mentioned.
 - If several days hold a record, the latest is named.
-- One day gets at most one callout, even if it set a warm, a cold and a rain record. If its rain and
-  its temperature both break all-time records and score the same, the temperature gets it.
-- A spell's callout is its best-scoring remark, or the later of two that score the same. A daily
-  record or a streak then loses 12% of its score for each better one of the same kind, such as
-  another record high, so that other stories get a turn.
+- One day gets at most one callout, even if it set a warm, a cold and a rain record.
+- A spell's callout is its best-scoring remark. A daily record or a streak then loses 12% of its
+  score for each better one of the same kind, such as another record high, so that other stories get
+  a turn.
+- The later ring wins a tie in scores, and on one date temperature wins over rain. That goes for a
+  spell's callout, for the order after the discount, and for the lead. Scores are compared to twelve
+  decimal places, and daily rain records by the same share, with as many earlier readings, tie.
 - With `--recent`, the lead takes the callout for its spell and for its ring's date, even from a
   remark that scores better. The other places go to the rest of the usual callouts, in their usual
   order, going as far down that order as it takes to fill them.
-- If recent remarks score the same and have their rings on one date, temperature leads before rain.
 - All-time rain records, and "in N years" for a wet day or a dry spell, score as they do for highs.
   A monthly rain record ranks below every all-time record and above every daily one. Rain takes a
   sixth to a third of the callouts in samples 1 to 100.

@@ -15,6 +15,7 @@ Build it with `stet build -o thisyear`, and then try it on invented weather:
 
 The last two print the remarks for a presenter to read, best first. Rain and temperature compete for
 the same callouts, unless `--about rain` or `--about temperature` allows only one.
+Of two remarks that score the same, the later ring wins, and on one date temperature wins over rain.
 `./thisyear chart --help` lists the options. A card that finds no room is left out of the picture,
 with a warning, but its remark stays in the script.
 
@@ -22,8 +23,8 @@ with a warning, but its remark stays in the script.
 from the last date shown and the six days before it, and the picture has the same callouts.
 - DAYS is a whole number, 1 or more. Days before January 1 add nothing.
 - A streak, a month or a dry spell is as recent as the date after its "to", wherever its ring is.
-- The lead has the best score before any discount for repeats, or the later ring of two that score
-  the same. `--about` applies to it, and it counts toward `--callouts`.
+- The lead has the best score before any discount for repeats. `--about` applies to it, and it
+  counts toward `--callouts`.
 - The usual callouts follow, apart from any about the lead's spell or its ring's date. If no remark
   is recent, they're all as usual.
 
@@ -96,13 +97,16 @@ A record is the most extreme reading on file, so a day that's missing could have
   for more than a week in a row. They can never split a wet spell, and rain was measured between any
   two dry spells that have remarks.
 - Callouts come from a shortlist. A remark is left off it only for one from its own day or spell
-  that scores at least as well.
+  that scores better, or the same and doesn't lose the tie.
+- Wherever scores are the same, the later ring wins, and on one date temperature wins over rain.
+  Which of two temperature remarks, or two rain remarks, wins on one date isn't proved. That scores
+  which are equal on paper come out the same is only tested.
 - The usual callouts are the shortlist's best after the discount for repeats, best first. There are
   as many as were asked for, if it has that many. The scores themselves are only tested.
 - With `--recent`, if a remark is recent and a callout is allowed, a recent remark comes first. No
-  other recent one scores better, or the same with a later ring. The other places go to the
+  other recent one scores better, or the same and wins the tie. The other places go to the
   shortlist in its usual order, less any remark from the lead's day or spell, even an all-time
-  record. Which one leads when both the score and the ring's date are the same isn't proved.
+  record.
 - Without `--recent`, or with no recent remark, the usual callouts are chosen. There are never more
   than were asked for, with a lead or without.
 

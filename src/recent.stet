@@ -2,7 +2,7 @@
 import time { Date, YearMonth }
 import ./almanac { Almanac }
 import ./remarks { Remark }
-import ./scores { score }
+import ./scores { rank, score }
 import ./shortlist { are_apart, outranks }
 import ./spells { Spells, share_a_spell }
 
@@ -91,7 +91,7 @@ fn last_reported(remark: Remark, through: Date) -> Date {
   }
 }
 
-// Returns the recent remark with the best score, or of several, the one whose ring is latest.
+// Returns the recent remark that ranks first.
 fn find_lead(almanac: Almanac, found: [Remark], days: Days) -> Remark? {
   claim (result is not none) == has_news(almanac, found, days)
   claim if result is some(lead) { is_lead(almanac, found, days, lead) }
@@ -99,5 +99,5 @@ fn find_lead(almanac: Almanac, found: [Remark], days: Days) -> Remark? {
   through = almanac.through
   found
     .filter(remark => time.days_between(last_reported(remark, through), through) < days.count)
-    .max_by(remark => (score(almanac, remark), remark.date.day_number()))
+    .min_by(remark => rank(score(almanac, remark), remark))
 }

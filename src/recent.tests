@@ -66,7 +66,7 @@ test "of two that score the same, the later ring leads, though the other ends la
   rivals = remarks.find(almanac).filter(
     remark => remark.fact is :streak(_) or (remark.fact is :daily(..) and remark.value == 90)
   )
-  expect rivals.map(remark => score(almanac, remark)) == [150.0, 150.0]
+  expect rivals.map(remark => score(almanac, remark)) == [150, 150]
   expect find_lead(almanac, each(rivals, rivals.reversed()), Days { count: 11 })
       .map(lead => opening(almanac, lead))
     == "Daily record high broken. Jun 10: high of 90°"

@@ -2,11 +2,25 @@
 import ./almanac { Almanac }
 import ./calendar { slot_of }
 import ./remarks { Remark, whole_years }
+import ./station { Amount, amount_of }
+
+// Scores are rounded, so that floating-point error can't break a tie. Twelve places still tell any
+// two shares of rain apart.
+pub type Points = Decimal(12)
+pub type Score = Points where 0 <= it <= 300
+
+pub fn to_score(points: F64) -> Score {
+  Score(Points.from_float(points, :half_up) else panic("a score is finite"))
+}
+
+// Returns a key that sorts the best first. The later ring wins a tie, and then temperature.
+pub fn rank(points: Score, remark: Remark) -> (Points, Int, Bool) {
+  (-points, -remark.date.day_number(), remark.extreme.side.topic is :rain)
+}
 
 // A daily record scores about 50 to 70. So does a streak of two weeks, or the coldest day in five
 // years.
-pub fn score(almanac: Almanac, remark: Remark) -> F64 {
-  spread = spread_of(almanac, remark)
+pub fn score(almanac: Almanac, remark: Remark) -> Score {
   points = match remark.fact {
     :all_time(:breaks, _) => 300.0
     :all_time(:ties, _) => 250.0
@@ -16,28 +30,34 @@ pub fn score(almanac: Almanac, remark: Remark) -> F64 {
     :since_gap(first) => points_for_years(whole_years(first, remark.date))
     :dry_spell(spell) => points_for_years(whole_years(spell.since, spell.last))
     :daily(:breaks, record) => {
-      margin = F64(remark.extreme.side.margin(remark.value, record.value))
-      min(30.0 + 6.0 * F64(record.count).ln() + 20.0 * margin / spread, 150.0)
+      margin = remark.extreme.side.margin(remark.value, record.value)
+      min(30.0 + 6.0 * F64(record.count).ln() + 20.0 * surprise(almanac, remark, margin), 150.0)
     }
     :daily(:ties, record) => 18.0 + 6.0 * F64(record.count).ln()
-    :streak(streak) =>
-      min(10.0 + 1.5 * F64(streak.days()) + 1.5 * F64(streak.departure) / spread, 150.0)
+    :streak(streak) => {
+      margin = amount_of(streak.departure)
+      min(10.0 + 1.5 * F64(streak.days()) + 1.5 * surprise(almanac, remark, margin), 150.0)
+    }
     :best_of_year(_) => 10.0 + F64(almanac.through.day_of_year()) / 10.0
   }
 
   // Viewers remember hot afternoons and cold nights more than cool afternoons and mild nights.
   match remark.extreme {
-    :warm_day | :cold_night | :wet_day | :dry_day => points
-    :cold_day | :warm_night => 0.75 * points
+    :warm_day | :cold_night | :wet_day | :dry_day => to_score(points)
+    :cold_day | :warm_night => to_score(0.75 * points)
   }
 }
 
 fn points_for_years(years: Int) -> F64 { min(30.0 + 25.0 * F64(years).ln(), 150.0) }
 
-// Returns the size of margin that would be a surprise. Rain has no normal for a day, so its margin
-// is judged as a share of what fell, which comes to the same in any units. The factor keeps rain
-// under a third of the samples' callouts.
-fn spread_of(almanac: Almanac, remark: Remark) -> F64 {
-  gauge = remark.extreme.gauge else return 3.0 * F64(remark.value)
-  almanac.normals.at(gauge, slot_of(remark.date)).spread
+// Returns how much of a surprise a margin is. Rain has no normal for a day, so its margin is judged
+// as a share of what fell, which comes to the same in any units. The factor keeps rain under a
+// third of the samples' callouts.
+fn surprise(almanac: Almanac, remark: Remark, margin: Amount) -> F64 {
+  // One division of whole numbers gives equal shares the very same float.
+  gauge = remark.extreme.gauge else return F64(margin.units) / F64(3 * remark.value.units)
+
+  // Smoothing leaves more error in a spread than a Score would round away.
+  spreads = F64(margin) / almanac.normals.at(gauge, slot_of(remark.date)).spread
+  (spreads * 1e9).round() / 1e9
 }

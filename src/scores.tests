@@ -6,7 +6,7 @@ import ./remarks { Fact, MonthSoFar, Streak }
 import ./station { Amount, Day, Degrees }
 
 // Scores a reading of 70° on July 1, 2024, where the weather's spread is one degree.
-fn points(fact: Fact, extreme: Extreme = :warm_day, through: Str = "2024-12-31") -> F64 {
+fn points(fact: Fact, extreme: Extreme = :warm_day, through: Str = "2024-12-31") -> Score {
   score(mild_almanac([], through), Remark { date: date("2024-07-01"), extreme, value: 70, fact })
 }
 
@@ -35,7 +35,7 @@ test "each kind of remark has its place on one scale" {
     (streak(14, 1.5), "62.5"),
     (Fact.best_of_year(10), "46.6"),
   )
-  expect points(fact).to_fixed(1) == expected
+  expect F64(points(fact)).to_fixed(1) == expected
 }
 
 test "nothing outscores an all-time record, even one that's only tied" {
@@ -45,7 +45,7 @@ test "nothing outscores an all-time record, even one that's only tied" {
 
 test "a cool afternoon or a mild night is worth three quarters as much" {
   expect Extreme.all.map(extreme => points(:all_time(:breaks, record(70, 9000)), extreme))
-    == [300.0, 300.0, 225.0, 225.0, 300.0, 300.0]
+    == [300, 300, 225, 225, 300, 300]
 }
 
 test "the year's best day means little while the year is young" {

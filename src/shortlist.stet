@@ -1,7 +1,7 @@
 // Chooses the best remark about each spell.
 import ./almanac { Almanac }
 import ./remarks { Remark }
-import ./scores { score }
+import ./scores { Score, rank, score, to_score }
 import ./spells { Spells, share_a_spell }
 
 // A remark keeps this share of its score for each better one that sounds like it.
@@ -35,14 +35,14 @@ pub spec fn outranks(almanac: Almanac, a: Remark, b: Remark) -> Bool {
 
 // Returns the score of `ranked[index]`, less 12% for each remark before it that's also a daily
 // record, or also a streak, of the same extreme.
-spec fn discounted(almanac: Almanac, ranked: [Remark], index: Int) -> F64 {
-  remark = ranked.get(index) else return 0.0
+spec fn discounted(almanac: Almanac, ranked: [Remark], index: Int) -> Score {
+  remark = ranked.get(index) else return 0
   repeats = ranked[..index].count(
     other => other.extreme == remark.extreme
       and ((other.fact is :daily(..) and remark.fact is :daily(..))
         or (other.fact is :streak(_) and remark.fact is :streak(_)))
   )
-  score(almanac, remark) * 0.88.pow(F64(repeats))
+  to_score(F64(score(almanac, remark)) * 0.88.pow(F64(repeats)))
 }
 
 // Says that whatever in `ranked` has a better discounted score than a chosen remark, or the same
@@ -80,8 +80,7 @@ pub fn choose(almanac: Almanac, found: [Remark], limit: Size) -> List<Remark> {
   varied(almanac, leaders(almanac, found)).first_items(limit)
 }
 
-// Returns the best remark of each spell, best first. Of two that score the same, the later is
-// fresher.
+// Returns the best remark of each spell, best first.
 fn leaders(almanac: Almanac, found: [Remark]) -> List<Remark> {
   claim are_apart(almanac, result)
   claim every remark in result { found.has(remark) }
@@ -91,7 +90,7 @@ fn leaders(almanac: Almanac, found: [Remark]) -> List<Remark> {
   }
 
   weather = Spells.of(almanac)
-  ranked = found.sorted_by(remark => (-score(almanac, remark), -remark.date.day_number()))
+  ranked = found.sorted_by(remark => rank(score(almanac, remark), remark))
   prove every later in 0..ranked.size {
     every earlier in 0..later { not outranks(almanac, ranked[later], ranked[earlier]) }
   }
@@ -113,7 +112,7 @@ fn varied(almanac: Almanac, ranked: [Remark]) -> List<Remark> {
   claim is_permutation(result, ranked)
   claim has_the_best(almanac, ranked, result)
 
-  var scored = List<(F64, Remark)>()
+  var scored = List<(Score, Remark)>()
   for index, remark in ranked {
     invariant scored.size == index
     invariant every done in 0..index {
@@ -121,10 +120,30 @@ fn varied(almanac: Almanac, ranked: [Remark]) -> List<Remark> {
     }
 
     repeats = ranked[..index].count(better => sound_alike(better, remark))
-    scored.push((score(almanac, remark) * repeat_discount.pow(F64(repeats)), remark))
+    points = to_score(F64(score(almanac, remark)) * repeat_discount.pow(F64(repeats)))
+    scored.push((points, remark))
   }
 
-  scored.sorted_by(((points, _)) => -points).map(((_, remark)) => remark)
+  prove scored.map(((_, remark)) => remark) == ranked
+  spec unsorted = scored
+  sorted = scored.sorted_by(((points, remark)) => rank(points, remark))
+  order = sorted.map(((_, remark)) => remark)
+  prove every index in 0..ranked.size { sorted.has(unsorted[index]) }
+  prove every place in 0..sorted.size { unsorted.has(sorted[place]) }
+  prove every place in 0..sorted.size {
+    every index in 0..ranked.size {
+      if ranked[index] == order[place] { sorted[place] == unsorted[index] }
+    }
+  }
+
+  prove every later in 0..sorted.size {
+    every earlier in 0..=later {
+      not (sorted[later].0 > sorted[earlier].0
+        or (sorted[later].0 == sorted[earlier].0 and wins_a_tie(order[later], order[earlier])))
+    }
+  }
+
+  order
 }
 
 fn sound_alike(a: Remark, b: Remark) -> Bool {

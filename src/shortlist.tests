@@ -189,8 +189,7 @@ test "each spell of a seasonal year gets its best remark, and the year's best le
   found = remarks.find(almanac)
   chosen = choose(almanac, found, 999)
 
-  // A score that isn't a number would meet the claims, since it's never the greater of two.
-  expect found.all(remark => 0.0 < score(almanac, remark) <= 300.0)
+  expect found.all(remark => 0 < score(almanac, remark) <= 300)
   expect chosen.first().map(remark => score(almanac, remark))
     == found.map(remark => score(almanac, remark)).max()
 
