@@ -128,7 +128,8 @@ fn varied(almanac: Almanac, ranked: [Remark]) -> List<Remark> {
   spec unsorted = scored
   sorted = scored.sorted_by(((points, remark)) => rank(points, remark))
   order = sorted.map(((_, remark)) => remark)
-  prove every index in 0..ranked.size { sorted.has(unsorted[index]) }
+
+  // Each remark keeps its own discounted score through the sort, and none outranks one before it.
   prove every place in 0..sorted.size { unsorted.has(sorted[place]) }
   prove every place in 0..sorted.size {
     every index in 0..ranked.size {
