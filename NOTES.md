@@ -27,9 +27,9 @@ None.
 17. There are never more callouts than `--callouts` allows.
 
 ## Other rules
-- Without `--through`, the year is that of the file's last temperature, and not the clock's. The last
-  date shown is that year's last with any reading, even one of no rain. Rain in a later year is
-  neither shown nor called out.
+- Without `--through`, the year is that of the file's last temperature, and not the clock's. The
+  last date shown is that year's last with any reading, even one of no rain. Rain in a later year
+  is neither shown nor called out.
 - A warm or cold spell ends after two days in a row with neither a high nor a low beyond normal on
   its side. Days with no readings don't end it.
 - A wet spell ends after two days in a row with readings of no rain. The remarks dated within it,

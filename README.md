@@ -72,8 +72,8 @@ A record is the most extreme reading on file, so a day that's missing could have
   and none was as warm, as cold or as wet. The warmest or coldest of the year needs the same of
   every other day in the year so far.
 - A day is the warmest, coldest or wettest "in at least N years" only if its column has a gap after
-  an older reading, and every day since the gap has a reading that fell short. So no day in the whole
-  years since then was as extreme, whatever the missing readings were.
+  an older reading, and every day since the gap has a reading that fell short. So no day in the
+  whole years since then was as extreme, whatever the missing readings were.
 - A monthly rain record is the most that was measured in that month of any earlier year. Its latest
   holder is named, and no holder has a missing day. This year's month breaks it only with more, and
   ties it only with the same and no missing day, and its words are then "tied" and "Matches". The

@@ -26,6 +26,12 @@ awk 'BEGIN {
 "$PROGRAM" chart long.csv -o long.svg
 grep -q 'Warmest day in 9998 years' long.svg
 
+# With a gap just after that first hot day, the years are a lower bound. The file is never saved over.
+sed 's/^0002-01-01,60/0002-01-01,/' long.csv > gap.csv
+"$PROGRAM" chart gap.csv -o long.svg
+grep -q 'Warmest day in at least 9997 years' long.svg
+"$PROGRAM" chart sample.csv -o gap.csv 2>&1 | grep -q "names the station's file"
+
 # The most years that a normal can average. February's is 2.8242 inches, with its leap days.
 "$PROGRAM" chart long.csv --normals 1-9998 -o long.svg
 grep -q '>normal 2.82<' long.svg
