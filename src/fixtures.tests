@@ -72,15 +72,28 @@ fn half_degrees(value: F64) -> Temperature {
   Temperature(Degrees.units(50 * (value * 2.0).to_int_clamped(-180, 280)))
 }
 
+// A date, and the cells that follow it in a station's file.
+pub type Row = (Text, Text)
+
+// Gives each date from `first` through `last` the same cells.
+pub fn span(first: Str, last: Str, cells: Str) -> List<Row> {
+  date(first).through(date(last)).map(day => ("{day}", Text(cells)))
+}
+
+// Returns a station's file. A later row for a date replaces an earlier one.
+pub fn file_of(rows: [Row], headings: Str = "date,high,low,rain") -> Text {
+  "{headings}\n" + Map.of_pairs(rows).map((day, cells) => "{day},{cells}\n").join("")
+}
+
 // Returns a station's file with the same high from 2025 through January 2, 2027, which is then the
 // normal, and then one day for each of `highs`, which has commas between them.
 pub fn steady_file(normal: Str, highs: Str, low: Str = "40") -> Text {
-  var rows = date("2025-01-01").through(date("2027-01-02")).map(day => "{day},{normal},{low}\n")
+  var rows = span("2025-01-01", "2027-01-02", "{normal},{low}")
   for index, high in highs.split(',').list() {
-    rows.push("{Date.from_day_number(date("2027-01-03").day_number() + index)},{high},{low}\n")
+    rows.push(("{Date.from_day_number(date("2027-01-03").day_number() + index)}", "{high},{low}"))
   }
 
-  "date,high,low\n" + rows.join("")
+  file_of(rows, "date,high,low")
 }
 
 // Returns the words of a picture's texts of this class, in the order that they're drawn.

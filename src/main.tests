@@ -1,7 +1,7 @@
 // These tests run the real main on a simulated machine.
 import random
 import server/scenarios { CommandResult, read_file, read_file_bytes, run_command, write_file }
-import ./fixtures { date, labels, steady_file }
+import ./fixtures { Row, date, file_of, labels, span, steady_file }
 import ./station_file
 
 fn with_tool(scene: fn()) { scenarios.run(main, autostart: false, scene) }
@@ -18,13 +18,7 @@ test "the sample is a complete station file that its seed repeats" with scenario
   })
 }
 
-// Returns a station's file for 2000 through 2024, where every day was mild apart from `changes`.
-fn mild_file(changes: [(Text, Text)]) -> Text {
-  var rows = Map<Text, Text>()
-  for day in date("2000-01-01").through(date("2024-12-31")) { rows["{day}"] = "60,40,0.1" }
-  for (day, cells) in changes { rows[day] = cells }
-  "date,high,low,rain\n" + rows.map((day, cells) => "{day},{cells}\n").join("")
-}
+fn mild_years() -> List<Row> { span("2000-01-01", "2024-12-31", "60,40,0.1") }
 
 fn refusal(message: Str) -> CommandResult {
   CommandResult { exit_code: 1, stderr: "thisyear: {message}\n" }
@@ -32,8 +26,8 @@ fn refusal(message: Str) -> CommandResult {
 
 test "a chart is printed or saved" with scenarios {
   with_tool(() => {
-    write_file("in.csv", mild_file([]))
-    printed = run_command("chart - --through 2023-05-06", input: mild_file([])).stdout
+    write_file("in.csv", file_of(mild_years()))
+    printed = run_command("chart - --through 2023-05-06", input: file_of(mild_years())).stdout
     expect printed.contains("through May 6, 2023")
     expect run_command("chart in.csv --through 2023-05-06 -o out.svg") == CommandResult {}
     expect read_file("out.svg") == printed
@@ -54,7 +48,7 @@ test "a mistake is explained, and nothing is saved" with scenarios {
 
 test "a station's file that comes by standard input isn't saved over" with scenarios {
   with_tool(() => {
-    file = mild_file([])
+    file = file_of(mild_years())
     write_file("in.csv", file)
     expect run_command("chart - -o in.csv", input: file)
       == refusal("--out names the station's file")
@@ -74,7 +68,8 @@ test "a station's file isn't saved over when only part of it was read" with scen
 
 test "a file that only mentions the headings is saved over" with scenarios {
   with_tool(() => {
-    write_file("script.txt", "Check the date, high and low before air.\n" + january_3)
+    remark = "Daily record high broken. Jan 3: high of 65°. Beats 60° in 2026.\n"
+    write_file("script.txt", "Check the date, high and low before air.\n" + remark)
     expect run_command("chart - --script -o script.txt", input: steady_file("60", "60"))
       == CommandResult {}
     expect read_file("script.txt") == ""
@@ -127,14 +122,15 @@ test "--out replaces any file but one with a station's headings" (seed: Int) wit
 
 test "the script has the best remarks in order" with scenarios {
   with_tool(() => {
-    write_file("in.csv", mild_file([
+    rows = mild_years() + [
       ("2012-01-05", "20,10,0"),
       ("2024-01-20", "25,10,0"),
       ("2003-08-04", "99,40,0"),
       ("2024-08-04", "95,40,0"),
       ("2019-10-01", "80,40,0"),
       ("2024-10-01", "80,40,0"),
-    ]))
+    ]
+    write_file("in.csv", file_of(rows))
     first = "All-time record low tied. Jan 20: low of 10°. Matches 10° on Jan 5, 2012.\n"
     second = "Warmest day in 21 years. Aug 4: high of 95°. Last as warm on Aug 4, 2003.\n"
     third = "Daily record high tied. Oct 1: high of 80°. Matches 80° in 2019.\n"
@@ -149,17 +145,17 @@ test "the script has the best remarks in order" with scenarios {
   })
 }
 
-// Returns a station's file for 2024 through February 2026, and for the rest of any month that's in
-// `rain`. All the other days were dry.
-fn rain_file(rain: [(Text, Text)], temperatures: Str = "60,40") -> Text {
-  var rows = Map.of(date("2024-01-01").through(date("2026-02-28")), day => (day, "0"))
-  for (text, depth) in rain {
-    month = time.YearMonth { year: date(text).year, month: date(text).month }
-    for day in month.first_day().through(month.last_day()) { _ = rows.get_or_insert(day, "0") }
-    rows[date(text)] = depth
-  }
+// `rain` has only the rain's cells. This adds the temperatures, and dry days for the rest of its
+// months and of 2024 through February 2026.
+fn among_dry_days(rain: [Row], temperatures: Str = "60,40") -> List<Row> {
+  months = rain.flat_map(((day, _)) => {
+    month = time.YearMonth { year: date(day).year, month: date(day).month }
+    span("{month.first_day()}", "{month.last_day()}", "0")
+  })
 
-  "date,high,low,rain\n" + rows.map((day, depth) => "{day},{temperatures},{depth}\n").join("")
+  (span("2024-01-01", "2026-02-28", "0") + months + rain).map(
+    ((day, depth)) => (day, "{temperatures},{depth}")
+  )
 }
 
 fn saved_picture(file: Str, options: Str = "") -> Text {
@@ -175,13 +171,13 @@ fn rain_normals(file: Str, options: Str = "") -> List<Text> {
 test "a rain normal that's just short of a half goes down" with scenarios {
   with_tool(() => {
     // These eleven total 33.05, and average 3.004545. No other month has enough years for a normal.
-    var aprils: List<(Text, Text)> = [("2020-04-20", "0.05")]
+    var aprils: List<Row> = [("2020-04-20", "0.05")]
     for year in 2015..=2025 { aprils.push(("{year}-04-10", "3")) }
-    expect rain_normals(rain_file(aprils)) == ["normal 3.00"]
+    expect rain_normals(file_of(among_dry_days(aprils))) == ["normal 3.00"]
 
     // A twelfth has a day missing, so it isn't counted.
-    expect rain_normals(rain_file(aprils + [("2014-04-10", "9"), ("2014-04-11", "")]))
-      == ["normal 3.00"]
+    aprils += [("2014-04-10", "9"), ("2014-04-11", "")]
+    expect rain_normals(file_of(among_dry_days(aprils))) == ["normal 3.00"]
   })
 }
 
@@ -192,11 +188,11 @@ test "a rain normal goes up from an exact half, and no sooner" with scenarios {
     ("10.499", "10.5", "metric", "normal 10"),
   )
   with_tool(() => {
-    file = rain_file(
+    rows = among_dry_days(
       [("2024-04-10", first), ("2025-04-10", second)],
       if units == "us" { "60,40" } else { "15,5" },
     )
-    expect rain_normals(file, "--units {units}")[3] == label
+    expect rain_normals(file_of(rows), "--units {units}")[3] == label
   })
 }
 
@@ -204,10 +200,12 @@ test "a rain normal counts a month from before the first temperature" with scena
   with_tool(() => {
     // Temperatures begin in June 2023, so the picture names 2023 among the normal years.
     early = date("2023-04-01").through(date("2023-12-31")).map(day => {
-      "{day},{if day.month < 6 { "," } else { "60,40" }},{if day.day == 10 { 6 } else { 0 }}\n"
+      temperatures = if day.month < 6 { "," } else { "60,40" }
+      ("{day}", "{temperatures},{if day.day == 10 { 6 } else { 0 }}")
     })
 
-    picture = saved_picture(rain_file([("2024-04-10", "1"), ("2025-04-10", "2")]) + early.join(""))
+    later = among_dry_days([("2024-04-10", "1"), ("2025-04-10", "2")])
+    picture = saved_picture(file_of(later + early))
     expect labels(picture, "key").has("Normal, 2023–2025")
     expect labels(picture, "rain-key")[3] == "normal 3.00"
   })
@@ -215,8 +213,8 @@ test "a rain normal counts a month from before the first temperature" with scena
 
 test "a complete total goes to the nearest figure, and one with a gap goes down" with scenarios {
   with_tool(() => {
-    file = rain_file([("2026-01-10", "3.455"), ("2026-02-10", "3.459"), ("2026-02-11", "")])
-    expect labels(saved_picture(file), "rain-total") == ["3.46", "at least 3.45"]
+    rows = among_dry_days([("2026-01-10", "3.455"), ("2026-02-10", "3.459"), ("2026-02-11", "")])
+    expect labels(saved_picture(file_of(rows)), "rain-total") == ["3.46", "at least 3.45"]
   })
 }
 
@@ -298,31 +296,24 @@ test "a last line with no line ending is read like any other" with scenarios {
   })
 }
 
-// Gives each day from `first` through `last` the same rain.
-fn span(first: Str, last: Str, depth: Str) -> List<(Text, Text)> {
-  date(first).through(date(last)).map(day => ("{day}", Text(depth)))
-}
-
-// Gives every third day from `first` on this rain, and the others none.
-fn showers(start: Str, first: Str, last: Str, depth: Str) -> List<(Text, Text)> {
+// Returns the rain from `start` through `last`: `depth` on `first` and every third day from it, and
+// none on the others.
+fn showers(start: Str, first: Str, last: Str, depth: Str) -> List<Row> {
   date(start).through(date(last)).map(day => {
     ("{day}", Text(if time.days_between(date(first), day) % 3 == 0 { depth } else { "0" }))
   })
 }
 
-// Returns a station's file with steady temperatures from 2025 through `last`, and only this rain.
-// A later entry for a date replaces an earlier one.
-fn gauge_file(last: Str, rain: [(Text, Text)], temperatures: Str = "60,40") -> Text {
-  var rows = Map.of_pairs(span("2025-01-01", last, ""))
-  for (day, depth) in rain { rows[day] = depth }
-  "date,high,low,rain\n"
-    + rows
-      .map((day, depth) => "{day},{if day < "2025" { "," } else { temperatures }},{depth}\n")
-      .join("")
+// `rain` has only the rain's cells. This adds steady temperatures from 2025 through `last`, and
+// leaves the other days' rain missing.
+fn with_temperatures(rain: [Row], last: Str, temperatures: Str = "60,40") -> List<Row> {
+  (span("2025-01-01", last, "") + rain).map(
+    ((day, depth)) => (day, "{if day < "2025" { "," } else { temperatures }},{depth}")
+  )
 }
 
 test "a daily rain record needs 0.25 inches and five readings, from any years" with scenarios {
-  var rain: List<(Text, Text)> = [
+  var rain: List<Row> = [
     ("2019-03-01", "0.40"),
     ("2020-02-29", "2.60"),
     ("2020-03-01", "1.80"),
@@ -339,7 +330,7 @@ test "a daily rain record needs 0.25 inches and five readings, from any years" w
   for year in 2021..=2024 { rain.push(("{year}-02-10", "0.05")) }
   rain += span("2027-01-11", "2027-01-12", "0") + span("2027-02-11", "2027-02-12", "0")
   with_tool(() => {
-    expect script_of(gauge_file("2027-03-02", rain))
+    expect script_of(file_of(with_temperatures(rain, "2027-03-02")))
       == "Daily rain record tied. Mar 1: 1.80 inches. Matches 1.80 inches in 2023.\n"
   })
 }
@@ -358,7 +349,8 @@ test "missing readings don't split a storm, and a trace is a dry day" with scena
     ("2027-01-14", "6"),
   ]
   with_tool(() => {
-    expect script_of(gauge_file("2027-01-15", rain, "15,5"), "--units metric").lines() == [
+    file = file_of(with_temperatures(rain, "2027-01-15", "15,5"))
+    expect script_of(file, "--units metric").lines() == [
       "All-time rain record broken. Jan 5: 45.8 mm. Beats 45.6 mm on Aug 2, 2022.",
       "Daily rain record broken. Jan 14: 6 mm. Beats 4.5 mm in 2024.",
     ]
@@ -374,7 +366,7 @@ test "the wettest day in years looks back to its equal, and never past a gap" wi
     ("2027-01-15", "3.10"),
   ]
   with_tool(() => {
-    expect script_of(gauge_file("2027-01-20", rain)).lines() == [
+    expect script_of(file_of(with_temperatures(rain, "2027-01-20"))).lines() == [
       "Wettest day in at least 3 years. Jan 15: 3.10 inches. Readings complete since Nov 21, 2023.",
       "Wettest day in 2 years. Jan 5: 1.125 inches. Last as wet on Jan 6, 2024.",
     ]
@@ -382,7 +374,7 @@ test "the wettest day in years looks back to its equal, and never past a gap" wi
 }
 
 test "a month with a gap can only break a record, and only a complete month's" with scenarios {
-  var rain = List<(Text, Text)>()
+  var rain = List<Row>()
   for year in 2021..=2026 { rain += span("{year}-01-01", "{year}-03-31", "0.01") }
   rain += span("2021-03-01", "2021-03-31", "0.10")
     + span("2022-01-01", "2022-01-31", "0.10")
@@ -394,13 +386,13 @@ test "a month with a gap can only break a record, and only a complete month's" w
     + span("2027-03-01", "2027-03-02", "0")
     + [("2022-01-09", ""), ("2027-02-09", "M"), ("2027-02-10", "0.20"), ("2027-03-08", "")]
   with_tool(() => {
-    expect script_of(gauge_file("2027-03-20", rain))
+    expect script_of(file_of(with_temperatures(rain, "2027-03-20")))
       == "March rain record broken. Mar 1 to Mar 20: at least 3.40 inches. Beats 3.10 inches in 2024.\n"
   })
 }
 
 test "a month's record speaks for the spell that has its wettest day, and no other" with scenarios {
-  var rain = List<(Text, Text)>()
+  var rain = List<Row>()
   for year in 2022..=2027 { rain += span("{year}-01-01", "{year}-01-31", "0") }
   rain += [
     ("2023-01-20", "2.50"),
@@ -410,7 +402,7 @@ test "a month's record speaks for the spell that has its wettest day, and no oth
     ("2027-01-25", "0.50"),
   ]
   with_tool(() => {
-    expect script_of(gauge_file("2027-01-31", rain)).lines() == [
+    expect script_of(file_of(with_temperatures(rain, "2027-01-31"))).lines() == [
       "January rain record tied. Jan 1 to Jan 31: 2.50 inches. Matches 2.50 inches in 2023.",
       "Daily rain record broken. Jan 25: 0.50 inches. Beats 0.30 inches in 2025.",
     ]
@@ -418,7 +410,7 @@ test "a month's record speaks for the spell that has its wettest day, and no oth
 }
 
 // Returns dry days from `first` through `last`, with a wet day on either side.
-fn dry_run(first: Str, last: Str) -> List<(Text, Text)> {
+fn dry_run(first: Str, last: Str) -> List<Row> {
   ends = [date(first).day_number() - 1, date(last).day_number() + 1]
   span(first, last, "0") + ends.map(number => ("{time.Date.from_day_number(number)}", Text("0.10")))
 }
@@ -430,7 +422,7 @@ test "a dry spell looks back past a shorter one to its equal" with scenarios {
     + dry_run("2026-12-23", "2027-01-12")
     + [("2027-01-02", "T")]
   with_tool(() => {
-    file = gauge_file("2027-01-20", rain).replace("2027-01-17,60", "2027-01-17,70")
+    file = file_of(with_temperatures(rain, "2027-01-20")).replace("2027-01-17,60", "2027-01-17,70")
     expect script_of(file, "--about rain")
       == "21 dry days in a row. Dec 23, 2026 to Jan 12. Longest in 3 years.\n"
   })
@@ -443,7 +435,7 @@ test "a gap makes a dry spell's years a lower bound, or rules it out" with scena
     + span("2027-01-14", "2027-02-10", "0")
     + [("2024-01-09", "M"), ("2027-01-13", "")]
   with_tool(() => {
-    expect script_of(gauge_file("2027-02-10", rain))
+    expect script_of(file_of(with_temperatures(rain, "2027-02-10")))
       == "10 dry days in a row. Jan 3 to Jan 12. Longest in at least 2 years.\n"
   })
 }
@@ -453,7 +445,7 @@ test "rain and temperature share a spell's days, but not one date" with scenario
     + span("2027-01-05", "2027-01-07", "0.10")
     + [("2021-09-14", "4.80"), ("2027-01-04", "4.801")]
   with_tool(() => {
-    file = gauge_file("2027-01-10", rain)
+    file = file_of(with_temperatures(rain, "2027-01-10"))
       .replace("2027-01-04,60", "2027-01-04,70")
       .replace("2027-01-07,60,40", "2027-01-07,60,31")
     expect script_of(file).lines() == [
@@ -463,27 +455,23 @@ test "rain and temperature share a spell's days, but not one date" with scenario
   })
 }
 
-// Returns a station's file with every day from 2025 through `last`, and January and February of the
-// three years before. The days have the `usual` cells, apart from `changes`.
-fn winters_file(last: Str, usual: Str, changes: [(Text, Text)]) -> Text {
-  var rows = Map.of_pairs(
-    span("2022-01-01", "2022-02-28", usual)
-      + span("2023-01-01", "2023-02-28", usual)
-      + span("2024-01-01", "2024-02-29", usual)
-      + span("2025-01-01", last, usual)
-  )
-  for (day, cells) in changes { rows[day] = cells }
-  "date,high,low,rain\n" + rows.map((day, cells) => "{day},{cells}\n").join("")
+// Gives the same cells to January and February of 2022 to 2024, and to 2025 through `last`. That's
+// just enough for daily records in those two months of 2027.
+fn five_winters(last: Str, cells: Str) -> List<Row> {
+  span("2022-01-01", "2022-02-28", cells)
+    + span("2023-01-01", "2023-02-28", cells)
+    + span("2024-01-01", "2024-02-29", cells)
+    + span("2025-01-01", last, cells)
 }
 
 // Returns a file through February 10, 2027, whose January has the three remarks below.
-fn february_file(changes: [(Text, Text)]) -> Text {
-  january: List<(Text, Text)> = [
+fn february_file(changes: [Row]) -> Text {
+  january: List<Row> = [
     ("2027-01-03", "65,40,"),
     ("2027-01-12", "60,36,"),
     ("2027-01-20", "63,40,"),
   ]
-  winters_file("2027-02-10", "60,40,", january + changes)
+  file_of(five_winters("2027-02-10", "60,40,") + january + changes)
 }
 
 const january_3 = "Daily record high broken. Jan 3: high of 65°. Beats 60° in 2026.\n"
@@ -523,15 +511,13 @@ test "a remark can lead though its spell had a better one" with scenarios {
 }
 
 test "a streak leads by its last day, counting back from --through" with scenarios {
-  var rows = Map.of_pairs(span("2025-01-01", "2027-02-20", "60,40,"))
-  changes = span("2027-01-02", "2027-01-13", "66,40,")
+  rows = span("2025-01-01", "2027-02-20", "60,40,")
+    + span("2027-01-02", "2027-01-13", "66,40,")
     + span("2027-01-27", "2027-01-28", "56,40,")
     + span("2027-01-29", "2027-02-04", "58,40,")
     + [("2027-02-08", "60,37,")]
-  for (day, cells) in changes { rows[day] = cells }
   with_tool(() => {
-    file = "date,high,low,rain\n" + rows.map((day, cells) => "{day},{cells}\n").join("")
-    expect script_of(file, "--through 2027-02-10 --recent 7").lines() == [
+    expect script_of(file_of(rows), "--through 2027-02-10 --recent 7").lines() == [
       "9 cool days in a row. Jan 27 to Feb 4. Highs averaged 2.4° below normal.",
       "12 warm days in a row. Jan 2 to Jan 13. Highs averaged 6° above normal.",
       "Coldest night of 2027 so far. Feb 8: low of 37°. 3° below normal.",
@@ -552,7 +538,7 @@ test "a month leads by its last day, and --about applies to the lead" with scena
       ("2027-02-27", "70,40,0"),
     ]
   with_tool(() => {
-    file = winters_file("2027-03-02", "60,40,0", changes)
+    file = file_of(five_winters("2027-03-02", "60,40,0") + changes)
     lines = [
       "February rain record tied. Feb 1 to Feb 28: 1.20 inches. Matches 1.20 inches in 2025.",
       "January rain record broken. Jan 1 to Jan 31: 1.70 inches. Beats 1.50 inches in 2023.",
@@ -582,21 +568,14 @@ test "--recent takes any whole number from 1 up, and nothing else" with scenario
   })
 }
 
-// Returns a station's file where the days from `first` through `last` have the `usual` cells, apart
-// from `changes`, which may add rows.
-fn plain_file(first: Str, last: Str, usual: Str, changes: [(Text, Text)]) -> Text {
-  rows = Map.of_pairs(span(first, last, usual) + changes)
-  "date,high,low,rain\n" + rows.map((day, cells) => "{day},{cells}\n").join("")
-}
-
 // Returns the sample for seed 14, with each row's date, high, low and rain passed through `change`.
 fn changed_sample(change: fn(Str, Str, Str, Str) -> Text) -> Text {
   rows = run_command("sample --seed 14").stdout.lines()[1..].map(row => {
     cells = row.split(',').list()
-    "{cells[0]},{change(cells[0], cells[1], cells[2], cells[3])}\n"
+    (Text(cells[0]), change(cells[0], cells[1], cells[2], cells[3]))
   })
 
-  "date,high,low,rain\n" + rows.join("")
+  file_of(rows)
 }
 
 test "an old gap doesn't put a cooler day on air in place of a hotter one" with scenarios {
@@ -611,28 +590,28 @@ test "an old gap doesn't put a cooler day on air in place of a hotter one" with 
     expect script_of(sample_file, "--through 2026-07-22 --recent 7").lines()[0]
       == "Warmest day in at least 28 years. Jul 22: high of 104°. Readings complete since Jan 16, 1998."
 
-    file = plain_file("2023-06-01", "2027-01-09", "60,40,", [
+    rows = span("2023-06-01", "2027-01-09", "60,40,") + [
       ("2023-07-01", "70,40,"),
       ("2023-08-15", ",40,"),
       ("2024-07-07", "66,40,"),
       ("2027-01-05", "65,40,"),
       ("2027-01-07", "68,40,"),
-    ])
-    expect script_of(file, "--recent 7")
+    ]
+    expect script_of(file_of(rows), "--recent 7")
       == "Warmest day in at least 3 years. Jan 7: high of 68°. Readings complete since Aug 16, 2023.\n"
   })
 }
 
 test "at least takes two whole years since a gap, and the file's start isn't one" with scenarios {
   with_tool(() => {
-    file = plain_file("2024-12-01", "2027-01-20", "60,40,0", [
+    rows = span("2024-12-01", "2027-01-20", "60,40,0") + [
       ("2025-01-02", "60,,0"),
       ("2025-01-10", "60,40,"),
       ("2027-01-03", "60,31,0"),
       ("2027-01-10", "60,40,1.5"),
       ("2027-01-17", "67,40,0"),
-    ])
-    expect script_of(file).lines() == [
+    ]
+    expect script_of(file_of(rows)).lines() == [
       "Coldest night in at least 2 years. Jan 3: low of 31°. Readings complete since Jan 3, 2025.",
       "Warmest day of 2027 so far. Jan 17: high of 67°. 7° above normal.",
     ]
@@ -647,18 +626,13 @@ test "a storm that takes out the thermometer is reported" with scenarios {
     expect saved_picture(sample_file).contains("through Sep 11, 2026")
 
     // Rain in a later year than the last temperature still isn't shown.
-    file = plain_file(
-      "2025-01-01",
-      "2027-01-09",
-      "60,40,0",
-      span("2024-12-21", "2024-12-31", ",,0") + [
-        ("2024-12-20", ",,4"),
-        ("2027-01-03", "60,40,0.1"),
-        ("2027-01-10", ",,3.5"),
-        ("2028-01-02", ",,9"),
-      ],
-    )
-    expect script_of(file, "--about rain --recent 1").lines() == [
+    rows = span("2025-01-01", "2027-01-09", "60,40,0") + span("2024-12-21", "2024-12-31", ",,0") + [
+      ("2024-12-20", ",,4"),
+      ("2027-01-03", "60,40,0.1"),
+      ("2027-01-10", ",,3.5"),
+      ("2028-01-02", ",,9"),
+    ]
+    expect script_of(file_of(rows), "--about rain --recent 1").lines() == [
       "Wettest day in 2 years. Jan 10: 3.50 inches. Last as wet on Dec 20, 2024.",
       "743 dry days in a row. Dec 21, 2024 to Jan 2. Longest in at least 2 years.",
     ]
@@ -679,14 +653,14 @@ test "one year's rain doesn't pass for a thirty-year normal" with scenarios {
 }
 
 test "ten Aprils in thirty years make a normal, and nine Mays don't" with scenarios {
-  var changes: List<(Text, Text)> = [("1997-01-01", "60,40,")]
+  var changes: List<Row> = [("1997-01-01", "60,40,")]
   for year in 2015..=2024 {
     changes += span("{year}-04-01", "{year}-05-31", ",,0")
       + [("{year}-04-10", ",,3"), ("{year}-05-10", if year == 2020 { ",," } else { ",,2" })]
   }
 
   with_tool(() => {
-    picture = saved_picture(plain_file("2025-01-01", "2027-01-09", "60,40,", changes))
+    picture = saved_picture(file_of(span("2025-01-01", "2027-01-09", "60,40,") + changes))
     expect labels(picture, "rain-key") == ["normal 3.00"]
     expect picture.count("class='rain-normal'") == 1
     expect labels(picture, "key")
@@ -700,7 +674,7 @@ test "a streak comes before a wet day with the same score and ring" with scenari
     + span("2026-07-12", "2026-07-31", "70,40,0")
     + [("1895-07-01", "60,40,5"), ("2026-01-05", "75,40,0"), ("2026-07-30", "71,40,3")]
   with_tool(() => {
-    file = plain_file("1890-01-01", "2026-07-31", "60,40,0", changes)
+    file = file_of(span("1890-01-01", "2026-07-31", "60,40,0") + changes)
     expect script_of(file, "--recent 7").starts_with("20 warm days in a row. Jul 12 to Jul 31.")
     expect script_of(file).contains("20 warm days in a row. Jul 12 to Jul 31.")
   })
@@ -716,7 +690,8 @@ test "of two rain records by the same share, the later comes first" with scenari
     ("2027-01-19", "1.05"),
   ]
   with_tool(() => {
-    expect script_of(gauge_file("2027-01-20", rain), each("", "--recent 7")).lines() == [
+    file = file_of(with_temperatures(rain, "2027-01-20"))
+    expect script_of(file, each("", "--recent 7")).lines() == [
       "Daily rain record broken. Jan 19: 1.05 inches. Beats 0.60 inches in 2024.",
       "Daily rain record broken. Jan 15: 0.70 inches. Beats 0.40 inches in 2023.",
     ]
@@ -724,9 +699,9 @@ test "of two rain records by the same share, the later comes first" with scenari
 }
 
 test "a warm day comes before a wet one with the same years since a gap" with scenarios {
-  changes: List<(Text, Text)> = [("2024-12-01", ",,"), ("2027-01-07", "70,40,1.25")]
+  changes: List<Row> = [("2024-12-01", ",,"), ("2027-01-07", "70,40,1.25")]
   with_tool(() => {
-    file = plain_file("2024-11-01", "2027-01-09", "60,40,0", changes)
+    file = file_of(span("2024-11-01", "2027-01-09", "60,40,0") + changes)
     expect script_of(file, each("", "--recent 7"))
       == "Warmest day in at least 2 years. Jan 7: high of 70°. Readings complete since Dec 2, 2024.\n"
   })
