@@ -41,6 +41,29 @@ test "a mistake is explained, and nothing is saved" with scenarios {
   })
 }
 
+test "a code for a missing reading is refused, and nothing is saved" with scenarios {
+  with_tool(() => {
+    write_file("code.csv", "date,high,low\n2027-01-01,60,40\n2027-01-02,60,-99\n")
+    expect run_command("chart code.csv -o year.svg") == refusal(
+      "line 3: a reading is out of range: check --units, and leave missing readings blank"
+    )
+    expect read_file("year.svg") is none
+  })
+}
+
+test "a file from NOAA is read from standard input, newest row first" with scenarios {
+  lines = date("2024-01-01")
+    .through(date("2026-12-31"))
+    .reversed()
+    .map(day => "\"A, B\",40,{day},{if day == date("2026-07-04") { "72.35" } else { "60" }}\r\n")
+  input = "\"NAME\",\"TMIN\",\"DATE\",\"TMAX\"\r\n" + lines.join("")
+  with_tool(() => {
+    expect run_command("chart - --script", input) == CommandResult {
+      stdout: "Warmest day of 2026. Jul 4: high of 72.35°. 12.4° above normal.\n",
+    }
+  })
+}
+
 test "a last line with no line ending is read like any other" with scenarios {
   with_tool(() => {
     expect script_of(steady_file("60", "60").replace("2027-01-03,60,40\n", "2027-01-03,60,31"))

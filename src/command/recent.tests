@@ -50,6 +50,15 @@ test "a remark can lead though its spell had a better one" with scenarios {
   })
 }
 
+test "one ordinary day doesn't part the lead from its spell's better remark" with scenarios {
+  rows = five_winters("2027-02-01", "60,40")
+    + [("2027-01-12", "60,36"), ("2027-01-29", "66,40"), ("2027-01-31", "61,40")]
+  with_tool(() => {
+    expect script_of(file_of(rows, "date,high,low"), "--recent 2")
+      == "Daily record high broken. Jan 31: high of 61°. Beats 60° in 2026.\n" + january_12
+  })
+}
+
 test "a streak leads by its last day, counting back from --through" with scenarios {
   rows = span("2025-01-01", "2027-02-20", "60,40,")
     + span("2027-01-02", "2027-01-13", "66,40,")

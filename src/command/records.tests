@@ -2,7 +2,57 @@
 import server/scenarios
 import /src/fixtures { Row, file_of, span }
 import /src/main { with_tool }
-import ./helpers { script_of, showers, with_temperatures }
+import ./helpers { five_winters, script_of, showers, with_temperatures }
+
+test "an all-time record and a daily one are tied, and not broken" with scenarios {
+  rows = span("2022-01-01", "2027-01-09", "60,40") + [
+    ("2024-07-04", "90,40"),
+    ("2025-01-09", "60,35"),
+    ("2026-12-01", "60,20"),
+    ("2027-01-05", "90,40"),
+    ("2027-01-09", "60,35"),
+  ]
+  with_tool(() => {
+    expect script_of(file_of(rows, "date,high,low"), "--normals 2022-2023").lines() == [
+      "All-time record high tied. Jan 5: high of 90°. Matches 90° on Jul 4, 2024.",
+      "Daily record low tied. Jan 9: low of 35°. Matches 35° in 2025.",
+    ]
+  })
+}
+
+test "February 29 and March 1 each have their own record" with scenarios {
+  rows = span("2026-01-01", "2028-03-05", "60,40") + [
+    ("2008-02-29", "60,40"),
+    ("2012-02-29", "64,40"),
+    ("2016-02-29", "60,40"),
+    ("2020-02-29", "60,25"),
+    ("2021-02-28", "80,40"),
+    ("2021-03-01", "60,40"),
+    ("2022-03-01", "60,40"),
+    ("2023-03-01", "75,33"),
+    ("2024-02-29", "60,40"),
+    ("2028-02-29", "65,40"),
+    ("2028-03-01", "60,31"),
+  ]
+  with_tool(() => {
+    expect script_of(file_of(rows, "date,high,low"), "--normals 2026-2027").lines() == [
+      "Daily record low broken. Mar 1: low of 31°. Beats 33° in 2023.",
+      "Daily record high broken. Feb 29: high of 65°. Beats 64° in 2012.",
+    ]
+  })
+}
+
+test "a warm low and a cold high are records too, and come after a lesser high" with scenarios {
+  rows = five_winters("2027-01-25", "60,40")
+    + [("2027-01-05", "55,40"), ("2027-01-12", "60,45"), ("2027-01-20", "63.5,40")]
+  with_tool(() => {
+    expect script_of(file_of(rows, "date,high,low")).lines() == [
+      "Daily record high broken. Jan 20: high of 63.5°. Beats 60° in 2026.",
+      "Daily record warm low broken. Jan 12: low of 45°. Beats 40° in 2026.",
+      "Daily record cold high broken. Jan 5: high of 55°. Beats 60° in 2026.",
+    ]
+  })
+}
 
 test "a daily rain record needs 0.25 inches and five readings, from any years" with scenarios {
   var rain: List<Row> = [

@@ -5,6 +5,25 @@ import /src/fixtures { file_of, steady_file }
 import /src/main { with_tool }
 import ./helpers { mild_years, refusal }
 
+test "the file to be charted isn't saved over, even if it has no known headings" with scenarios {
+  with_tool(() => {
+    file = "day,max,min\n2027-01-01,60,40\n"
+    write_file("odd.csv", file)
+    expect run_command("chart odd.csv -o ./odd.csv") == refusal("--out names the station's file")
+    expect read_file("odd.csv") == file
+  })
+}
+
+test "another station's file is refused after a bad row, and before too few years" with scenarios {
+  with_tool(() => {
+    write_file("other.csv", "date,high,low\n")
+    expect run_command("chart - -o other.csv", input: "date,high,low\n2027-01-01,1,2\n")
+      == refusal("line 2: the low is above the high")
+    expect run_command("chart - -o other.csv", input: "date,high,low\n2027-01-01,2,1\n")
+      == refusal("--out names the station's file")
+  })
+}
+
 test "a station's file that comes by standard input isn't saved over" with scenarios {
   with_tool(() => {
     file = file_of(mild_years())

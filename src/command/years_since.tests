@@ -5,6 +5,15 @@ import /src/fixtures { Row, date, file_of, span }
 import /src/main { with_tool }
 import ./helpers { changed_sample, script_of, showers, with_temperatures }
 
+test "a day with no low can be the coldest in years, by a high below zero" with scenarios {
+  rows = span("2023-12-01", "2027-01-09", "30,10")
+    + [("2024-01-04", "-3.5,-12"), ("2027-01-06", "-3.5,")]
+  with_tool(() => {
+    expect script_of(file_of(rows, "date,high,low"), "--normals 2025-2026")
+      == "Coldest day in 3 years. Jan 6: high of −3.5°. Last as cold on Jan 4, 2024.\n"
+  })
+}
+
 test "an old gap doesn't put a cooler day on air in place of a hotter one" with scenarios {
   with_tool(() => {
     sample_file = changed_sample((day, high, low, rain) => match day {
