@@ -1,10 +1,11 @@
 // Finds runs of dry days, and how long it has been since one lasted as long.
 import time { Date, DayNumber }
+import ./records { Since }
 import ./station { Station }
 
-// No other run as long ended after `since`. That's the last day of one that did, or with
-// `is_at_least`, the first wet day after a missing reading, which could have hidden one.
-pub data DrySpell { first: Date, last: Date, since: Date, is_at_least: Bool }
+// No other run as long ended after `since`. Its date is the last day of one that did, or the first
+// wet day after a missing reading.
+pub data DrySpell { first: Date, last: Date, since: Since }
 
 pub fn DrySpell.days(self) -> Int { time.days_between(@first, @last) + 1 }
 
@@ -25,15 +26,16 @@ spec fn has_no_rival(station: Station, days: Int, from: Int, to: Int) -> Bool {
 }
 
 // Says that `since` is where looking back from the day `from` for `days` dry ones has to stop.
-spec fn is_stop(station: Station, from: Int, days: Int, since: Int, is_at_least: Bool) -> Bool {
-  since <= from
-    and has_no_rival(station, days, since + 1, from + 1)
-    and if is_at_least {
-      is_wet(station, since) and any gap in since - days..since {
-        station.day(gap).rain is none and is_dry_run(station, gap + 1, since)
+spec fn is_stop(station: Station, from: Int, days: Int, since: Since) -> Bool {
+  stop = since.date.day_number()
+  stop <= from
+    and has_no_rival(station, days, stop + 1, from + 1)
+    and if since.is_at_least {
+      is_wet(station, stop) and any gap in stop - days..stop {
+        station.day(gap).rain is none and is_dry_run(station, gap + 1, stop)
       }
     } else {
-      is_dry_run(station, since + 1 - days, since + 1)
+      is_dry_run(station, stop + 1 - days, stop + 1)
     }
 }
 
@@ -44,7 +46,7 @@ pub spec fn is_dry_spell(station: Station, spell: DrySpell) -> Bool {
   days > 0
     and is_dry_run(station, first, first + days)
     and is_wet(station, first - 1)
-    and is_stop(station, first - 1, days, spell.since.day_number(), spell.is_at_least)
+    and is_stop(station, first - 1, days, spell.since)
 }
 
 // Returns the dry days that lead up to `last`. It's none if there are none, or if they follow a
@@ -64,28 +66,19 @@ pub fn dry_spell_through(station: Station, last: Date) -> DrySpell? {
   days = last.day_number() + 1 - first
   if days == 0 or station.day(first - 1).rain is none { return none }
 
-  (since, is_at_least) = look_back(station, first - 1, days)
-  DrySpell {
-    first: Date.from_day_number(first),
-    last,
-    since: Date.from_day_number(since),
-    is_at_least,
-  }
+  since = look_back(station, first - 1, days)
+  DrySpell { first: Date.from_day_number(first), last, since }
 }
 
 // Goes back from the wet day `from` until it has met `days` dry ones in a row, or a missing
 // reading.
-fn look_back(station: Station, from: DayNumber, days: Size) -> (Int, Bool) {
+fn look_back(station: Station, from: DayNumber, days: Size) -> Since {
   proved require days > 0 and is_wet(station, from)
-  claim is_stop(station, from, days, result.0, result.1)
+  claim is_stop(station, from, days, result)
 
   // There's no other place to stop.
-  claim every since: DayNumber {
-    every is_at_least: Bool {
-      if is_stop(station, from, days, since, is_at_least) {
-        result.0 == since and result.1 == is_at_least
-      }
-    }
+  claim every since: Since {
+    if is_stop(station, from, days, since) { result == since }
   }
 
   // `wet` is the earliest wet day so far, and those from `number` up to it were dry.
@@ -93,12 +86,13 @@ fn look_back(station: Station, from: DayNumber, days: Size) -> (Int, Bool) {
   while wet - number < days {
     invariant is_dry_run(station, number, wet) and has_no_rival(station, days, wet, from + 1)
 
-    depth = station.day(number - 1).rain else return (wet, true)
+    depth = station.day(number - 1).rain
+      else return Since { date: Date.from_day_number(wet), is_at_least: true }
     number -= 1
     if depth > 0 { wet = number }
   }
 
-  (wet - 1, false)
+  Since { date: Date.from_day_number(wet - 1), is_at_least: false }
 }
 
 // The harm that a slip would do: calling a spell the longest in years, when a gap in the file hid
@@ -109,6 +103,6 @@ pub proof fn no_gap_hides_a_rival(station: Station, full: Station, spell: DrySpe
     if station.day(number).rain is some(depth) { full.day(number).rain == depth }
   }
 
-  require spell.since.day_number() < end < spell.first.day_number()
+  require spell.since.date.day_number() < end < spell.first.day_number()
   claim not is_dry_run(full, end - (spell.last.day_number() - spell.first.day_number()), end + 1)
 }

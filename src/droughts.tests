@@ -21,7 +21,7 @@ fn station_of(days: Str) -> Station {
 // Returns the length of the last dry spell, where looking back stopped, and whether at a gap.
 fn last_spell(days: Str) -> (Int, Int, Bool)? {
   spell = try dry_spell_through(station_of(days), Date.from_day_number(days.size - 1))
-  (spell.days(), spell.since.day_number(), spell.is_at_least)
+  (spell.days(), spell.since.date.day_number(), spell.since.is_at_least)
 }
 
 // A run that's as long counts from its own last day, even if it follows a gap.

@@ -117,6 +117,7 @@ fn dry_remark(almanac: Almanac, last: Date) -> Remark? {
   if goes_on { return none }
 
   spell = try droughts.dry_spell_through(almanac.station, last)
-  if spell.days() < min_dry_days or whole_years(spell.since, last) < min_years_since { return none }
+  if spell.days() < min_dry_days { return none }
+  if whole_years(spell.since.date, last) < min_years_since { return none }
   Remark { date: last, extreme: :dry_day, value: 0, fact: :dry_spell(spell) }
 }

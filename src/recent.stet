@@ -83,7 +83,7 @@ fn led_by(almanac: Almanac, lead: Remark, usual: [Remark]) -> List<Remark> {
 // it.
 fn last_reported(remark: Remark, through: Date) -> Date {
   match remark.fact {
-    :all_time(..) | :daily(..) | :since(_) | :since_gap(_) | :best_of_year(_) => remark.date
+    :all_time(..) | :daily(..) | :since(_) | :best_of_year(_) => remark.date
     :streak(streak) => streak.last
     :monthly(..) =>
       min(YearMonth { year: remark.date.year, month: remark.date.month }.last_day(), through)

@@ -214,24 +214,24 @@ pub spec fn outdoes_every_day(
   }
 }
 
-// Says that `last` is a real reading that was as extreme as `value`, and that every day between it
-// and `date` has one that wasn't.
-pub spec fn is_last_match(
+// Says that `last` has a reading that was as extreme as `value`, and that every day between it and
+// `date` has one that wasn't.
+spec fn is_last_match(
   station: Station,
   extreme: Extreme,
   date: Date,
   value: Amount,
-  last: Reading,
+  last: Date,
 ) -> Bool {
-  last.date.day_number() < date.day_number()
-    and extreme.reading(station.on(last.date)) == last.value
-    and not exceeds(extreme.side, value, last.value)
-    and outdoes_every_day(station, extreme, value, last.date.day_number() + 1, date.day_number())
+  last.day_number() < date.day_number()
+    and extreme.reading(station.on(last)) is some(past)
+    and not exceeds(extreme.side, value, past)
+    and outdoes_every_day(station, extreme, value, last.day_number() + 1, date.day_number())
 }
 
 // Says that the day before `first` has no reading though an older day has, and that every day from
 // `first` up to `date` has one that wasn't as extreme as `value`.
-pub spec fn is_after_last_gap(
+spec fn is_after_last_gap(
   station: Station,
   extreme: Extreme,
   date: Date,
@@ -245,19 +245,30 @@ pub spec fn is_after_last_gap(
     and outdoes_every_day(station, extreme, value, gap + 1, date.day_number())
 }
 
-// Looking back stops at a reading that was as extreme, or at a missing one that might have been.
-// `after_gap` has the day after that one.
-pub type Stop = matched(Reading) | after_gap(Date)
+// The date that "in N years" is counted from, for a day or for a dry spell. It's the date of the
+// last one that went as far. If looking back met a missing reading first, which could have hidden
+// one, it's a date after that gap, and the years are only "at least" so many.
+pub data Since { date: Date, is_at_least: Bool }
 
-// Goes back from `date` for a reading that was at least as extreme as `value`. It's none if it gets
-// past the oldest reading, since the file's start isn't a gap.
-pub fn look_back(station: Station, extreme: Extreme, date: Date, value: Amount) -> Stop? {
-  claim every last: Reading {
-    (result == :matched(last)) == is_last_match(station, extreme, date, value, last)
+pub spec fn is_since(
+  station: Station,
+  extreme: Extreme,
+  date: Date,
+  value: Amount,
+  since: Since,
+) -> Bool {
+  if since.is_at_least {
+    is_after_last_gap(station, extreme, date, value, since.date)
+  } else {
+    is_last_match(station, extreme, date, value, since.date)
   }
+}
 
-  claim every first: Date {
-    (result == :after_gap(first)) == is_after_last_gap(station, extreme, date, value, first)
+// Goes back from `date` to a reading that was at least as extreme as `value`, or to the day after a
+// missing one. It's none if it gets past the oldest reading, since the file's start isn't a gap.
+pub fn look_back(station: Station, extreme: Extreme, date: Date, value: Amount) -> Since? {
+  claim every since: Since {
+    (result == since) == is_since(station, extreme, date, value, since)
   }
 
   for number in reverse station.start..date.day_number() {
@@ -265,11 +276,11 @@ pub fn look_back(station: Station, extreme: Extreme, date: Date, value: Amount) 
 
     past = extreme.reading(station.day(number)) else {
       if not has_reading_before(station, extreme, number) { return none }
-      return :after_gap(Date.from_day_number(number + 1))
+      return Since { date: Date.from_day_number(number + 1), is_at_least: true }
     }
 
     if extreme.side.margin(past, value) >= 0 {
-      return :matched(Reading { date: Date.from_day_number(number), value: past })
+      return Since { date: Date.from_day_number(number), is_at_least: false }
     }
   }
 

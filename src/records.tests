@@ -34,13 +34,14 @@ test "a record between two days leaves out the second" {
     == Record { date: date("2001-01-05"), value: 5, count: 374 }
 }
 
-fn matched(day: Str, value: Amount) -> Stop { :matched(Reading { date: date(day), value }) }
+fn matched(day: Str) -> Since { Since { date: date(day), is_at_least: false } }
+fn after_gap(day: Str) -> Since { Since { date: date(day), is_at_least: true } }
 
 test "looking back stops at a day that was as cold, even if it only tied" {
   station = mild_station([("2005-01-01", Day { high: 5 }), ("2012-01-20", Day { high: 10 })])
   today = date("2024-01-25")
-  expect look_back(station, :cold_day, today, 10) == matched("2012-01-20", 10)
-  expect look_back(station, :cold_day, today, 9) == matched("2005-01-01", 5)
+  expect look_back(station, :cold_day, today, 10) == matched("2012-01-20")
+  expect look_back(station, :cold_day, today, 9) == matched("2005-01-01")
   expect look_back(station, :cold_day, today, 4) is none
 }
 
@@ -48,13 +49,13 @@ test "one missing reading on the way rules out a match, but only for its own gau
   (gap, next) =
     each(("2012-01-21", "2012-01-22"), ("2016-02-29", "2016-03-01"), ("2024-01-24", "2024-01-25"))
   station = mild_station([("2012-01-20", Day { high: 10, low: 0 }), (gap, Day { low: 40 })])
-  expect look_back(station, :cold_day, date("2024-01-25"), 10) == :after_gap(date(next))
-  expect look_back(station, :cold_night, date("2024-01-25"), 0) == matched("2012-01-20", 0)
+  expect look_back(station, :cold_day, date("2024-01-25"), 10) == after_gap(next)
+  expect look_back(station, :cold_night, date("2024-01-25"), 0) == matched("2012-01-20")
 }
 
 test "the days before a column's first reading aren't a gap, whatever the other columns have" {
   station = mild_station([("1990-06-01", Day { low: 40 })])
   today = date("2024-01-25")
   expect look_back(station, each(Extreme.warm_day, Extreme.wet_day), today, 70) is none
-  expect look_back(station, :cold_night, today, 0) == :after_gap(date("2000-01-01"))
+  expect look_back(station, :cold_night, today, 0) == after_gap("2000-01-01")
 }

@@ -24,8 +24,7 @@ spec fn holds(almanac: Almanac, extreme: Extreme, date: Date, value: Amount, fac
       and records.is_record_between(station, extreme, station.start, today, record)
     :daily(how, record) => stands(how, extreme.side, value, record)
       and records.is_daily_record(station, extreme, date, date.year, record)
-    :since(last) => records.is_last_match(station, extreme, date, value, last)
-    :since_gap(first) => records.is_after_last_gap(station, extreme, date, value, first)
+    :since(since) => records.is_since(station, extreme, date, value, since)
     :best_of_year(departure) => outdoes_the_year(almanac, extreme, date, value)
       and exact_departure(almanac, extreme, date) == departure.units
     :streak(streak) => (extreme is :warm_day | :cold_day)
@@ -161,8 +160,7 @@ spec fn is_news(almanac: Almanac, remark: Remark) -> Bool {
     :all_time(_, record) =>
       record.count >= 1825 and is_unsurpassed(almanac, remark.extreme, remark.value)
     :daily(_, record) => record.count >= 5
-    :since(last) => anniversaries(last.date, remark.date) >= 2
-    :since_gap(first) => anniversaries(first, remark.date) >= 2
+    :since(since) => anniversaries(since.date, remark.date) >= 2
     :best_of_year(_) => true
     :streak(streak) => {
       days = streak.last.day_number() - streak.first.day_number() + 1
@@ -170,7 +168,7 @@ spec fn is_news(almanac: Almanac, remark: Remark) -> Bool {
     }
     :monthly(_, record, so_far) => record.count >= 5 and is_enough_rain(almanac, so_far.depth)
     :dry_spell(spell) => spell.last.day_number() - spell.first.day_number() + 1 >= 10
-      and anniversaries(spell.since, spell.last) >= 2
+      and anniversaries(spell.since.date, spell.last) >= 2
   }
 }
 
@@ -183,7 +181,7 @@ spec fn is_about(remark: Remark, about: Topic?) -> Bool {
 }
 
 spec fn is_about_one_day(fact: Fact) -> Bool {
-  fact is :all_time(..) | :daily(..) | :since(_) | :since_gap(_) | :best_of_year(_)
+  fact is :all_time(..) | :daily(..) | :since(_) | :best_of_year(_)
 }
 
 spec fn is_day_remark(almanac: Almanac, extreme: Extreme, remark: Remark) -> Bool {
@@ -213,16 +211,16 @@ pub proof fn a_matched_month_is_never_broken(almanac: Almanac, remark: Remark, y
   }
 }
 
-// The harm of saying "in at least N years" when a gap in the file hid a day as extreme. Whatever
-// `full` has for the missing readings, every day in those years fell short.
+// The harm of saying "in N years" or "in at least N years" when a gap in the file hid a day as
+// extreme. Whatever `full` has for the missing readings, every day in those years fell short.
 pub proof fn no_gap_hides_a_match(almanac: Almanac, full: Station, remark: Remark, past: Date) {
   require is_true(almanac, remark) and past.day_number() < remark.date.day_number()
   require if remark.extreme.reading(almanac.station.on(past)) is some(value) {
     remark.extreme.reading(full.on(past)) == value
   }
 
-  claim if remark.fact is :since_gap(first)
-      and anniversaries(past, remark.date) < anniversaries(first, remark.date) {
+  claim if remark.fact is :since(since)
+      and anniversaries(past, remark.date) < anniversaries(since.date, remark.date) {
     remark.extreme.reading(full.on(past)) is some(value)
       and exceeds(remark.extreme.side, remark.value, value)
   }

@@ -7,7 +7,7 @@ import ./calendar { new_year }
 import ./droughts { DrySpell }
 import ./rainfall
 import ./records {
-  Extreme, Reading, Record, Side, Standing, Topic, daily_record, exceeds, outdoes_every_day,
+  Extreme, Reading, Record, Side, Since, Standing, Topic, daily_record, exceeds, outdoes_every_day,
   record_between, standing,
 }
 import ./station { Amount, Degrees, Depth, Station }
@@ -30,8 +30,7 @@ pub data MonthSoFar { depth: Depth, is_complete: Bool }
 pub type Fact =
   | all_time(Standing, Record)
   | daily(Standing, Record)
-  | since(Reading)
-  | since_gap(complete_from: Date)
+  | since(Since)
   | best_of_year(departure: Degrees)
   | streak(Streak)
   | monthly(Standing, Record, MonthSoFar)
@@ -151,14 +150,9 @@ fn facts(
     found.push(:daily(how, record))
   }
 
-  match records.look_back(station, extreme, date, value) {
-    some(:matched(last)) => if whole_years(last.date, date) >= min_years_since {
-      found.push(:since(last))
-    }
-    some(:after_gap(first)) => if whole_years(first, date) >= min_years_since {
-      found.push(:since_gap(first))
-    }
-    none => {}
+  if records.look_back(station, extreme, date, value) is some(since)
+      and whole_years(since.date, date) >= min_years_since {
+    found.push(:since(since))
   }
 
   if is_unbeaten

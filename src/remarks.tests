@@ -16,12 +16,16 @@ expect find(mild_almanac([])).is_empty()
 
 test "matching a record ties it, and the least bit more breaks it" {
   past = ("2010-07-04", high(90))
-  expect facts_on("2024-07-04", [past, ("2024-07-04", high(90))])
-    is [:all_time(:ties, _), :daily(:ties, _), :since(_), :best_of_year(_)]
+  expect facts_on("2024-07-04", [past, ("2024-07-04", high(90))]) is [
+    :all_time(:ties, _),
+    :daily(:ties, _),
+    :since(Since { is_at_least: false, .. }),
+    :best_of_year(_),
+  ]
   expect facts_on("2024-07-04", [past, ("2024-07-04", high(90.01))])
     is [:all_time(:breaks, _), :daily(:breaks, _), :best_of_year(_)]
   expect facts_on("2024-07-04", [past, ("2024-07-04", high(89.99))])
-    is [:since(_), :best_of_year(_)]
+    is [:since(Since { is_at_least: false, .. }), :best_of_year(_)]
 }
 
 test "matching an all-time record from earlier this year only ties it" {
@@ -38,11 +42,13 @@ test "an all-time record is news until it's beaten" {
 
 test "a gap cuts `since` short and rules out `of the year`, but not a record" {
   cold: List<(Text, Day)> = [("2012-01-20", high(41)), ("2024-01-25", high(45))]
-  expect facts_on("2024-01-25", cold) is [:daily(:breaks, _), :since(_), :best_of_year(_)]
+  expect facts_on("2024-01-25", cold)
+    is [:daily(:breaks, _), :since(Since { is_at_least: false, .. }), :best_of_year(_)]
   expect facts_on("2024-01-25", cold + [("2018-06-01", Day {})])
-    is [:daily(..), :since_gap(_), :best_of_year(_)]
+    is [:daily(..), :since(Since { is_at_least: true, .. }), :best_of_year(_)]
   expect facts_on("2024-01-25", cold + [("2022-01-25", Day {})]) is [:daily(..), :best_of_year(_)]
-  expect facts_on("2024-01-25", cold + [("2024-06-01", Day {})]) is [:daily(..), :since(_)]
+  expect facts_on("2024-01-25", cold + [("2024-06-01", Day {})])
+    is [:daily(..), :since(Since { is_at_least: false, .. })]
 }
 
 test "a short history makes no records" {
@@ -95,10 +101,11 @@ test "a hundredth of a degree decides which day of a streak is its most unusual"
 test "matching a rain record ties it, and a thousandth more breaks it" {
   past = ("2010-07-04", rainy(2))
   expect facts_on("2024-07-04", [past, ("2024-07-04", rainy(2))], "2024-07-04")
-    is [:all_time(:ties, _), :daily(:ties, _), :since(_)]
+    is [:all_time(:ties, _), :daily(:ties, _), :since(Since { is_at_least: false, .. })]
   expect facts_on("2024-07-04", [past, ("2024-07-04", rainy(2.001))], "2024-07-04")
     is [:all_time(:breaks, _), :daily(:breaks, _)]
-  expect facts_on("2024-07-04", [past, ("2024-07-04", rainy(1.999))], "2024-07-04") is [:since(_)]
+  expect facts_on("2024-07-04", [past, ("2024-07-04", rainy(1.999))], "2024-07-04")
+    is [:since(Since { is_at_least: false, .. })]
 }
 
 test "a wet day needs 0.25 inches or 6 mm" {
@@ -110,9 +117,10 @@ test "a wet day needs 0.25 inches or 6 mm" {
 
 test "a missing rain reading cuts the wettest day in years short" {
   wet: List<(Text, Day)> = [("2010-08-02", rainy(3)), ("2024-07-04", rainy(2))]
-  expect facts_on("2024-07-04", wet, "2024-07-04") is [:daily(..), :since(_)]
+  expect facts_on("2024-07-04", wet, "2024-07-04")
+    is [:daily(..), :since(Since { is_at_least: false, .. })]
   expect facts_on("2024-07-04", wet + [("2018-06-01", rainy(none))], "2024-07-04")
-    is [:daily(..), :since_gap(_)]
+    is [:daily(..), :since(Since { is_at_least: true, .. })]
 }
 
 test "one topic leaves out the other" {

@@ -26,9 +26,8 @@ pub fn score(almanac: Almanac, remark: Remark) -> Score {
     :all_time(:ties, _) => 250.0
     :monthly(:breaks, _, _) => 180.0
     :monthly(:ties, _, _) => 160.0
-    :since(last) => points_for_years(whole_years(last.date, remark.date))
-    :since_gap(first) => points_for_years(whole_years(first, remark.date))
-    :dry_spell(spell) => points_for_years(whole_years(spell.since, spell.last))
+    :since(since) => points_for_years(whole_years(since.date, remark.date))
+    :dry_spell(spell) => points_for_years(whole_years(spell.since.date, spell.last))
     :daily(:breaks, record) => {
       margin = remark.extreme.side.margin(remark.value, record.value)
       min(30.0 + 6.0 * F64(record.count).ln() + 20.0 * surprise(almanac, remark, margin), 150.0)

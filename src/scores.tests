@@ -1,7 +1,7 @@
 import random
 import ./droughts { DrySpell }
 import ./fixtures { date, mild_almanac }
-import ./records { Extreme, Reading, Record, Standing }
+import ./records { Extreme, Record, Since, Standing }
 import ./remarks { Fact, MonthSoFar, Streak }
 import ./station { Amount, Day, Degrees }
 
@@ -15,7 +15,7 @@ fn record(value: Amount, years: Int) -> Record {
 }
 
 fn since(years: Int) -> Fact {
-  :since(Reading { date: date("{(2024 - years).zero_pad(4)}-07-01"), value: 70 })
+  :since(Since { date: date("{(2024 - years).zero_pad(4)}-07-01"), is_at_least: false })
 }
 
 fn streak(days: Int, average: Degrees) -> Fact {
@@ -75,8 +75,7 @@ test "a dry spell scores by its years, as the warmest day would" {
   spell = DrySpell {
     first: date("2024-06-01"),
     last: date("2024-07-01"),
-    since: date("2012-07-01"),
-    is_at_least: each(false, true),
+    since: Since { date: date("2012-07-01"), is_at_least: each(false, true) },
   }
 
   expect points(:dry_spell(spell), :dry_day) == points(since(12))
@@ -84,8 +83,10 @@ test "a dry spell scores by its years, as the warmest day would" {
 
 test "at least N years scores as N years does" {
   extreme = each(Extreme.all)
-  expect points(:since_gap(date("2012-07-01")), extreme) == points(since(12), extreme)
-  expect points(:since_gap(date("2012-07-02")), extreme) == points(since(11), extreme)
+  for (day, years) in [("2012-07-01", 12), ("2012-07-02", 11)] {
+    at_least = Fact.since(Since { date: date(day), is_at_least: true })
+    expect points(at_least, extreme) == points(since(years), extreme)
+  }
 }
 
 // Returns the remark for a daily record that was broken. The readings are in thousandths.

@@ -1,7 +1,7 @@
 // Puts a remark into words.
 import time { Date, YearMonth }
 import ./calendar { short_date }
-import ./records { Extreme, Side, Standing }
+import ./records { Extreme, Side, Since, Standing }
 import ./remarks { MonthSoFar, Remark, Streak, whole_years }
 import ./station { Amount, Degrees, Depth, degrees_text }
 import ./units { Units }
@@ -126,15 +126,14 @@ pub fn describe(remark: Remark, through: Date, units: Units) -> Words {
         "in {record.date.year}",
       ),
     }
-    :since(last) => Words {
-      headline: "{superlative(extreme)} in {whole_years(last.date, remark.date)} years",
+    :since(since) => Words {
+      headline: "{superlative(extreme)} in {years_text(since, remark.date)}",
       detail,
-      context: "Last as {extreme.side.name} on {long_date(last.date)}",
-    }
-    :since_gap(first) => Words {
-      headline: "{superlative(extreme)} in at least {whole_years(first, remark.date)} years",
-      detail,
-      context: "Readings complete since {long_date(first)}",
+      context: if since.is_at_least {
+        "Readings complete since {long_date(since.date)}"
+      } else {
+        "Last as {extreme.side.name} on {long_date(since.date)}"
+      },
     }
     :best_of_year(departure) => Words {
       headline: "{superlative(extreme)} of {through.year}{if is_year_over { "" } else { " so far" }}",
@@ -155,13 +154,17 @@ pub fn describe(remark: Remark, through: Date, units: Units) -> Words {
     :dry_spell(spell) => Words {
       headline: "{spell.days()} dry days in a row",
       detail: span_text(spell.first, spell.last),
-      context: "Longest in {at_least(spell.is_at_least)}{whole_years(spell.since, spell.last)} years",
+      context: "Longest in {years_text(spell.since, spell.last)}",
     }
   }
 }
 
 fn at_least(is_lower_bound: Bool) -> Str {
   if is_lower_bound { "at least " } else { "" }
+}
+
+fn years_text(since: Since, date: Date) -> Text {
+  "{at_least(since.is_at_least)}{whole_years(since.date, date)} years"
 }
 
 fn month_detail(month: YearMonth, so_far: MonthSoFar, through: Date, units: Units) -> Text {

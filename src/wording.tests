@@ -1,6 +1,6 @@
 import ./droughts { DrySpell }
 import ./fixtures { date }
-import ./records { Reading, Record }
+import ./records { Record }
 import ./remarks { Fact }
 
 fn say(extreme: Extreme, fact: Fact, through: Str = "2024-12-31") -> Text {
@@ -16,7 +16,7 @@ expect say(:cold_night, :daily(:breaks, record(0)))
 expect say(:cold_day, :all_time(:ties, record(-3.5)))
   == "All-time record cold high tied. Jan 25: high of −3.5°. Matches −3.5° on Jan 25, 1988."
 
-expect say(:cold_day, :since(Reading { date: date("2012-01-20"), value: -9 }))
+expect say(:cold_day, :since(Since { date: date("2012-01-20"), is_at_least: false }))
   == "Coldest day in 12 years. Jan 25: high of −3.5°. Last as cold on Jan 20, 2012."
 
 expect say(:warm_night, :best_of_year(12.5), "2024-02-01")
@@ -68,7 +68,7 @@ expect say_rain(5.2, :all_time(:breaks, Record {
 expect say_rain(1.8, :daily(:ties, Record { date: date("1987-07-04"), value: 1.8, count: 50 }))
   == "Daily rain record tied. Jul 4: 1.80 inches. Matches 1.80 inches in 1987."
 
-expect say_rain(3.1, :since(Reading { date: date("2013-08-02"), value: 4 }))
+expect say_rain(3.1, :since(Since { date: date("2013-08-02"), is_at_least: false }))
   == "Wettest day in 12 years. Jul 4: 3.10 inches. Last as wet on Aug 2, 2013."
 
 expect [Depth(0), 10, 0.5, 4.801].map(depth => rain_text(depth, :us))
@@ -99,7 +99,8 @@ test "a dry spell says at least if a gap stopped the look back, and gives a year
     ),
   )
   last = date("2026-06-25")
-  spell = DrySpell { first: date(first), last, since: date("2013-06-26"), is_at_least }
+  since = Since { date: date("2013-06-26"), is_at_least }
+  spell = DrySpell { first: date(first), last, since }
   remark = Remark { date: last, extreme: :dry_day, value: 0, fact: :dry_spell(spell) }
   expect describe(remark, date("2026-12-31"), :us).line() == line
 }
