@@ -144,11 +144,9 @@ fn draw_month(month: Month, deepest: Depth, units: Units) -> Html {
 }
 
 fn total_text(readings: [Rain?], units: Units) -> Text {
-  match rainfall.rounded_total(readings, units) {
-    :exact(figure) => figure_text(figure, units)
-    :at_least(figure) => "at least {figure_text(figure, units)}"
-    :unknown => "no readings"
-  }
+  total = rainfall.rounded_total(readings, units) else return "no readings"
+  figure = figure_text(total.depth, units)
+  if total.is_complete { figure } else { "at least {figure}" }
 }
 
 fn normal_text(normal: Normal, units: Units) -> Text {

@@ -31,12 +31,7 @@ fn month_remark(almanac: Almanac, month: time.Month) -> Remark? {
   }
 
   dates = YearMonth { year: almanac.through.year, month }
-  so_far = match rainfall.total_in(almanac, dates) {
-    :exact(depth) => MonthSoFar { depth, is_complete: true }
-    :at_least(depth) => MonthSoFar { depth, is_complete: false }
-    :unknown => return none
-  }
-
+  so_far = try rainfall.total_in(almanac, dates)
   if so_far.depth < almanac.units.min_rain { return none }
   record = try rainfall.monthly_record(almanac, month)
   if record.count < min_record_years { return none }

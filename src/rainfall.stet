@@ -5,19 +5,17 @@ import ./records { Record }
 import ./station { Depth, Rain }
 import ./units { Units }
 
-// A total is only `exact` if no day's reading is missing from it.
-pub type Total = exact(Depth) | at_least(Depth) | unknown
+// The rain that was measured in a month. If a day's reading is missing, more may have fallen.
+pub data Total { depth: Depth, is_complete: Bool }
 
-pub fn total(readings: [Rain?]) -> Total {
-  claim (result is :exact(_)) == every reading in readings { reading is not none }
-  claim if result is :exact(depth) | :at_least(depth) { depth == measured(readings) }
+// Returns none if there were days to read, and none of them has a reading.
+pub fn total(readings: [Rain?]) -> Total? {
+  claim (result?.is_complete == true) == every reading in readings { reading is not none }
+  claim if result is some(found) { found.depth == measured(readings) }
 
-  if readings.all(reading => reading is not none) { return :exact(measured(readings)) }
-  if readings.any(reading => reading is not none) {
-    :at_least(measured(readings))
-  } else {
-    :unknown
-  }
+  is_complete = readings.all(reading => reading is not none)
+  if not is_complete and not readings.any(reading => reading is not none) { return none }
+  Total { depth: measured(readings), is_complete }
 }
 
 // Returns the rain that's known to have fallen.
@@ -46,22 +44,21 @@ spec fn is_nearest(figure: Depth, sum: Int, count: Int, units: Units) -> Bool {
 }
 
 // Returns the total as the picture gives it.
-pub fn rounded_total(readings: [Rain?], units: Units) -> Total {
-  claim (result is :exact(_)) == every reading in readings { reading is not none }
-  claim if result is :exact(figure) { is_nearest(figure, measured(readings).units, 1, units) }
-  claim if result is :at_least(figure) {
+pub fn rounded_total(readings: [Rain?], units: Units) -> Total? {
+  claim (result?.is_complete == true) == every reading in readings { reading is not none }
+  claim if result is some(Total { depth: figure, is_complete: true }) {
+    is_nearest(figure, measured(readings).units, 1, units)
+  }
+
+  claim if result is some(Total { depth: figure, is_complete: false }) {
     figure % step(units) == 0 and figure <= measured(readings) < figure + step(units)
   }
 
-  match total(readings) {
-    :exact(depth) => :exact(rounded(depth, units, :half_up))
-    :at_least(depth) => :at_least(rounded(depth, units, :down))
-    :unknown => :unknown
-  }
-}
-
-fn rounded(depth: Depth, units: Units, rounding: Round) -> Depth {
-  depth.round(units.depth_places, rounding) else panic("a month's rain is far from overflowing")
+  exact = try total(readings)
+  rounding: Round = if exact.is_complete { :half_up } else { :down }
+  figure = exact.depth.round(units.depth_places, rounding)
+    else panic("a month's rain is far from overflowing")
+  Total { ..exact, depth: figure }
 }
 
 // The picture draws a line at `depth`, and labels it with `figure`. Each is rounded from the exact
@@ -151,8 +148,8 @@ fn normal(almanac: Almanac, month: time.Month) -> Normal? {
     invariant totals.sum().units == range_list(almanac.baseline.first, year)
       .sum(past => complete_total(almanac, past, month) else 0)
 
-    if total(readings_in(almanac, YearMonth { year, month })) is :exact(depth) {
-      totals.push(depth)
+    if total(readings_in(almanac, YearMonth { year, month })) is some(found) and found.is_complete {
+      totals.push(found.depth)
     }
   }
 
@@ -226,12 +223,7 @@ pub fn monthly_record(almanac: Almanac, month: time.Month) -> Record? {
     }
 
     dates = YearMonth { year, month }
-    (depth, is_complete) = match total_in(almanac, dates) {
-      :exact(depth) => (depth, true)
-      :at_least(depth) => (depth, false)
-      :unknown => continue
-    }
-
+    Total { depth, is_complete } = total_in(almanac, dates) else continue
     count = (record?.count else 0) + (if is_complete { 1 } else { 0 })
     if record is some(held) and depth < held.value {
       record = Record { ..held, count }
@@ -245,14 +237,14 @@ pub fn monthly_record(almanac: Almanac, month: time.Month) -> Record? {
 }
 
 // Returns the month's rain through the last date shown.
-pub fn total_in(almanac: Almanac, month: YearMonth) -> Total {
+pub fn total_in(almanac: Almanac, month: YearMonth) -> Total? {
   claim if month.first_day().day_number() <= almanac.through.day_number() {
     found = measured_total(almanac, month.year, month.month)
     complete = complete_total(almanac, month.year, month.month)
-    match result {
-      :exact(depth) => found == depth.units and complete is not none
-      :at_least(depth) => found == depth.units and complete is none
-      :unknown => found is none and complete is none
+    if result is some(so_far) {
+      found == so_far.depth.units and so_far.is_complete == (complete is not none)
+    } else {
+      found is none and complete is none
     }
   }
 

@@ -5,12 +5,12 @@ import time { Date, DayNumber, YearMonth }
 import ./almanac { Almanac, exact_departure, stands_out }
 import ./calendar { new_year }
 import ./droughts { DrySpell }
-import ./rainfall
+import ./rainfall { Total }
 import ./records {
   Extreme, Reading, Record, Side, Since, Standing, Topic, daily_record, exceeds, outdoes_every_day,
   record_between, standing,
 }
-import ./station { Amount, Degrees, Depth, Station }
+import ./station { Amount, Degrees, Station }
 
 // Anything less than these isn't news.
 const min_record_years = 5
@@ -24,16 +24,13 @@ pub data Streak { first: Date, last: Date, departure: Degrees }
 
 pub fn Streak.days(self) -> Int { time.days_between(@first, @last) + 1 }
 
-// The rain that was measured in a month, through the last date shown.
-pub data MonthSoFar { depth: Depth, is_complete: Bool }
-
 pub type Fact =
   | all_time(Standing, Record)
   | daily(Standing, Record)
   | since(Since)
   | best_of_year(departure: Degrees)
   | streak(Streak)
-  | monthly(Standing, Record, MonthSoFar)
+  | monthly(Standing, Record, Total)
   | dry_spell(DrySpell)
 
 // A streak's remark has the date and the high of its most unusual day this year, and a month's

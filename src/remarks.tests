@@ -142,7 +142,7 @@ test "a month ties its record or breaks it by a thousandth, and is dated its fir
     date: date("2024-07-09"),
     extreme: :wet_day,
     value: 0.6,
-    fact: :monthly(:ties, record, MonthSoFar { depth: 4.1, is_complete: true }),
+    fact: :monthly(:ties, record, Total { depth: 4.1, is_complete: true }),
   }
 
   expect july_remark(twice + [("2024-07-31", rainy(0.101))])?.fact is some(:monthly(:breaks, _, _))
@@ -154,7 +154,7 @@ test "a month with a missing day can break its record, but not tie it" {
   gap = ("2024-07-01", rainy(none))
   expect july_remark([gap, ("2024-07-02", rainy(0.3))]) is none
   expect july_remark([gap, ("2024-07-02", rainy(0.301))])?.fact
-    is some(:monthly(:breaks, _, MonthSoFar { is_complete: false, .. }))
+    is some(:monthly(:breaks, _, Total { is_complete: false, .. }))
 }
 
 test "a missing day in any month that holds the record rules it out, until a complete one beats it" {

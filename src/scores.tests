@@ -1,8 +1,9 @@
 import random
 import ./droughts { DrySpell }
 import ./fixtures { date, mild_almanac }
+import ./rainfall { Total }
 import ./records { Extreme, Record, Since, Standing }
-import ./remarks { Fact, MonthSoFar, Streak }
+import ./remarks { Fact, Streak }
 import ./station { Amount, Day, Degrees }
 
 // Scores a reading of 70° on July 1, 2024, where the weather's spread is one degree.
@@ -65,7 +66,7 @@ test "an all-time rain record, or the wettest day in years, scores as it would f
 }
 
 test "a monthly rain record ranks below every all-time record, and above every daily one" {
-  so_far = MonthSoFar { depth: 90, is_complete: true }
+  so_far = Total { depth: 90, is_complete: true }
   month = points(:monthly(each(Standing.all), record(80, each(5, 9998)), so_far), :wet_day)
   expect month < points(:all_time(:ties, record(70, 1825)), :warm_night)
   expect month > points(:daily(:breaks, record(0, 9998)), each(Extreme.wet_day, Extreme.warm_day))

@@ -1,8 +1,9 @@
 // Puts a remark into words.
 import time { Date, YearMonth }
 import ./calendar { short_date }
+import ./rainfall { Total }
 import ./records { Extreme, Side, Since, Standing }
-import ./remarks { MonthSoFar, Remark, Streak, whole_years }
+import ./remarks { Remark, Streak, whole_years }
 import ./station { Amount, Degrees, Depth, degrees_text }
 import ./units { Units }
 
@@ -167,7 +168,7 @@ fn years_text(since: Since, date: Date) -> Text {
   "{at_least(since.is_at_least)}{whole_years(since.date, date)} years"
 }
 
-fn month_detail(month: YearMonth, so_far: MonthSoFar, through: Date, units: Units) -> Text {
+fn month_detail(month: YearMonth, so_far: Total, through: Date, units: Units) -> Text {
   dates = span_text(month.first_day(), min(month.last_day(), through))
   "{dates}: {at_least(not so_far.is_complete)}{rain_text(so_far.depth, units)}"
 }

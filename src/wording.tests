@@ -83,9 +83,9 @@ test "an amount of rain reads back exactly" (depth: station.Rain, units: Units) 
 
 test "a month's total says at least if a day is missing" {
   july = Record { date: date("1993-07-01"), value: 8.4, count: 50 }
-  expect say_rain(2, :monthly(:breaks, july, MonthSoFar { depth: 9.12, is_complete: true }))
+  expect say_rain(2, :monthly(:breaks, july, Total { depth: 9.12, is_complete: true }))
     == "July rain record broken. Jul 1 to Jul 31: 9.12 inches. Beats 8.40 inches in 1993."
-  expect say_rain(2, :monthly(:breaks, july, MonthSoFar { depth: 8.405, is_complete: false }))
+  expect say_rain(2, :monthly(:breaks, july, Total { depth: 8.405, is_complete: false }))
     == "July rain record broken. Jul 1 to Jul 31: at least 8.405 inches. Beats 8.40 inches in 1993."
 }
 
