@@ -85,7 +85,7 @@ pub fn Almanac.dates(self) -> List<Date> { new_year(@through).through(@through) 
 
 // Returns how many hundredths of a degree a temperature went past normal, or none if it's missing.
 pub spec fn exact_departure(almanac: Almanac, extreme: Extreme, date: Date) -> Int? {
-  gauge = try extreme.gauge
+  :temperature(gauge) = extreme.measure else return none
   value = try almanac.station.on(date).temperature(gauge)
   normal = almanac.normals.at(gauge, slot_of(date)).mean
   if extreme.side is :warm { value.units - normal.units } else { normal.units - value.units }
@@ -101,7 +101,7 @@ pub spec fn stands_out(almanac: Almanac, extreme: Extreme, date: Date) -> Bool {
 pub fn Almanac.departure(self, extreme: Extreme, date: Date) -> Degrees? {
   claim result?.units == exact_departure(self, extreme, date)
 
-  gauge = try extreme.gauge
+  :temperature(gauge) = extreme.measure else return none
   value = try @station.on(date).temperature(gauge)
   extreme.side.margin(value, @normals.at(gauge, slot_of(date)).mean)
 }

@@ -62,22 +62,25 @@ fn requests_for(view: Plot, rain: RainPlot, almanac: Almanac, chosen: [Remark]) 
   var requests = List<Request>(), lanes = List<Int>()
   for remark in chosen {
     width = card_width(describe(remark, almanac.through, almanac.units))
-    if remark.extreme.gauge is some(gauge) {
-      degrees = almanac.station.on(remark.date).temperature(gauge)
-        else panic("a remark's date has its reading")
-      anchor = view.point(slot_of(remark.date), degrees)
-      requests.push(Request { anchor, width, height: card_height })
-    } else {
-      x = rain.lane(remark.date, lanes)
-      lanes.push(x)
-      anchor = Point { x, y: panel.bottom }
-      approach = Rect { left: x, top: anchor.y - card_height, right: x, bottom: anchor.y }
-      requests.push(Request {
-        anchor,
-        width,
-        height: card_height,
-        approach: approach.grown(clearance),
-      })
+    match remark.extreme.measure {
+      :temperature(gauge) => {
+        degrees = almanac.station.on(remark.date).temperature(gauge)
+          else panic("a remark's date has its reading")
+        anchor = view.point(slot_of(remark.date), degrees)
+        requests.push(Request { anchor, width, height: card_height })
+      }
+      :rain => {
+        x = rain.lane(remark.date, lanes)
+        lanes.push(x)
+        anchor = Point { x, y: panel.bottom }
+        approach = Rect { left: x, top: anchor.y - card_height, right: x, bottom: anchor.y }
+        requests.push(Request {
+          anchor,
+          width,
+          height: card_height,
+          approach: approach.grown(clearance),
+        })
+      }
     }
   }
 
@@ -87,8 +90,8 @@ fn requests_for(view: Plot, rain: RainPlot, almanac: Almanac, chosen: [Remark]) 
 // Returns the corners of a card's leader, which begins at its ring.
 fn Arrangement.leader(self, card: Card, remark: Remark) -> List<Point> {
   ends: List<Point> = [card.leader.from, card.leader.to]
-  match remark.extreme.side.topic {
-    :temperature => ends
+  match remark.extreme.measure {
+    :temperature(_) => ends
     :rain => @rain.track(remark.date, card.leader.from.x) + ends
   }
 }
@@ -140,7 +143,7 @@ pub fn draw(almanac: Almanac, arrangement: Arrangement, chosen: [Remark], topic:
   var parts = List<Html>()
   for card in arrangement.layout.cards {
     remark = chosen[card.request]
-    if remark.extreme.side.topic != topic { continue }
+    if remark.extreme.measure.topic() != topic { continue }
     ring = arrangement.leader(card, remark)[0]
     words = describe(remark, almanac.through, almanac.units)
     parts.push(draw_card(card, ring, remark.extreme.side.name, words))

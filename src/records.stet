@@ -2,14 +2,20 @@
 import time { Date, DayNumber }
 import ./station { Amount, Day, Gauge, Station, amount_of }
 
+// Which of a day's readings something goes by. All code that treats rain differently asks this.
+pub type Measure = temperature(Gauge) | rain
+
+// A measure as `--about` names it, with highs and lows together.
 pub type Topic = rain | temperature
 
-pub table Side | topic: Topic {
-  warm         | :temperature
-  cold         | :temperature
-  wet          | :rain
-  dry          | :rain
+pub fn Measure.topic(self) -> Topic {
+  match self {
+    :temperature(_) => :temperature
+    :rain => :rain
+  }
 }
+
+pub type Side = warm | cold | wet | dry
 
 // Returns how much further to this side `value` is than `mark`, which is negative if it falls
 // short.
@@ -27,14 +33,13 @@ pub spec fn exceeds(side: Side, value: Amount, mark: Amount) -> Bool {
 }
 
 // The ways that a day can stand out. A day's temperature is its high, and a night's is its low.
-// `gauge` is none for rain.
-pub table Extreme | gauge: Gauge? | side: Side {
-  warm_day        | :high         | :warm
-  cold_night      | :low          | :cold
-  cold_day        | :high         | :cold
-  warm_night      | :low          | :warm
-  wet_day         | none          | :wet
-  dry_day         | none          | :dry
+pub table Extreme | measure: Measure    | side: Side {
+  warm_day        | :temperature(:high) | :warm
+  cold_night      | :temperature(:low)  | :cold
+  cold_day        | :temperature(:high) | :cold
+  warm_night      | :temperature(:low)  | :warm
+  wet_day         | :rain               | :wet
+  dry_day         | :rain               | :dry
 }
 
 // Returns the day's reading that this extreme goes by.
@@ -45,8 +50,10 @@ pub fn Extreme.reading(self, day: Day) -> Amount? {
     :wet_day | :dry_day => day.rain?.units
   }
 
-  gauge = @gauge else return day.rain
-  amount_of(try day.temperature(gauge))
+  match @measure {
+    :temperature(gauge) => amount_of(try day.temperature(gauge))
+    :rain => day.rain
+  }
 }
 
 pub data Reading { date: Date, value: Amount }

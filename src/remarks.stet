@@ -63,7 +63,9 @@ pub fn find(almanac: Almanac, about: Topic? = none) -> List<Remark> {
           and is_about(remark, about))
     }
 
-    if about is none or about == extreme.side.topic { found.append(single_days(almanac, extreme)) }
+    if about is none or about == extreme.measure.topic() {
+      found.append(single_days(almanac, extreme))
+    }
   }
 
   if about != :rain {
@@ -79,10 +81,11 @@ pub fn find(almanac: Almanac, about: Topic? = none) -> List<Remark> {
 fn is_notable(almanac: Almanac, extreme: Extreme, date: Date) -> Bool {
   claim result == is_unusual(almanac, extreme, date)
 
-  if extreme is :wet_day {
-    almanac.station.on(date).rain is some(depth) and depth >= almanac.units.min_rain
-  } else {
-    almanac.is_beyond_normal(extreme, date)
+  match extreme.measure {
+    :temperature(_) => almanac.is_beyond_normal(extreme, date)
+    :rain => extreme is :wet_day
+      and almanac.station.on(date).rain is some(depth)
+      and depth >= almanac.units.min_rain
   }
 }
 

@@ -127,7 +127,8 @@ test "one topic leaves out the other" {
   almanac = mild_almanac([("2024-07-04", Day { high: 90, low: 40, rain: 2 })])
   topic = each(Topic.all)
   expect not find(almanac, topic).is_empty()
-  expect find(almanac, topic) == find(almanac).filter(remark => remark.extreme.side.topic == topic)
+  expect find(almanac, topic)
+    == find(almanac).filter(remark => remark.extreme.measure.topic() == topic)
 }
 
 fn july_remark(changes: [(Text, Day)], through: Str = "2024-12-31") -> Remark? {

@@ -15,7 +15,7 @@ pub fn to_score(points: F64) -> Score {
 
 // Returns a key that sorts the best first. The later ring wins a tie, and then temperature.
 pub fn rank(points: Score, remark: Remark) -> (Points, Int, Bool) {
-  (-points, -remark.date.day_number(), remark.extreme.side.topic is :rain)
+  (-points, -remark.date.day_number(), remark.extreme.measure is :rain)
 }
 
 // A daily record scores about 50 to 70. So does a streak of two weeks, or the coldest day in five
@@ -53,10 +53,13 @@ fn points_for_years(years: Int) -> F64 { min(30.0 + 25.0 * F64(years).ln(), 150.
 // as a share of what fell, which comes to the same in any units. The factor keeps rain under a
 // third of the samples' callouts.
 fn surprise(almanac: Almanac, remark: Remark, margin: Amount) -> F64 {
-  // One division of whole numbers gives equal shares the very same float.
-  gauge = remark.extreme.gauge else return F64(margin.units) / F64(3 * remark.value.units)
-
-  // Smoothing leaves more error in a spread than a Score would round away.
-  spreads = F64(margin) / almanac.normals.at(gauge, slot_of(remark.date)).spread
-  (spreads * 1e9).round() / 1e9
+  match remark.extreme.measure {
+    // One division of whole numbers gives equal shares the very same float.
+    :rain => F64(margin.units) / F64(3 * remark.value.units)
+    :temperature(gauge) => {
+      // Smoothing leaves more error in a spread than a Score would round away.
+      spreads = F64(margin) / almanac.normals.at(gauge, slot_of(remark.date)).spread
+      (spreads * 1e9).round() / 1e9
+    }
+  }
 }

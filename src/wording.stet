@@ -43,9 +43,9 @@ fn rain_text(depth: Depth, units: Units) -> Text {
 }
 
 fn amount_text(extreme: Extreme, amount: Amount, units: Units) -> Text {
-  match extreme.side.topic {
+  match extreme.measure {
     :rain => rain_text(amount, units)
-    :temperature => degrees_text(amount)
+    :temperature(_) => degrees_text(amount)
   }
 }
 
@@ -101,10 +101,9 @@ pub fn describe(remark: Remark, through: Date, units: Units) -> Words {
 
   extreme = remark.extreme
   amount = amount_text(extreme, remark.value, units)
-  detail = if extreme.gauge is some(gauge) {
-    "{short_date(remark.date)}: {gauge.name} of {amount}"
-  } else {
-    "{short_date(remark.date)}: {amount}"
+  detail = match extreme.measure {
+    :temperature(gauge) => "{short_date(remark.date)}: {gauge.name} of {amount}"
+    :rain => "{short_date(remark.date)}: {amount}"
   }
 
   is_year_over = through.month == 12 and through.day == 31
