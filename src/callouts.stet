@@ -62,7 +62,7 @@ fn requests_for(view: Plot, rain: RainPlot, almanac: Almanac, chosen: [Remark]) 
   var requests = List<Request>(), lanes = List<Int>()
   for remark in chosen {
     width = card_width(describe(remark, almanac.through, almanac.units))
-    match remark.extreme.measure {
+    match remark.measure() {
       :temperature(gauge) => {
         degrees = almanac.station.on(remark.date).temperature(gauge)
           else panic("a remark's date has its reading")
@@ -90,7 +90,7 @@ fn requests_for(view: Plot, rain: RainPlot, almanac: Almanac, chosen: [Remark]) 
 // Returns the corners of a card's leader, which begins at its ring.
 fn Arrangement.leader(self, card: Card, remark: Remark) -> List<Point> {
   ends: List<Point> = [card.leader.from, card.leader.to]
-  match remark.extreme.measure {
+  match remark.measure() {
     :temperature(_) => ends
     :rain => @rain.track(remark.date, card.leader.from.x) + ends
   }
@@ -128,10 +128,10 @@ pub fn draw_behind(almanac: Almanac, arrangement: Arrangement, chosen: [Remark])
       parts.push(svg.rect("drought dry", rain_chart.band(first, spell.last)))
     }
 
-    :streak(streak) = remark.fact else continue
+    :streak(_, streak) = remark.fact else continue
     first = max(streak.first, calendar.new_year(almanac.through))
     for slot in slot_of(first)..=slot_of(streak.last) {
-      parts.push(svg.rect("streak {remark.extreme.side.name}", arrangement.plot.extent(slot)))
+      parts.push(svg.rect("streak {remark.side().name}", arrangement.plot.extent(slot)))
     }
   }
 
@@ -143,10 +143,10 @@ pub fn draw(almanac: Almanac, arrangement: Arrangement, chosen: [Remark], topic:
   var parts = List<Html>()
   for card in arrangement.layout.cards {
     remark = chosen[card.request]
-    if remark.extreme.measure.topic() != topic { continue }
+    if remark.measure().topic() != topic { continue }
     ring = arrangement.leader(card, remark)[0]
     words = describe(remark, almanac.through, almanac.units)
-    parts.push(draw_card(card, ring, remark.extreme.side.name, words))
+    parts.push(draw_card(card, ring, remark.side().name, words))
   }
 
   "{parts}"

@@ -38,7 +38,7 @@ pub fn draw(almanac: Almanac, title: Str, chosen: [Remark]) -> Picture {
     rain_chart.draw(arrangement.rain),
     callouts.draw(almanac, arrangement, chosen, :rain),
   ]
-  has_rain = chosen.any(remark => remark.extreme.measure is :rain)
+  has_rain = chosen.any(remark => remark.measure() is :rain)
   styles: Html = if has_rain { "{style}{rain_style}" } else { style }
   picture: Html = """
     <svg xmlns="http://www.w3.org/2000/svg" width="1920" height="1080" viewBox="0 0 2048 1152">

@@ -41,12 +41,7 @@ fn month_remark(almanac: Almanac, month: time.Month) -> Remark? {
   if how is :ties and not so_far.is_complete { return none }
 
   wettest = wettest_day(almanac, dates) else panic("the month has a reading")
-  Remark {
-    date: wettest.date,
-    extreme: :wet_day,
-    value: wettest.value,
-    fact: :monthly(how, record, so_far),
-  }
+  Remark { date: wettest.date, fact: :monthly(how, record, so_far) }
 }
 
 // Returns the month's wettest day so far, or the first of several.
@@ -114,5 +109,5 @@ fn dry_remark(almanac: Almanac, last: Date) -> Remark? {
   spell = try droughts.dry_spell_through(almanac.station, last)
   if spell.days() < min_dry_days { return none }
   if whole_years(spell.since.date, last) < min_years_since { return none }
-  Remark { date: last, extreme: :dry_day, value: 0, fact: :dry_spell(spell) }
+  Remark { date: last, fact: :dry_spell(spell) }
 }

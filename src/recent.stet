@@ -29,11 +29,11 @@ spec fn is_recent(almanac: Almanac, days: Days, remark: Remark) -> Bool {
   first = almanac.through.day_number() - days.count + 1
   date = remark.date
   match remark.fact {
-    :streak(streak) => streak.last.day_number() >= first
+    :streak(_, streak) => streak.last.day_number() >= first
     :dry_spell(spell) => spell.last.day_number() >= first
     :monthly(..) =>
       date.day_number() - date.day + time.days_in_month(date.year, date.month) >= first
-    else => date.day_number() >= first
+    :day(..) => date.day_number() >= first
   }
 }
 
@@ -83,8 +83,8 @@ fn led_by(almanac: Almanac, lead: Remark, usual: [Remark]) -> List<Remark> {
 // it.
 fn last_reported(remark: Remark, through: Date) -> Date {
   match remark.fact {
-    :all_time(..) | :daily(..) | :since(_) | :best_of_year(_) => remark.date
-    :streak(streak) => streak.last
+    :day(..) => remark.date
+    :streak(_, streak) => streak.last
     :monthly(..) =>
       min(YearMonth { year: remark.date.year, month: remark.date.month }.last_day(), through)
     :dry_spell(spell) => spell.last

@@ -64,7 +64,8 @@ test "of two that score the same, the later ring leads, though the other ends la
     "2024-06-20",
   )
   rivals = remarks.find(almanac).filter(
-    remark => remark.fact is :streak(_) or (remark.fact is :daily(..) and remark.value == 90)
+    remark => remark.fact is :streak(..)
+      or (remark.fact is :day(_, value, :daily(..)) and value == 90)
   )
   expect rivals.map(remark => score(almanac, remark)) == [150, 150]
   expect find_lead(almanac, each(rivals, rivals.reversed()), Days { count: 11 })

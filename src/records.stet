@@ -39,7 +39,6 @@ pub table Extreme | measure: Measure    | side: Side {
   cold_day        | :temperature(:high) | :cold
   warm_night      | :temperature(:low)  | :warm
   wet_day         | :rain               | :wet
-  dry_day         | :rain               | :dry
 }
 
 // Returns the day's reading that this extreme goes by.
@@ -47,7 +46,7 @@ pub fn Extreme.reading(self, day: Day) -> Amount? {
   claim result?.units == match self {
     :warm_day | :cold_day => day.high.map(high => 10 * high.units)
     :warm_night | :cold_night => day.low.map(low => 10 * low.units)
-    :wet_day | :dry_day => day.rain?.units
+    :wet_day => day.rain?.units
   }
 
   match @measure {

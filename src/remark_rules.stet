@@ -15,33 +15,17 @@ spec fn stands(how: Standing, side: Side, value: Amount, record: Record) -> Bool
   }
 }
 
-// Says what each fact means, in terms of the station's readings.
-spec fn holds(almanac: Almanac, extreme: Extreme, date: Date, value: Amount, fact: Fact) -> Bool {
+// Says what each feat means, in terms of the station's readings.
+spec fn holds(almanac: Almanac, extreme: Extreme, date: Date, value: Amount, feat: Feat) -> Bool {
   station = almanac.station
-  today = date.day_number()
-  match fact {
+  match feat {
     :all_time(how, record) => stands(how, extreme.side, value, record)
-      and records.is_record_between(station, extreme, station.start, today, record)
+      and records.is_record_between(station, extreme, station.start, date.day_number(), record)
     :daily(how, record) => stands(how, extreme.side, value, record)
       and records.is_daily_record(station, extreme, date, date.year, record)
     :since(since) => records.is_since(station, extreme, date, value, since)
     :best_of_year(departure) => outdoes_the_year(almanac, extreme, date, value)
       and exact_departure(almanac, extreme, date) == departure.units
-    :streak(streak) => (extreme is :warm_day | :cold_day)
-      and is_streak(almanac, extreme, streak)
-      and is_peak(almanac, extreme, streak, date)
-    :monthly(how, record, so_far) => extreme is :wet_day
-      and stands(how, :wet, so_far.depth, record)
-      and (so_far.is_complete or how is :breaks)
-      and rainfall.is_monthly_record(almanac, date.month, record)
-      and rainfall.measured_total(almanac, date.year, date.month) == so_far.depth.units
-      and so_far.is_complete
-        == (rainfall.complete_total(almanac, date.year, date.month) is not none)
-      and is_wettest_of_month(almanac, date, value)
-    :dry_spell(spell) => extreme is :dry_day
-      and spell.last == date
-      and droughts.is_dry_spell(station, spell)
-      and (date == almanac.through or station.day(today + 1).rain != 0)
   }
 }
 
@@ -119,8 +103,26 @@ spec fn outdoes_the_year(almanac: Almanac, extreme: Extreme, date: Date, value: 
 }
 
 pub spec fn is_true(almanac: Almanac, remark: Remark) -> Bool {
-  remark.extreme.reading(almanac.station.on(remark.date)) == remark.value
-    and holds(almanac, remark.extreme, remark.date, remark.value, remark.fact)
+  station = almanac.station
+  date = remark.date
+  match remark.fact {
+    :day(extreme, value, feat) =>
+      extreme.reading(station.on(date)) == value and holds(almanac, extreme, date, value, feat)
+    :streak(extreme, streak) => (extreme is :warm_day | :cold_day)
+      and is_streak(almanac, extreme, streak)
+      and is_peak(almanac, extreme, streak, date)
+    :monthly(how, record, so_far) => stands(how, :wet, so_far.depth, record)
+      and (so_far.is_complete or how is :breaks)
+      and rainfall.is_monthly_record(almanac, date.month, record)
+      and rainfall.measured_total(almanac, date.year, date.month) == so_far.depth.units
+      and so_far.is_complete
+        == (rainfall.complete_total(almanac, date.year, date.month) is not none)
+      and station.on(date).rain is some(value)
+      and is_wettest_of_month(almanac, date, value)
+    :dry_spell(spell) => spell.last == date
+      and droughts.is_dry_spell(station, spell)
+      and (date == almanac.through or station.day(date.day_number() + 1).rain != 0)
+  }
 }
 
 // Says that no day of the year so far went further than `value`.
@@ -151,20 +153,18 @@ spec fn is_unusual(almanac: Almanac, extreme: Extreme, date: Date) -> Bool {
 // Says which true remarks are worth making.
 spec fn is_news(almanac: Almanac, remark: Remark) -> Bool {
   if not almanac.shows(remark.date) { return false }
-  if remark.fact is not :monthly(..) | :dry_spell(_)
-      and not is_unusual(almanac, remark.extreme, remark.date) {
-    return false
-  }
-
   match remark.fact {
-    :all_time(_, record) =>
-      record.count >= 1825 and is_unsurpassed(almanac, remark.extreme, remark.value)
-    :daily(_, record) => record.count >= 5
-    :since(since) => anniversaries(since.date, remark.date) >= 2
-    :best_of_year(_) => true
-    :streak(streak) => {
+    :day(extreme, value, feat) => is_unusual(almanac, extreme, remark.date) and match feat {
+      :all_time(_, record) => record.count >= 1825 and is_unsurpassed(almanac, extreme, value)
+      :daily(_, record) => record.count >= 5
+      :since(since) => anniversaries(since.date, remark.date) >= 2
+      :best_of_year(_) => true
+    }
+    :streak(extreme, streak) => {
       days = streak.last.day_number() - streak.first.day_number() + 1
-      days >= 7 and streak.departure.units >= 100 * days
+      is_unusual(almanac, extreme, remark.date)
+        and days >= 7
+        and streak.departure.units >= 100 * days
     }
     :monthly(_, record, so_far) => record.count >= 5 and is_enough_rain(almanac, so_far.depth)
     :dry_spell(spell) => spell.last.day_number() - spell.first.day_number() + 1 >= 10
@@ -176,30 +176,34 @@ spec fn is_worth_making(almanac: Almanac, remark: Remark) -> Bool {
   is_true(almanac, remark) and is_news(almanac, remark)
 }
 
-spec fn is_about(remark: Remark, about: Topic?) -> Bool {
-  if remark.extreme is :wet_day | :dry_day { about != :temperature } else { about != :rain }
+pub spec fn is_about_rain(remark: Remark) -> Bool {
+  remark.fact is :day(:wet_day, _, _) | :streak(:wet_day, _) | :monthly(..) | :dry_spell(_)
 }
 
-spec fn is_about_one_day(fact: Fact) -> Bool {
-  fact is :all_time(..) | :daily(..) | :since(_) | :best_of_year(_)
+spec fn is_about(remark: Remark, about: Topic?) -> Bool {
+  if is_about_rain(remark) { about != :temperature } else { about != :rain }
 }
 
 spec fn is_day_remark(almanac: Almanac, extreme: Extreme, remark: Remark) -> Bool {
-  remark.extreme == extreme and is_about_one_day(remark.fact) and is_worth_making(almanac, remark)
+  remark.fact is :day(own, _, _) and own == extreme and is_worth_making(almanac, remark)
 }
 
 spec fn is_streak_remark(almanac: Almanac, extreme: Extreme, remark: Remark) -> Bool {
-  remark.extreme == extreme and remark.fact is :streak(_) and is_worth_making(almanac, remark)
+  remark.fact is :streak(own, _) and own == extreme and is_worth_making(almanac, remark)
 }
 
 // The harm that a slip would do: announcing a record on a day that an earlier one had matched.
 pub proof fn a_matched_record_is_never_broken(almanac: Almanac, remark: Remark, past: Date) {
   require is_true(almanac, remark)
   require past.day_number() < remark.date.day_number()
-  require remark.extreme.reading(almanac.station.on(past)) == remark.value
-  claim remark.fact is not :all_time(:breaks, _)
-  claim if past.month == remark.date.month and past.day == remark.date.day {
-    remark.fact is not :daily(:breaks, _)
+  claim if remark.fact is :day(extreme, value, :all_time(:breaks, _)) {
+    extreme.reading(almanac.station.on(past)) != value
+  }
+
+  claim if remark.fact is :day(extreme, value, :daily(:breaks, _))
+      and past.month == remark.date.month
+      and past.day == remark.date.day {
+    extreme.reading(almanac.station.on(past)) != value
   }
 }
 
@@ -215,14 +219,14 @@ pub proof fn a_matched_month_is_never_broken(almanac: Almanac, remark: Remark, y
 // extreme. Whatever `full` has for the missing readings, every day in those years fell short.
 pub proof fn no_gap_hides_a_match(almanac: Almanac, full: Station, remark: Remark, past: Date) {
   require is_true(almanac, remark) and past.day_number() < remark.date.day_number()
-  require if remark.extreme.reading(almanac.station.on(past)) is some(value) {
-    remark.extreme.reading(full.on(past)) == value
+  require if remark.fact is :day(extreme, _, _)
+      and extreme.reading(almanac.station.on(past)) is some(known) {
+    extreme.reading(full.on(past)) == known
   }
 
-  claim if remark.fact is :since(since)
+  claim if remark.fact is :day(extreme, value, :since(since))
       and anniversaries(past, remark.date) < anniversaries(since.date, remark.date) {
-    remark.extreme.reading(full.on(past)) is some(value)
-      and exceeds(remark.extreme.side, remark.value, value)
+    extreme.reading(full.on(past)) is some(other) and exceeds(extreme.side, value, other)
   }
 }
 

@@ -7,8 +7,8 @@ import ./calendar { new_year }
 import ./droughts { DrySpell }
 import ./rainfall { Total }
 import ./records {
-  Extreme, Reading, Record, Side, Since, Standing, Topic, daily_record, exceeds, outdoes_every_day,
-  record_between, standing,
+  Extreme, Measure, Reading, Record, Side, Since, Standing, Topic, daily_record, exceeds,
+  outdoes_every_day, record_between, standing,
 }
 import ./station { Amount, Degrees, Station }
 
@@ -24,18 +24,39 @@ pub data Streak { first: Date, last: Date, departure: Degrees }
 
 pub fn Streak.days(self) -> Int { time.days_between(@first, @last) + 1 }
 
-pub type Fact =
+// What can be said of one day's reading.
+pub type Feat =
   | all_time(Standing, Record)
   | daily(Standing, Record)
   | since(Since)
   | best_of_year(departure: Degrees)
-  | streak(Streak)
+
+pub type Fact =
+  | day(Extreme, value: Amount, Feat)
+  | streak(Extreme, Streak)
   | monthly(Standing, Record, Total)
   | dry_spell(DrySpell)
 
-// A streak's remark has the date and the high of its most unusual day this year, and a month's
-// has the date and the rain of its wettest day. A dry spell's is dated its last day.
-pub data Remark { date: Date, extreme: Extreme, value: Amount, fact: Fact }
+// The date is the one that the callout's ring marks. That's a streak's most unusual day this year,
+// a month's wettest day, or a dry spell's last day.
+pub data Remark { date: Date, fact: Fact }
+
+pub fn Remark.measure(self) -> Measure {
+  claim (result is :rain) == is_about_rain(self)
+
+  match @fact {
+    :day(extreme, _, _) | :streak(extreme, _) => extreme.measure
+    :monthly(..) | :dry_spell(_) => :rain
+  }
+}
+
+pub fn Remark.side(self) -> Side {
+  match @fact {
+    :day(extreme, _, _) | :streak(extreme, _) => extreme.side
+    :monthly(..) => :wet
+    :dry_spell(_) => :dry
+  }
+}
 
 pub fn whole_years(since: Date, to: Date) -> Int {
   claim if since.day_number() <= to.day_number() { result == anniversaries(since, to) }
@@ -57,8 +78,8 @@ pub fn find(almanac: Almanac, about: Topic? = none) -> List<Remark> {
   for index, extreme in Extreme.all {
     invariant every remark: Remark {
       found.has(remark)
-        == (Int(remark.extreme) < index
-          and is_about_one_day(remark.fact)
+        == (remark.fact is :day(done, _, _)
+          and Int(done) < index
           and is_worth_making(almanac, remark)
           and is_about(remark, about))
     }
@@ -76,16 +97,13 @@ pub fn find(almanac: Almanac, about: Topic? = none) -> List<Remark> {
   found
 }
 
-// Says whether a day's reading goes far enough to be worth a remark of its own, which one dry day
-// never does.
+// Says whether a day's reading goes far enough to be worth a remark of its own.
 fn is_notable(almanac: Almanac, extreme: Extreme, date: Date) -> Bool {
   claim result == is_unusual(almanac, extreme, date)
 
   match extreme.measure {
     :temperature(_) => almanac.is_beyond_normal(extreme, date)
-    :rain => extreme is :wet_day
-      and almanac.station.on(date).rain is some(depth)
-      and depth >= almanac.units.min_rain
+    :rain => almanac.station.on(date).rain is some(depth) and depth >= almanac.units.min_rain
   }
 }
 
@@ -110,8 +128,8 @@ fn single_days(almanac: Almanac, extreme: Extreme) -> List<Remark> {
 
     if not is_notable(almanac, extreme, date) { continue }
     value = extreme.reading(almanac.station.on(date)) else panic("it's notable")
-    todays = facts(almanac, extreme, date, value, value == best?.value)
-    found.append(todays.map(fact => Remark { date, extreme, value, fact }))
+    todays = feats(almanac, extreme, date, value, value == best?.value)
+    found.append(todays.map(feat => Remark { date, fact: :day(extreme, value, feat) }))
   }
 
   found
@@ -119,24 +137,22 @@ fn single_days(almanac: Almanac, extreme: Extreme) -> List<Remark> {
 
 // `is_unbeaten` says that no day this year went further. An all-time record that has already
 // fallen again isn't worth a mention.
-fn facts(
+fn feats(
   almanac: Almanac,
   extreme: Extreme,
   date: Date,
   value: Amount,
   is_unbeaten: Bool,
-) -> List<Fact> {
+) -> List<Feat> {
   proved require almanac.shows(date) and is_unusual(almanac, extreme, date)
   proved require extreme.reading(almanac.station.on(date)) == value
   proved require is_unbeaten == is_unsurpassed(almanac, extreme, value)
-  claim every fact: Fact {
-    result.has(fact)
-      == (is_about_one_day(fact)
-        and is_worth_making(almanac, Remark { date, extreme, value, fact }))
+  claim every feat: Feat {
+    result.has(feat) == is_worth_making(almanac, Remark { date, fact: :day(extreme, value, feat) })
   }
 
   station = almanac.station
-  var found = List<Fact>()
+  var found = List<Feat>()
   if is_unbeaten
       and record_between(station, extreme, station.start, date.day_number()) is some(record)
       and record.count >= min_record_years * 365
@@ -187,9 +203,8 @@ fn streaks(almanac: Almanac, extreme: Extreme) -> List<Remark> {
   for index, last in almanac.dates() {
     invariant every remark: Remark {
       found.has(remark)
-        == (remark.extreme == extreme
-          and remark.fact is :streak(streak)
-          and is_worth_making(almanac, remark)
+        == (is_streak_remark(almanac, extreme, remark)
+          and remark.fact is :streak(_, streak)
           and streak.last.day_number() < new_year(almanac.through).day_number() + index)
     }
 
@@ -205,10 +220,9 @@ fn streak_remark(almanac: Almanac, extreme: Extreme, last: Date) -> Remark? {
   proved require almanac.shows(last)
   claim every remark: Remark {
     (result == remark)
-      == (remark.extreme == extreme
-        and remark.fact is :streak(found)
-        and found.last == last
-        and is_worth_making(almanac, remark))
+      == (is_streak_remark(almanac, extreme, remark)
+        and remark.fact is :streak(_, found)
+        and found.last == last)
   }
 
   goes_on = last.day_number() < almanac.through.day_number()
@@ -219,9 +233,7 @@ fn streak_remark(almanac: Almanac, extreme: Extreme, last: Date) -> Remark? {
   if streak.days() < min_streak_days { return none }
   if streak.departure < min_streak_average * streak.days() { return none }
 
-  date = peak(almanac, extreme, streak)
-  value = extreme.reading(almanac.station.on(date)) else panic("it's beyond normal")
-  Remark { date, extreme, value, fact: :streak(streak) }
+  Remark { date: peak(almanac, extreme, streak), fact: :streak(extreme, streak) }
 }
 
 // A streak may have begun last year. A missing day ends it.

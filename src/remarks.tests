@@ -6,53 +6,55 @@ import ./wording
 
 fn high(value: Temperature) -> Day { Day { high: value, low: 40 } }
 
-fn facts_on(day: Str, changes: [(Text, Day)], through: Str = "2024-12-31") -> List<Fact> {
-  find(mild_almanac(changes, through))
-    .filter(remark => remark.date == date(day))
-    .map(remark => remark.fact)
+// Returns what's said of the day, all of which has to be about that day alone.
+fn feats_on(day: Str, changes: [(Text, Day)], through: Str = "2024-12-31") -> List<Feat> {
+  find(mild_almanac(changes, through)).filter(remark => remark.date == date(day)).map(remark => {
+    :day(_, _, feat) = remark.fact else panic("{day} has a remark about several days")
+    feat
+  })
 }
 
 expect find(mild_almanac([])).is_empty()
 
 test "matching a record ties it, and the least bit more breaks it" {
   past = ("2010-07-04", high(90))
-  expect facts_on("2024-07-04", [past, ("2024-07-04", high(90))]) is [
+  expect feats_on("2024-07-04", [past, ("2024-07-04", high(90))]) is [
     :all_time(:ties, _),
     :daily(:ties, _),
     :since(Since { is_at_least: false, .. }),
     :best_of_year(_),
   ]
-  expect facts_on("2024-07-04", [past, ("2024-07-04", high(90.01))])
+  expect feats_on("2024-07-04", [past, ("2024-07-04", high(90.01))])
     is [:all_time(:breaks, _), :daily(:breaks, _), :best_of_year(_)]
-  expect facts_on("2024-07-04", [past, ("2024-07-04", high(89.99))])
+  expect feats_on("2024-07-04", [past, ("2024-07-04", high(89.99))])
     is [:since(Since { is_at_least: false, .. }), :best_of_year(_)]
 }
 
 test "matching an all-time record from earlier this year only ties it" {
   twice: List<(Text, Day)> = [("2024-07-04", high(90)), ("2024-08-01", high(90))]
-  expect facts_on("2024-07-04", twice) is [:all_time(:breaks, _), :daily(:breaks, _)]
-  expect facts_on("2024-08-01", twice) is [:all_time(:ties, _), :daily(:breaks, _)]
+  expect feats_on("2024-07-04", twice) is [:all_time(:breaks, _), :daily(:breaks, _)]
+  expect feats_on("2024-08-01", twice) is [:all_time(:ties, _), :daily(:breaks, _)]
 }
 
 test "an all-time record is news until it's beaten" {
   twice: List<(Text, Day)> = [("2024-07-04", high(90)), ("2024-08-01", high(95))]
-  expect facts_on("2024-07-04", twice) is [:daily(:breaks, _)]
-  expect facts_on("2024-07-04", twice, "2024-07-31") is [:all_time(:breaks, _), ..]
+  expect feats_on("2024-07-04", twice) is [:daily(:breaks, _)]
+  expect feats_on("2024-07-04", twice, "2024-07-31") is [:all_time(:breaks, _), ..]
 }
 
 test "a gap cuts `since` short and rules out `of the year`, but not a record" {
   cold: List<(Text, Day)> = [("2012-01-20", high(41)), ("2024-01-25", high(45))]
-  expect facts_on("2024-01-25", cold)
+  expect feats_on("2024-01-25", cold)
     is [:daily(:breaks, _), :since(Since { is_at_least: false, .. }), :best_of_year(_)]
-  expect facts_on("2024-01-25", cold + [("2018-06-01", Day {})])
+  expect feats_on("2024-01-25", cold + [("2018-06-01", Day {})])
     is [:daily(..), :since(Since { is_at_least: true, .. }), :best_of_year(_)]
-  expect facts_on("2024-01-25", cold + [("2022-01-25", Day {})]) is [:daily(..), :best_of_year(_)]
-  expect facts_on("2024-01-25", cold + [("2024-06-01", Day {})])
+  expect feats_on("2024-01-25", cold + [("2022-01-25", Day {})]) is [:daily(..), :best_of_year(_)]
+  expect feats_on("2024-01-25", cold + [("2024-06-01", Day {})])
     is [:daily(..), :since(Since { is_at_least: false, .. })]
 }
 
 test "a short history makes no records" {
-  expect facts_on("2004-07-04", [("2004-07-04", high(90))], "2004-12-31") is [:best_of_year(_)]
+  expect feats_on("2004-07-04", [("2004-07-04", high(90))], "2004-12-31") is [:best_of_year(_)]
 }
 
 expect whole_years(date("2012-01-20"), date("2024-01-19")) == 11
@@ -66,7 +68,7 @@ test "a streak can begin last year, and is marked on this year's most unusual da
   )
   streak = Streak { first: date("2023-12-28"), last: date("2024-01-04"), departure: 60 }
   expect streaks(almanac, :warm_day)
-    == [Remark { date: date("2024-01-02"), extreme: :warm_day, value: 70, fact: :streak(streak) }]
+    == [Remark { date: date("2024-01-02"), fact: :streak(:warm_day, streak) }]
 }
 
 test "a normal or missing day ends a streak" {
@@ -74,8 +76,13 @@ test "a normal or missing day ends a streak" {
     days("2024-05-01", "2024-05-14", high(50))
       + [("2024-05-08", each(Day {}, high(60), high(59.96)))]
   )
-  expect streaks(almanac, :cold_day).map(remark => remark.fact)
-    == [:streak(Streak { first: date("2024-05-01"), last: date("2024-05-07"), departure: 70 })]
+  expect streaks(almanac, :cold_day).map(remark => remark.fact) == [
+    :streak(:cold_day, Streak {
+      first: date("2024-05-01"),
+      last: date("2024-05-07"),
+      departure: 70,
+    }),
+  ]
 }
 
 test "a streak that's barely off normal isn't news" {
@@ -89,8 +96,13 @@ test "a streak needs seven days, and a degree on average" {
 
 test "a streak stops at the last date shown, though the file goes on" {
   almanac = mild_almanac(days("2024-05-01", "2024-05-20", high(65)), "2024-05-10")
-  expect streaks(almanac, :warm_day).map(remark => remark.fact)
-    == [:streak(Streak { first: date("2024-05-01"), last: date("2024-05-10"), departure: 50 })]
+  expect streaks(almanac, :warm_day).map(remark => remark.fact) == [
+    :streak(:warm_day, Streak {
+      first: date("2024-05-01"),
+      last: date("2024-05-10"),
+      departure: 50,
+    }),
+  ]
 }
 
 test "a hundredth of a degree decides which day of a streak is its most unusual" {
@@ -100,11 +112,11 @@ test "a hundredth of a degree decides which day of a streak is its most unusual"
 
 test "matching a rain record ties it, and a thousandth more breaks it" {
   past = ("2010-07-04", rainy(2))
-  expect facts_on("2024-07-04", [past, ("2024-07-04", rainy(2))], "2024-07-04")
+  expect feats_on("2024-07-04", [past, ("2024-07-04", rainy(2))], "2024-07-04")
     is [:all_time(:ties, _), :daily(:ties, _), :since(Since { is_at_least: false, .. })]
-  expect facts_on("2024-07-04", [past, ("2024-07-04", rainy(2.001))], "2024-07-04")
+  expect feats_on("2024-07-04", [past, ("2024-07-04", rainy(2.001))], "2024-07-04")
     is [:all_time(:breaks, _), :daily(:breaks, _)]
-  expect facts_on("2024-07-04", [past, ("2024-07-04", rainy(1.999))], "2024-07-04")
+  expect feats_on("2024-07-04", [past, ("2024-07-04", rainy(1.999))], "2024-07-04")
     is [:since(Since { is_at_least: false, .. })]
 }
 
@@ -117,9 +129,9 @@ test "a wet day needs 0.25 inches or 6 mm" {
 
 test "a missing rain reading cuts the wettest day in years short" {
   wet: List<(Text, Day)> = [("2010-08-02", rainy(3)), ("2024-07-04", rainy(2))]
-  expect facts_on("2024-07-04", wet, "2024-07-04")
+  expect feats_on("2024-07-04", wet, "2024-07-04")
     is [:daily(..), :since(Since { is_at_least: false, .. })]
-  expect facts_on("2024-07-04", wet + [("2018-06-01", rainy(none))], "2024-07-04")
+  expect feats_on("2024-07-04", wet + [("2018-06-01", rainy(none))], "2024-07-04")
     is [:daily(..), :since(Since { is_at_least: true, .. })]
 }
 
@@ -127,8 +139,7 @@ test "one topic leaves out the other" {
   almanac = mild_almanac([("2024-07-04", Day { high: 90, low: 40, rain: 2 })])
   topic = each(Topic.all)
   expect not find(almanac, topic).is_empty()
-  expect find(almanac, topic)
-    == find(almanac).filter(remark => remark.extreme.measure.topic() == topic)
+  expect find(almanac, topic) == find(almanac).filter(remark => remark.measure().topic() == topic)
 }
 
 fn july_remark(changes: [(Text, Day)], through: Str = "2024-12-31") -> Remark? {
@@ -141,8 +152,6 @@ test "a month ties its record or breaks it by a thousandth, and is dated its fir
   twice = past + [("2024-07-09", rainy(0.6)), ("2024-07-20", rainy(0.6))]
   expect july_remark(twice) == Remark {
     date: date("2024-07-09"),
-    extreme: :wet_day,
-    value: 0.6,
     fact: :monthly(:ties, record, Total { depth: 4.1, is_complete: true }),
   }
 
@@ -241,8 +250,9 @@ test "gaps never overstate a day's years, or silence one with three complete yea
     headline = wording.describe(remark, gappy.through, gappy.units).headline
     rest = headline.strip_suffix(" years") else continue
     years = rest.cut_last(' ').1?.to_int() else panic("{headline} gives its years")
-    expect leads_for(full.station, remark.extreme, remark.date, years)
-    said[(remark.extreme, remark.date)] = years
+    :day(extreme, _, _) = remark.fact else panic("{headline} is about one day")
+    expect leads_for(full.station, extreme, remark.date, years)
+    said[(extreme, remark.date)] = years
   }
 
   // Only a day that outdoes a whole column with no gaps is left to the all-time record.

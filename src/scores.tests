@@ -2,74 +2,79 @@ import random
 import ./droughts { DrySpell }
 import ./fixtures { date, mild_almanac }
 import ./rainfall { Total }
-import ./records { Extreme, Record, Since, Standing }
+import ./records { Record, Standing }
 import ./remarks { Fact, Streak }
 import ./station { Amount, Day, Degrees }
 
-// Scores a reading of 70° on July 1, 2024, where the weather's spread is one degree.
-fn points(fact: Fact, extreme: Extreme = :warm_day, through: Str = "2024-12-31") -> Score {
-  score(mild_almanac([], through), Remark { date: date("2024-07-01"), extreme, value: 70, fact })
+// Scores a remark dated July 1, 2024, where the weather's spread is one degree.
+fn points(fact: Fact, through: Str = "2024-12-31") -> Score {
+  score(mild_almanac([], through), Remark { date: date("2024-07-01"), fact })
 }
+
+// The day's reading is 70.
+fn one_day(feat: Feat, extreme: Extreme = :warm_day) -> Fact { :day(extreme, 70, feat) }
 
 fn record(value: Amount, years: Int) -> Record {
   Record { date: date("2010-07-01"), value, count: years }
 }
 
-fn since(years: Int) -> Fact {
+fn since(years: Int) -> Feat {
   :since(Since { date: date("{(2024 - years).zero_pad(4)}-07-01"), is_at_least: false })
 }
 
 fn streak(days: Int, average: Degrees) -> Fact {
   last = date("2024-07-01")
   first = last.plus_days(1 - days) else panic("a test's streak is short")
-  :streak(Streak { first, last, departure: average * days })
+  :streak(:warm_day, Streak { first, last, departure: average * days })
 }
 
 test "each kind of remark has its place on one scale" {
   (fact, expected) = each(
-    (Fact.all_time(:breaks, record(69, 9000)), "300.0"),
-    (Fact.all_time(:ties, record(70, 9000)), "250.0"),
-    (since(12), "92.1"),
-    (since(2), "47.3"),
-    (Fact.daily(:breaks, record(69.5, 50)), "63.5"),
-    (Fact.daily(:ties, record(70, 50)), "41.5"),
+    (one_day(:all_time(:breaks, record(69, 9000))), "300.0"),
+    (one_day(:all_time(:ties, record(70, 9000))), "250.0"),
+    (one_day(since(12)), "92.1"),
+    (one_day(since(2)), "47.3"),
+    (one_day(:daily(:breaks, record(69.5, 50))), "63.5"),
+    (one_day(:daily(:ties, record(70, 50))), "41.5"),
     (streak(14, 1.5), "62.5"),
-    (Fact.best_of_year(10), "46.6"),
+    (one_day(:best_of_year(10)), "46.6"),
   )
   expect F64(points(fact)).to_fixed(1) == expected
 }
 
 test "nothing outscores an all-time record, even one that's only tied" {
-  other = each(since(2000), Fact.daily(:breaks, record(-98, 2000)), streak(900, 50))
-  expect points(other) < points(:all_time(:ties, record(70, 1825)), :warm_night)
+  other = each(one_day(since(2000)), one_day(:daily(:breaks, record(-98, 2000))), streak(900, 50))
+  expect points(other) < points(one_day(:all_time(:ties, record(70, 1825)), :warm_night))
 }
 
 test "a cool afternoon or a mild night is worth three quarters as much" {
-  expect Extreme.all.map(extreme => points(:all_time(:breaks, record(70, 9000)), extreme))
-    == [300, 300, 225, 225, 300, 300]
+  expect Extreme.all.map(extreme => points(one_day(:all_time(:breaks, record(70, 9000)), extreme)))
+    == [300, 300, 225, 225, 300]
 }
 
 test "the year's best day means little while the year is young" {
-  expect points(:best_of_year(10), through: "2024-07-01") < points(:best_of_year(10))
+  expect points(one_day(:best_of_year(10)), through: "2024-07-01")
+    < points(one_day(:best_of_year(10)))
 }
 
 test "a margin counts for less where the weather varies more" {
   almanac = fixtures.drawn_almanac(1)
-  fact = each(Fact.daily(:breaks, record(69, 50)), streak(14, 2))
-  remark = Remark { date: date("2024-07-01"), extreme: :warm_day, value: 70, fact }
+  fact = each(one_day(:daily(:breaks, record(69, 50))), streak(14, 2))
+  remark = Remark { date: date("2024-07-01"), fact }
   expect score(almanac, remark) < points(fact)
 }
 
 test "an all-time rain record, or the wettest day in years, scores as it would for a high" {
-  fact = each(Fact.all_time(each(Standing.all), record(69, 9000)), since(each(2, 12, 2000)))
-  expect points(fact, :wet_day) == points(fact, :warm_day)
+  feat = each(Feat.all_time(each(Standing.all), record(69, 9000)), since(each(2, 12, 2000)))
+  expect points(one_day(feat, :wet_day)) == points(one_day(feat, :warm_day))
 }
 
 test "a monthly rain record ranks below every all-time record, and above every daily one" {
   so_far = Total { depth: 90, is_complete: true }
-  month = points(:monthly(each(Standing.all), record(80, each(5, 9998)), so_far), :wet_day)
-  expect month < points(:all_time(:ties, record(70, 1825)), :warm_night)
-  expect month > points(:daily(:breaks, record(0, 9998)), each(Extreme.wet_day, Extreme.warm_day))
+  month = points(:monthly(each(Standing.all), record(80, each(5, 9998)), so_far))
+  expect month < points(one_day(:all_time(:ties, record(70, 1825)), :warm_night))
+  expect month
+    > points(one_day(:daily(:breaks, record(0, 9998)), each(Extreme.wet_day, Extreme.warm_day)))
 }
 
 test "a dry spell scores by its years, as the warmest day would" {
@@ -79,21 +84,21 @@ test "a dry spell scores by its years, as the warmest day would" {
     since: Since { date: date("2012-07-01"), is_at_least: each(false, true) },
   }
 
-  expect points(:dry_spell(spell), :dry_day) == points(since(12))
+  expect points(:dry_spell(spell)) == points(one_day(since(12)))
 }
 
 test "at least N years scores as N years does" {
   extreme = each(Extreme.all)
   for (day, years) in [("2012-07-01", 12), ("2012-07-02", 11)] {
-    at_least = Fact.since(Since { date: date(day), is_at_least: true })
-    expect points(at_least, extreme) == points(since(years), extreme)
+    at_least = Feat.since(Since { date: date(day), is_at_least: true })
+    expect points(one_day(at_least, extreme)) == points(one_day(since(years), extreme))
   }
 }
 
 // Returns the remark for a daily record that was broken. The readings are in thousandths.
 fn broken(extreme: Extreme, value: Int, mark: Int, day: Str = "2024-07-01") -> Remark {
-  fact = Fact.daily(:breaks, record(Amount.units(mark), 50))
-  Remark { date: date(day), extreme, value: Amount.units(value), fact }
+  feat = Feat.daily(:breaks, record(Amount.units(mark), 50))
+  Remark { date: date(day), fact: :day(extreme, Amount.units(value), feat) }
 }
 
 test "daily rain records rank by their exact shares, however close those are" (seed: Int) {
@@ -127,8 +132,8 @@ test "scores that are equal on paper are equal, by whatever route" (seed: Int) {
     total = Degrees.units(3000 + rng.below(3000))
     streaks = [(0, total), (1, total - 1)].map(((extra, departure)) => {
       first = date("2024-06-{20 - extra}")
-      fact = Fact.streak(Streak { first, last: date("2024-07-01"), departure })
-      Remark { date: first, extreme: :warm_day, value: 70, fact }
+      fact = Fact.streak(:warm_day, Streak { first, last: date("2024-07-01"), departure })
+      Remark { date: first, fact }
     })
 
     expect score(almanac, streaks[0]) == score(almanac, streaks[1])

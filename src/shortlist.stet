@@ -1,6 +1,6 @@
 // Chooses the best remark about each spell.
 import ./almanac { Almanac }
-import ./remarks { Remark }
+import ./remarks { Remark, is_about_rain }
 import ./scores { Score, rank, score, to_score }
 import ./spells { Spells, share_a_spell }
 
@@ -23,9 +23,7 @@ spec fn is_spoken_for(almanac: Almanac, chosen: [Remark], remark: Remark) -> Boo
 // The later ring wins a tie, and on one date temperature wins over rain.
 spec fn wins_a_tie(a: Remark, b: Remark) -> Bool {
   a.date.day_number() > b.date.day_number()
-    or (a.date.day_number() == b.date.day_number()
-      and a.extreme is not :wet_day | :dry_day
-      and b.extreme is :wet_day | :dry_day)
+    or (a.date.day_number() == b.date.day_number() and not is_about_rain(a) and is_about_rain(b))
 }
 
 pub spec fn outranks(almanac: Almanac, a: Remark, b: Remark) -> Bool {
@@ -33,15 +31,19 @@ pub spec fn outranks(almanac: Almanac, a: Remark, b: Remark) -> Bool {
     or (score(almanac, a) == score(almanac, b) and wins_a_tie(a, b))
 }
 
-// Returns the score of `ranked[index]`, less 12% for each remark before it that's also a daily
-// record, or also a streak, of the same extreme.
+// Says that both are daily records, or both streaks, of the same extreme.
+spec fn is_repeat(a: Remark, b: Remark) -> Bool {
+  match a.fact {
+    :day(extreme, _, :daily(..)) => b.fact is :day(other, _, :daily(..)) and other == extreme
+    :streak(extreme, _) => b.fact is :streak(other, _) and other == extreme
+    else => false
+  }
+}
+
+// Returns the score of `ranked[index]`, less 12% for each remark before it that it repeats.
 spec fn discounted(almanac: Almanac, ranked: [Remark], index: Int) -> Score {
   remark = ranked.get(index) else return 0
-  repeats = ranked[..index].count(
-    other => other.extreme == remark.extreme
-      and ((other.fact is :daily(..) and remark.fact is :daily(..))
-        or (other.fact is :streak(_) and remark.fact is :streak(_)))
-  )
+  repeats = ranked[..index].count(other => is_repeat(other, remark))
   to_score(F64(score(almanac, remark)) * 0.88.pow(F64(repeats)))
 }
 
@@ -148,5 +150,9 @@ fn varied(almanac: Almanac, ranked: [Remark]) -> List<Remark> {
 }
 
 fn sound_alike(a: Remark, b: Remark) -> Bool {
-  a.extreme == b.extreme and (a.fact, b.fact) is (:daily(..), :daily(..)) | (:streak(_), :streak(_))
+  match (a.fact, b.fact) {
+    (:day(first, _, :daily(..)), :day(second, _, :daily(..))) => first == second
+    (:streak(first, _), :streak(second, _)) => first == second
+    else => false
+  }
 }

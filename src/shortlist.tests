@@ -99,7 +99,7 @@ test "a hundredth of a degree decides which of two streaks scores better" {
     days("2024-03-01", "2024-03-07", Day { high: 65.01, low: 40 })
       + days("2024-05-01", "2024-05-07", Day { high: 65, low: 40 })
   )
-  streaks = remarks.find(almanac).filter(remark => remark.fact is :streak(_))
+  streaks = remarks.find(almanac).filter(remark => remark.fact is :streak(..))
   expect choose(almanac, streaks, 9).map(remark => "{remark.date}") == ["2024-03-01", "2024-05-01"]
 }
 
@@ -151,7 +151,7 @@ test "a fortnight has a callout for each spell, and no more" (fortnight: [Weathe
   changes = List.filled_by(14, index => ("2024-01-{(index + 1).zero_pad(2)}", fortnight[index].day))
   almanac = mild_almanac(changes, "2024-01-15")
   chosen = choose(almanac, remarks.find(almanac), 99)
-  warm = chosen.count(remark => remark.extreme.side is :warm)
+  warm = chosen.count(remark => remark.side() is :warm)
   warm_spells = count_spells(fortnight, [:hot_day, :hotter_day, :warm_night, :wild])
   cold_spells = count_spells(fortnight, [:cold_day, :wild])
   expect warm <= warm_spells and chosen.size - warm <= cold_spells
@@ -196,12 +196,12 @@ test "each spell of a seasonal year gets its best remark, and the year's best le
   for side in Side.all {
     numbers = spell_numbers(almanac, side)
     spells = found
-      .filter(remark => remark.extreme.side == side)
+      .filter(remark => remark.side() == side)
       .group_by(remark => numbers[remark.date.day_of_year() - 1])
     for _, spell in spells {
       // A day whose callout went to the other side can't have a second.
       open = spell.filter(
-        remark => not chosen.any(other => other.date == remark.date and other.extreme.side != side)
+        remark => not chosen.any(other => other.date == remark.date and other.side() != side)
       )
       expect spell.filter(remark => chosen.has(remark)).map(remark => score(almanac, remark))
         == open.map(remark => score(almanac, remark)).sorted_by(points => -points).first_items(1)
@@ -221,6 +221,7 @@ test "a tie that the discount makes goes to the later ring" {
     + days("2024-{streak}-01", "2024-{streak}-10", Day { high: 61, low: 40 })
     + [("2024-{night}-01", Day { high: 60, low: 30 })]
   almanac = mild_almanac(changes, "2024-09-08")
-  found = remarks.find(almanac).filter(remark => remark.fact is :streak(_) | :best_of_year(_))
+  found = remarks.find(almanac)
+    .filter(remark => remark.fact is :streak(..) | :day(_, _, :best_of_year(_)))
   expect choose(almanac, found, 9).map(remark => remark.date.month) == [3, 7, 5]
 }

@@ -9,7 +9,7 @@ import ./station { Gauge }
 // A thermometer that has given no reading for longer than this is taken to be out of service.
 const max_gap_days = 7
 
-// These four say what claims mean by a spell. They follow NOTES.md, and are kept apart from the
+// These five say what claims mean by a spell. They follow NOTES.md, and are kept apart from the
 // code below, which they check.
 spec fn is_in_gap(almanac: Almanac, gauge: Gauge, date: Date) -> Bool {
   almanac.station.on(date).temperature(gauge) is none
@@ -42,14 +42,26 @@ spec fn is_lull(almanac: Almanac, side: Side, number: Int) -> Bool {
     and is_quiet(almanac, side, Date.from_day_number(number + 1))
 }
 
+spec fn side_of(remark: Remark) -> Side {
+  match remark.fact {
+    :day(extreme, _, _) | :streak(extreme, _) => match extreme {
+      :warm_day | :warm_night => :warm
+      :cold_day | :cold_night => :cold
+      :wet_day => :wet
+    }
+    :monthly(..) => :wet
+    :dry_spell(_) => :dry
+  }
+}
+
 // A dry spell has only one remark, on its last day, so it needs no lulls to set it apart.
 pub spec fn share_a_spell(almanac: Almanac, a: Remark, b: Remark) -> Bool {
   first = min(a.date.day_number(), b.date.day_number())
   last = max(a.date.day_number(), b.date.day_number())
   a.date == b.date
-    or (a.extreme.side == b.extreme.side
-      and a.extreme.side is not :dry
-      and every number in first + 1..last { not is_lull(almanac, a.extreme.side, number) })
+    or (side_of(a) == side_of(b)
+      and side_of(a) is not :dry
+      and every number in first + 1..last { not is_lull(almanac, side_of(a), number) })
 }
 
 // Says whether the day has a reading from each thermometer that's in service, and from at least
@@ -128,10 +140,10 @@ pub fn Spells.of(almanac: Almanac) -> Spells {
 
 // A day that is both very warm and very cold, or very wet too, is still one piece of weather.
 pub fn Spells.are_same(self, a: Remark, b: Remark) -> Bool {
-  if a.extreme.side != b.extreme.side { return a.date == b.date }
+  if a.side() != b.side() { return a.date == b.date }
   first = min(a.date.day_number(), b.date.day_number())
   last = max(a.date.day_number(), b.date.day_number())
-  match a.extreme.side {
+  match a.side() {
     :warm => not @warm_lulls.any(lull => first < lull < last)
     :cold => not @cold_lulls.any(lull => first < lull < last)
     :wet => not @wet_lulls.any(lull => first < lull < last)
@@ -142,12 +154,12 @@ pub fn Spells.are_same(self, a: Remark, b: Remark) -> Bool {
 // The harm that a slip would do: two callouts about one heat wave. However long it is, it stays one
 // spell if each of its days has a high or a low that stands out on that side, or has no readings.
 pub proof fn an_unbroken_wave_is_one_spell(almanac: Almanac, a: Remark, b: Remark) {
-  require a.extreme.side is :warm | :cold
-  require a.extreme.side == b.extreme.side and a.date.day_number() <= b.date.day_number()
+  require side_of(a) is :warm | :cold
+  require side_of(a) == side_of(b) and a.date.day_number() <= b.date.day_number()
   require every date: Date {
     if a.date.day_number() < date.day_number() < b.date.day_number() {
       not almanac.station.on(date).has_temperature() or any extreme: Extreme {
-        extreme.side == a.extreme.side and stands_out(almanac, extreme, date)
+        extreme.side == side_of(a) and stands_out(almanac, extreme, date)
       }
     }
   }
@@ -158,7 +170,7 @@ pub proof fn an_unbroken_wave_is_one_spell(almanac: Almanac, a: Remark, b: Remar
 // The same harm, from gaps in the file. If `gappy` has lost some of the year's readings, but never
 // more than a week's highs or lows in a row, then whatever was one spell in `full` still is.
 pub proof fn short_gaps_never_split_a_spell(full: Almanac, gappy: Almanac, a: Remark, b: Remark) {
-  require a.extreme.side is :warm | :cold
+  require side_of(a) is :warm | :cold
   require gappy.normals == full.normals and gappy.through == full.through
   require every date: Date {
     every gauge: Gauge {
@@ -177,7 +189,7 @@ pub proof fn short_gaps_never_split_a_spell(full: Almanac, gappy: Almanac, a: Re
 
 // The same harm for rain: two callouts about one storm. It takes two dry days in a row to split it.
 pub proof fn unbroken_rain_is_one_spell(almanac: Almanac, a: Remark, b: Remark) {
-  require a.extreme is :wet_day and b.extreme is :wet_day
+  require side_of(a) is :wet and side_of(b) is :wet
   require a.date.day_number() <= b.date.day_number()
   require every number in a.date.day_number()..b.date.day_number() {
     almanac.station.day(number).rain != 0 or almanac.station.day(number + 1).rain != 0
@@ -188,7 +200,7 @@ pub proof fn unbroken_rain_is_one_spell(almanac: Almanac, a: Remark, b: Remark) 
 
 // However many rain readings `gappy` has lost, whatever was one wet spell in `full` still is.
 pub proof fn gaps_never_split_a_wet_spell(full: Almanac, gappy: Almanac, a: Remark, b: Remark) {
-  require a.extreme is :wet_day and gappy.through == full.through
+  require side_of(a) is :wet and gappy.through == full.through
   require every date: Date {
     if gappy.station.on(date).rain is some(depth) { full.station.on(date).rain == depth }
   }

@@ -3,7 +3,7 @@ import time { Date, YearMonth }
 import ./calendar { short_date }
 import ./rainfall { Total }
 import ./records { Extreme, Side, Since, Standing }
-import ./remarks { Remark, Streak, whole_years }
+import ./remarks { Feat, Remark, Streak, whole_years }
 import ./station { Amount, Degrees, Depth, degrees_text }
 import ./units { Units }
 
@@ -15,7 +15,6 @@ table superlative(extreme: Extreme) -> Str {
   :cold_day   => "Coldest day"
   :warm_night => "Warmest night"
   :wet_day    => "Wettest day"
-  :dry_day    => panic("one dry day earns no remark")
 }
 
 table record_name(extreme: Extreme) -> Str {
@@ -24,7 +23,6 @@ table record_name(extreme: Extreme) -> Str {
   :cold_day   => "record cold high"
   :warm_night => "record warm low"
   :wet_day    => "rain record"
-  :dry_day    => panic("one dry day earns no remark")
 }
 
 table verb(standing: Standing) -> Str {
@@ -74,40 +72,70 @@ spec fn is_nearest_tenth(figure: Degrees, total: Degrees, days: Int) -> Bool {
 // `through` is the last date that the picture shows.
 pub fn describe(remark: Remark, through: Date, units: Units) -> Words {
   // A tie stays one in the words that go on air.
-  claim if remark.fact is :all_time(:ties, _) | :daily(:ties, _) | :monthly(:ties, _, _) {
+  claim if remark.fact is :day(_, _, :all_time(:ties, _) | :daily(:ties, _))
+      | :monthly(:ties, _, _) {
     result.headline.ends_with(" tied") and result.context.starts_with("Matches ")
   }
 
-  claim if remark.fact is :all_time(:breaks, _) | :daily(:breaks, _) | :monthly(:breaks, _, _) {
+  claim if remark.fact is :day(_, _, :all_time(:breaks, _) | :daily(:breaks, _))
+      | :monthly(:breaks, _, _) {
     result.headline.ends_with(" broken") and result.context.starts_with("Beats ")
   }
 
   // A figure for degrees above or below normal is the nearest tenth to the exact one.
   claim every figure: Degrees {
-    if remark.fact is :best_of_year(departure)
+    if remark.fact is :day(extreme, _, :best_of_year(departure))
         and departure > 0
         and is_nearest_tenth(figure, departure, 1) {
-      result.context == departure_text(figure, remark.extreme.side)
+      result.context == departure_text(figure, extreme.side)
     }
   }
 
   claim every figure: Degrees {
-    if remark.fact is :streak(streak)
+    if remark.fact is :streak(extreme, streak)
         and streak.departure > 0
         and is_nearest_tenth(figure, streak.departure, streak.days()) {
-      result.context == "Highs averaged {departure_text(figure, remark.extreme.side)}"
+      result.context == "Highs averaged {departure_text(figure, extreme.side)}"
     }
   }
 
-  extreme = remark.extreme
-  amount = amount_text(extreme, remark.value, units)
+  match remark.fact {
+    :day(extreme, value, feat) => describe_day(extreme, remark.date, value, feat, through, units)
+    :streak(extreme, streak) => describe_streak(streak, extreme)
+    :monthly(standing, record, so_far) => Words {
+      headline: "{time.month_names[remark.date.month - 1]} rain record {verb(standing)}",
+      detail: month_detail(
+        YearMonth { year: remark.date.year, month: remark.date.month },
+        so_far,
+        through,
+        units,
+      ),
+      context: comparison(standing, rain_text(record.value, units), "in {record.date.year}"),
+    }
+    :dry_spell(spell) => Words {
+      headline: "{spell.days()} dry days in a row",
+      detail: span_text(spell.first, spell.last),
+      context: "Longest in {years_text(spell.since, spell.last)}",
+    }
+  }
+}
+
+fn describe_day(
+  extreme: Extreme,
+  date: Date,
+  value: Amount,
+  feat: Feat,
+  through: Date,
+  units: Units,
+) -> Words {
+  amount = amount_text(extreme, value, units)
   detail = match extreme.measure {
-    :temperature(gauge) => "{short_date(remark.date)}: {gauge.name} of {amount}"
-    :rain => "{short_date(remark.date)}: {amount}"
+    :temperature(gauge) => "{short_date(date)}: {gauge.name} of {amount}"
+    :rain => "{short_date(date)}: {amount}"
   }
 
   is_year_over = through.month == 12 and through.day == 31
-  match remark.fact {
+  match feat {
     :all_time(standing, record) => Words {
       headline: "All-time {record_name(extreme)} {verb(standing)}",
       detail,
@@ -127,7 +155,7 @@ pub fn describe(remark: Remark, through: Date, units: Units) -> Words {
       ),
     }
     :since(since) => Words {
-      headline: "{superlative(extreme)} in {years_text(since, remark.date)}",
+      headline: "{superlative(extreme)} in {years_text(since, date)}",
       detail,
       context: if since.is_at_least {
         "Readings complete since {long_date(since.date)}"
@@ -139,22 +167,6 @@ pub fn describe(remark: Remark, through: Date, units: Units) -> Words {
       headline: "{superlative(extreme)} of {through.year}{if is_year_over { "" } else { " so far" }}",
       detail,
       context: departure_text(average_in_tenths(departure, days: 1), extreme.side),
-    }
-    :streak(streak) => describe_streak(streak, extreme)
-    :monthly(standing, record, so_far) => Words {
-      headline: "{time.month_names[remark.date.month - 1]} rain record {verb(standing)}",
-      detail: month_detail(
-        YearMonth { year: remark.date.year, month: remark.date.month },
-        so_far,
-        through,
-        units,
-      ),
-      context: comparison(standing, rain_text(record.value, units), "in {record.date.year}"),
-    }
-    :dry_spell(spell) => Words {
-      headline: "{spell.days()} dry days in a row",
-      detail: span_text(spell.first, spell.last),
-      context: "Longest in {years_text(spell.since, spell.last)}",
     }
   }
 }

@@ -3,9 +3,12 @@ import ./fixtures { date }
 import ./records { Record }
 import ./remarks { Fact }
 
-fn say(extreme: Extreme, fact: Fact, through: Str = "2024-12-31") -> Text {
-  describe(Remark { date: date("2024-01-25"), extreme, value: -3.5, fact }, date(through), :us)
-    .line()
+fn say_fact(fact: Fact, day: Str, through: Str) -> Text {
+  describe(Remark { date: date(day), fact }, date(through), :us).line()
+}
+
+fn say(extreme: Extreme, feat: Feat, through: Str = "2024-12-31") -> Text {
+  say_fact(:day(extreme, -3.5, feat), "2024-01-25", through)
 }
 
 fn record(value: station.Amount) -> Record { Record { date: date("1988-01-25"), value, count: 50 } }
@@ -25,11 +28,11 @@ expect say(:warm_night, :best_of_year(12.5), "2024-02-01")
 expect say(:cold_night, :best_of_year(30))
   == "Coldest night of 2024. Jan 25: low of −3.5°. 30° below normal."
 
-expect say(:cold_day, :streak(Streak {
-  first: date("2023-12-28"),
-  last: date("2024-01-26"),
-  departure: 200,
-})) == "30 cool days in a row. Dec 28, 2023 to Jan 26. Highs averaged 6.7° below normal."
+test "a streak gives its first day's year if that isn't this one" {
+  streak = Streak { first: date("2023-12-28"), last: date("2024-01-26"), departure: 200 }
+  expect say_fact(:streak(:cold_day, streak), "2024-01-25", "2024-12-31")
+    == "30 cool days in a row. Dec 28, 2023 to Jan 26. Highs averaged 6.7° below normal."
+}
 
 test "one day's departure is given to the nearest tenth, and a half goes to the larger" {
   (departure, figure): (Degrees, Str) =
@@ -40,10 +43,8 @@ test "one day's departure is given to the nearest tenth, and a half goes to the 
 
 test "no tie is worded as a break" {
   line = say(
-    each(
-      Extreme.warm_day, Extreme.cold_night, Extreme.cold_day, Extreme.warm_night, Extreme.wet_day,
-    ),
-    each(Fact.daily(:ties, record(-3.5)), Fact.all_time(:ties, record(-3.5))),
+    each(Extreme.all),
+    each(Feat.daily(:ties, record(-3.5)), Feat.all_time(:ties, record(-3.5))),
   )
   expect line.contains(" tied. ") and line.contains("Matches")
   expect not ["broken", "Beats", "New"].any(word => line.contains(word))
@@ -54,10 +55,8 @@ test "a year is only over on December 31" {
     .starts_with("Coldest night of 2024 so far.")
 }
 
-fn say_rain(value: Amount, fact: Fact, units: Units = :us) -> Text {
-  remark = Remark { date: date("2026-07-04"), extreme: :wet_day, value, fact }
-  describe(remark, date("2026-12-31"), units).line()
-}
+fn say_in_july(fact: Fact) -> Text { say_fact(fact, "2026-07-04", "2026-12-31") }
+fn say_rain(value: Amount, feat: Feat) -> Text { say_in_july(:day(:wet_day, value, feat)) }
 
 expect say_rain(5.2, :all_time(:breaks, Record {
   date: date("1987-08-02"),
@@ -83,9 +82,9 @@ test "an amount of rain reads back exactly" (depth: station.Rain, units: Units) 
 
 test "a month's total says at least if a day is missing" {
   july = Record { date: date("1993-07-01"), value: 8.4, count: 50 }
-  expect say_rain(2, :monthly(:breaks, july, Total { depth: 9.12, is_complete: true }))
+  expect say_in_july(:monthly(:breaks, july, Total { depth: 9.12, is_complete: true }))
     == "July rain record broken. Jul 1 to Jul 31: 9.12 inches. Beats 8.40 inches in 1993."
-  expect say_rain(2, :monthly(:breaks, july, Total { depth: 8.405, is_complete: false }))
+  expect say_in_july(:monthly(:breaks, july, Total { depth: 8.405, is_complete: false }))
     == "July rain record broken. Jul 1 to Jul 31: at least 8.405 inches. Beats 8.40 inches in 1993."
 }
 
@@ -98,9 +97,7 @@ test "a dry spell says at least if a gap stopped the look back, and gives a year
       "177 dry days in a row. Dec 31, 2025 to Jun 25. Longest in at least 12 years.",
     ),
   )
-  last = date("2026-06-25")
   since = Since { date: date("2013-06-26"), is_at_least }
-  spell = DrySpell { first: date(first), last, since }
-  remark = Remark { date: last, extreme: :dry_day, value: 0, fact: :dry_spell(spell) }
-  expect describe(remark, date("2026-12-31"), :us).line() == line
+  spell = DrySpell { first: date(first), last: date("2026-06-25"), since }
+  expect say_fact(:dry_spell(spell), "2026-06-25", "2026-12-31") == line
 }
