@@ -1,7 +1,8 @@
 // Turns the chosen remarks into cards on the picture.
 import markup
+import time { Date }
 import ./almanac { Almanac }
-import ./calendar { slot_of }
+import ./calendar { Slot, slot_of }
 import ./geometry { Point, Rect }
 import ./placement { Card, Layout, Request, Scene, are_apart, is_inside }
 import ./plot { Plot, left_of, panel, slot_width }
@@ -116,26 +117,40 @@ fn scene_of(view: Plot) -> Scene {
   Scene { bounds: panel, obstacles, bars }
 }
 
-// Leaders and the shading of streaks and dry spells go behind the bars, so that they hide no
-// reading.
+// Leaders and shading go behind the bars and the rain, so that they hide no reading.
 pub fn draw_behind(almanac: Almanac, arrangement: Arrangement, chosen: [Remark]) -> Html {
   var parts = List<Html>()
   for card in arrangement.layout.cards {
     remark = chosen[card.request]
     parts.push(svg.polyline("leader", arrangement.leader(card, remark)))
-    if remark.fact is :dry_spell(spell) {
-      first = max(spell.first, calendar.new_year(almanac.through))
-      parts.push(svg.rect("drought dry", rain_chart.band(first, spell.last)))
-    }
-
-    :streak(_, streak) = remark.fact else continue
-    first = max(streak.first, calendar.new_year(almanac.through))
-    for slot in slot_of(first)..=slot_of(streak.last) {
-      parts.push(svg.rect("streak {remark.side().name}", arrangement.plot.extent(slot)))
-    }
+    parts.push(shading(almanac, arrangement.plot, remark))
   }
 
   "{parts}"
+}
+
+// A streak's days are shaded behind their bars, and a dry spell's in the rain panel.
+fn shading(almanac: Almanac, view: Plot, remark: Remark) -> Html {
+  match remark.fact {
+    :streak(extreme, streak) => {
+      var parts = List<Html>()
+      for slot in first_slot(almanac, streak.first)..=slot_of(streak.last) {
+        parts.push(svg.rect("streak {extreme.side.name}", view.extent(slot)))
+      }
+
+      "{parts}"
+    }
+    :dry_spell(spell) => svg.rect(
+      "drought dry",
+      rain_chart.band(first_slot(almanac, spell.first), slot_of(spell.last)),
+    )
+    :day(..) | :monthly(..) => ""
+  }
+}
+
+// A run of days may have begun in an earlier year, and the picture has only this one.
+fn first_slot(almanac: Almanac, first: Date) -> Slot {
+  slot_of(max(first, calendar.new_year(almanac.through)))
 }
 
 // Draws the cards and the rings for one topic.

@@ -11,12 +11,20 @@ import ./remarks { Remark }
 import ./station { Degrees }
 import ./svg { pixel }
 
+// Every picture has this sheet. It styles the page, both panels, and the parts of a callout, with
+// the colors for warm and cold. Both sheets are copied into the picture, so their comments are
+// here.
 const style: Html = embed "style.html"
 
-// Only a picture with a rain callout has this, so that `--about temperature` changes by no byte.
-const rain_style: Html = embed "rain_style.html"
+// Only a picture with a rain remark has this sheet, which adds what a rain callout needs: the
+// colors for wet and dry, a dry spell's shading, and no fill for a leader, since a rain callout's
+// bends.
+const rain_callout_style: Html = embed "rain_callout_style.html"
 
 const page = Rect { left: 0, top: 0, right: 2048, bottom: 1152 }
+
+// This is under the rain panel, below the reach of any ring or shading.
+const rain_note_baseline = page.bottom - 16
 
 // `left_out` counts the remarks that there was no room for.
 pub data Picture { source: Text, left_out: Int }
@@ -24,6 +32,8 @@ pub data Picture { source: Text, left_out: Int }
 pub fn draw(almanac: Almanac, title: Str, chosen: [Remark]) -> Picture {
   arrangement = callouts.arrange(almanac, chosen)
   view = arrangement.plot
+
+  // Each layer is painted over those before it.
   layers: List<Html> = [
     svg.rect("sky", page),
     heading(almanac, title),
@@ -34,12 +44,14 @@ pub fn draw(almanac: Almanac, title: Str, chosen: [Remark]) -> Picture {
     grid(view),
     callouts.draw_behind(almanac, arrangement, chosen),
     bars(view),
+
+    // Each panel's callouts come straight after its readings, so that no reading hides its ring.
     callouts.draw(almanac, arrangement, chosen, :temperature),
     rain_chart.draw(arrangement.rain),
     callouts.draw(almanac, arrangement, chosen, :rain),
   ]
   has_rain = chosen.any(remark => remark.measure() is :rain)
-  styles: Html = if has_rain { "{style}{rain_style}" } else { style }
+  styles: Html = if has_rain { "{style}{rain_callout_style}" } else { style }
   picture: Html = """
     <svg xmlns="http://www.w3.org/2000/svg" width="1920" height="1080" viewBox="0 0 2048 1152">
     <title>{title}</title>
@@ -84,12 +96,11 @@ fn legend(almanac: Almanac) -> Html {
   "{parts}"
 }
 
-// The legend's years are the temperatures', so this says when the rain's are fewer. It goes under
-// the rain panel, below the reach of any ring or shading.
+// The legend's years are the temperatures', so this says when the rain's are fewer.
 fn rain_note(almanac: Almanac) -> Html {
   first = almanac.station.first_rain_date() else return ""
   if first > almanac.through or first.year <= almanac.history.first { return "" }
-  svg.text("key", panel.left, 1136, "Rain readings from {first.year}")
+  svg.text("key", panel.left, rain_note_baseline, "Rain readings from {first.year}")
 }
 
 // A date that lacks a record leaves a gap.

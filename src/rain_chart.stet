@@ -2,7 +2,7 @@
 import markup
 import time { Date }
 import ./almanac { Almanac }
-import ./calendar { short_month, slot_of }
+import ./calendar { Slot, short_month, slot_of }
 import ./geometry { Point, Rect }
 import ./plot { left_of, slot_width }
 import ./rainfall { Month, Normal }
@@ -23,6 +23,10 @@ const track_rise = 5
 const label_margin = 4
 const lane_gap = 12
 const shared_lane_cost = 100
+
+// If the labels run together, a leader goes around December's. The widest that it can be ends less
+// than this far past the panel.
+const lane_overhang = 30
 
 // A dry spell's shading reaches this far below the ground.
 const band_drop = 12
@@ -57,9 +61,8 @@ pub fn RainPlot.point(self, date: Date) -> Point {
 pub fn RainPlot.lane(self, date: Date, taken: [Int]) -> Int {
   labels = @months.map(month => (middle_of_month(month), label_width(month, @units)))
 
-  // Even if the labels run together, there's a way around the last one.
   List
-      .filled_by(panel.width() + 30, index => panel.left + index)
+      .filled_by(panel.width() + lane_overhang, index => panel.left + index)
       .filter(x => labels.all(((middle, width)) => (x - middle).abs() > width / 2 + label_margin))
       .min_by(
         x => (x - middle_of(date)).abs()
@@ -76,11 +79,11 @@ pub fn RainPlot.track(self, date: Date, lane: Int) -> List<Point> {
 }
 
 // Returns the area to shade for a run of dates. It shows past the ends of even the tallest column.
-pub fn band(first: Date, last: Date) -> Rect {
+pub fn band(first: Slot, last: Slot) -> Rect {
   Rect {
-    left: left_of(slot_of(first)),
+    left: left_of(first),
     top: panel.top - track_rise,
-    right: left_of(slot_of(last) + 1),
+    right: left_of(last + 1),
     bottom: panel.bottom + band_drop,
   }
 }

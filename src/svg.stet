@@ -1,4 +1,5 @@
-// The few SVG elements that the picture is made of. style.html says how each class looks.
+// The few SVG elements that the picture is made of. chart.stet has the style sheets, which say how
+// each class looks.
 import markup
 import ./geometry { Point, Rect }
 
