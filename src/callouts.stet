@@ -5,7 +5,7 @@ import ./almanac { Almanac }
 import ./calendar { Slot, slot_of }
 import ./geometry { Point, Rect }
 import ./placement { Card, Layout, Request, Scene, are_apart, is_inside }
-import ./plot { Plot, left_of, panel, slot_width }
+import ./plot { Plot, left_of, slot_width, temperature_panel }
 import ./rain_chart { RainPlot }
 import ./records { Topic }
 import ./remarks { Remark }
@@ -27,11 +27,11 @@ const squeeze_cost = 10
 
 pub data Arrangement { plot: Plot, rain: RainPlot, layout: Layout }
 
-// Says that each card is in the panel, and clear of the area for every date's weather on the plot
-// that will be drawn.
+// Says that each card is in the temperature panel, and clear of the area for every date's weather
+// on the plot that will be drawn.
 spec fn covers_nothing(arrangement: Arrangement) -> Bool {
   every card in arrangement.layout.cards {
-    is_inside(card.area, panel) and every slot in 0..arrangement.plot.columns.size {
+    is_inside(card.area, temperature_panel) and every slot in 0..arrangement.plot.columns.size {
       are_apart(card.area, arrangement.plot.extent(slot))
     }
   }
@@ -73,7 +73,7 @@ fn requests_for(view: Plot, rain: RainPlot, almanac: Almanac, chosen: [Remark]) 
       :rain => {
         x = rain.lane(remark.date, lanes)
         lanes.push(x)
-        anchor = Point { x, y: panel.bottom }
+        anchor = Point { x, y: temperature_panel.bottom }
         approach = Rect { left: x, top: anchor.y - card_height, right: x, bottom: anchor.y }
         requests.push(Request {
           anchor,
@@ -103,7 +103,7 @@ fn card_width(words: Words) -> Int {
 }
 
 fn scene_of(view: Plot) -> Scene {
-  claim result.bounds == panel and result.obstacles.size == view.columns.size
+  claim result.bounds == temperature_panel and result.obstacles.size == view.columns.size
   claim every slot, obstacle in result.obstacles { is_inside(view.extent(slot), obstacle) }
 
   var obstacles = List<Rect>(), bars = List<Rect>()
@@ -114,7 +114,7 @@ fn scene_of(view: Plot) -> Scene {
     }
   }
 
-  Scene { bounds: panel, obstacles, bars }
+  Scene { bounds: temperature_panel, obstacles, bars }
 }
 
 // Leaders and shading go behind the bars and the rain, so that they hide no reading.

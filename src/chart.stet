@@ -5,7 +5,7 @@ import ./almanac { Almanac }
 import ./calendar { slot_of }
 import ./callouts
 import ./geometry { Point, Rect }
-import ./plot { Column, Plot, left_of, panel, slot_width }
+import ./plot { Column, Plot, left_of, slot_width, temperature_panel }
 import ./rain_chart
 import ./remarks { Remark }
 import ./station { Degrees }
@@ -63,12 +63,12 @@ pub fn draw(almanac: Almanac, title: Str, chosen: [Remark]) -> Picture {
 
 fn heading(almanac: Almanac, title: Str) -> Html {
   // A long title shrinks to fit.
-  size = min(56, 56 * panel.width() / max(svg.text_width(title, 56), 1))
+  size = min(56, 56 * temperature_panel.width() / max(svg.text_width(title, 56), 1))
   last = almanac.through
   subtitle = "Daily highs and lows in {almanac.units.scale}, through {calendar.short_date(last)}, {last.year}"
   """
-    <text class="title" x="{panel.left}" y="88" font-size="{size}">{title}</text>
-    {svg.text("subtitle", panel.left, 136, subtitle)}
+    <text class="title" x="{temperature_panel.left}" y="88" font-size="{size}">{title}</text>
+    {svg.text("subtitle", temperature_panel.left, 136, subtitle)}
     """
 }
 
@@ -79,7 +79,7 @@ fn legend(almanac: Almanac) -> Html {
     ("normal-range", "Normal, {almanac.baseline.first}–{almanac.baseline.last}"),
     ("record-range", "Records, {almanac.history.first}–{almanac.history.last}"),
   ]
-  var parts = List<Html>(), right = panel.right
+  var parts = List<Html>(), right = temperature_panel.right
   for _, (class, words) in reverse entries {
     left = right - svg.text_width(words, 21)
     swatch = Rect {
@@ -100,7 +100,7 @@ fn legend(almanac: Almanac) -> Html {
 fn rain_note(almanac: Almanac) -> Html {
   first = almanac.station.first_rain_date() else return ""
   if first > almanac.through or first.year <= almanac.history.first { return "" }
-  svg.text("key", panel.left, rain_note_baseline, "Rain readings from {first.year}")
+  svg.text("key", temperature_panel.left, rain_note_baseline, "Rain readings from {first.year}")
 }
 
 // A date that lacks a record leaves a gap.
@@ -129,18 +129,19 @@ fn normal_range(view: Plot) -> Html {
 }
 
 fn grid(view: Plot) -> Html {
+  Rect { left, top, right, bottom } = temperature_panel
   var parts = List<Html>()
   for tick in view.ticks() {
     y = pixel(view.y(Degrees(tick)))
-    parts.push(svg.line("grid", Point { x: panel.left, y }, Point { x: panel.right, y }))
-    parts.push(svg.text("tick", panel.left - 14, y + 8, station.degrees_text(Degrees(tick))))
+    parts.push(svg.line("grid", Point { x: left, y }, Point { x: right, y }))
+    parts.push(svg.text("tick", left - 14, y + 8, station.degrees_text(Degrees(tick))))
   }
 
   for first in calendar.slot_dates().filter(date => date.day == 1) {
     x = left_of(slot_of(first))
     middle = x + time.days_in_month(first.year, first.month) * slot_width / 2
-    parts.push(svg.line("grid", Point { x, y: panel.top }, Point { x, y: panel.bottom }))
-    parts.push(svg.text("month", middle, panel.bottom + 32, calendar.short_month(first.month)))
+    parts.push(svg.line("grid", Point { x, y: top }, Point { x, y: bottom }))
+    parts.push(svg.text("month", middle, bottom + 32, calendar.short_month(first.month)))
   }
 
   "{parts}"

@@ -84,7 +84,7 @@ fn streak_and_cold_night() -> Almanac {
 
 // A bar's colored parts count as the bar, and the legend's swatch doesn't.
 fn is_bar(shape: Shape) -> Bool {
-  shape.kind() is "bar" | "warm" | "cold" and shape.area().top >= panel.top
+  shape.kind() is "bar" | "warm" | "cold" and shape.area().top >= temperature_panel.top
 }
 
 fn is_ring(shape: Shape) -> Bool { shape.kind() is "halo" | "anchor" }
@@ -239,8 +239,9 @@ test "each swatch has the color of what it names, and no two are the same" {
       else panic("the legend names {name}")
     beside = Rect { ..key.area(), left: key.area().left - 15, right: key.area().left }
     swatch = shapes.last_where(shape => overlap(shape.area(), beside)) else panic("there's a sky")
-    named = shapes.first_where(shape => shape.kind() == kind and shape.area().top >= panel.top)
-      else panic("the chart has a {kind}")
+    named = shapes.first_where(
+      shape => shape.kind() == kind and shape.area().top >= temperature_panel.top
+    ) else panic("the chart has a {kind}")
     expect swatch.style == named.style
     fills.add(swatch.style.get("fill"))
   }

@@ -8,7 +8,13 @@ import ./station { Day, Degrees, Temperature }
 import ./svg { pixel }
 
 pub const slot_width = 5
-pub const panel = Rect { left: 130, top: 170, right: 130 + slot_count * slot_width, bottom: 870 }
+
+pub const temperature_panel = Rect {
+  left: 130,
+  top: 170,
+  right: 130 + slot_count * slot_width,
+  bottom: 870,
+}
 
 // All that's drawn for one date. The records are those that stood when the year began.
 pub data Column {
@@ -60,11 +66,11 @@ fn column_for(almanac: Almanac, date: Date) -> Column {
   }
 }
 
-pub fn left_of(slot: Int) -> Int { panel.left + slot * slot_width }
+pub fn left_of(slot: Int) -> Int { temperature_panel.left + slot * slot_width }
 
 pub fn Plot.y(self, degrees: Degrees) -> F64 {
   share = F64(@hottest - degrees) / F64(@hottest - @coldest)
-  F64(panel.top + @headroom) + share * F64(panel.height() - 2 * @headroom)
+  F64(temperature_panel.top + @headroom) + share * F64(temperature_panel.height() - 2 * @headroom)
 }
 
 pub fn Plot.point(self, slot: Slot, degrees: Degrees) -> Point {

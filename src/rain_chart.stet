@@ -11,7 +11,7 @@ import ./svg { pixel, text_width }
 import ./units { Units }
 
 // The labels go above this.
-const panel = Rect { left: plot.panel.left, top: 986, right: plot.panel.right, bottom: 1100 }
+const rain_panel = Rect { ..plot.temperature_panel, top: 986, bottom: 1100 }
 
 // A ring stays this far down the panel, and a leader runs along this far above it, so that neither
 // touches the labels.
@@ -53,7 +53,7 @@ pub fn RainPlot.of(almanac: Almanac) -> RainPlot {
 // Returns where a date's ring goes, which is the top of the month's rain so far.
 pub fn RainPlot.point(self, date: Date) -> Point {
   so_far = rainfall.measured(@months[date.month - 1].readings[..date.day])
-  Point { x: middle_of(date), y: max(y_of(so_far, @deepest), panel.top + ring_inset) }
+  Point { x: middle_of(date), y: max(y_of(so_far, @deepest), rain_panel.top + ring_inset) }
 }
 
 // Returns the x at which a date's leader climbs past the labels: the nearest that's between them.
@@ -62,7 +62,7 @@ pub fn RainPlot.lane(self, date: Date, taken: [Int]) -> Int {
   labels = @months.map(month => (middle_of_month(month), label_width(month, @units)))
 
   List
-      .filled_by(panel.width() + lane_overhang, index => panel.left + index)
+      .filled_by(rain_panel.width() + lane_overhang, index => rain_panel.left + index)
       .filter(x => labels.all(((middle, width)) => (x - middle).abs() > width / 2 + label_margin))
       .min_by(
         x => (x - middle_of(date)).abs()
@@ -74,7 +74,7 @@ pub fn RainPlot.lane(self, date: Date, taken: [Int]) -> Int {
 // Returns the corners of a leader, from the date's ring to the foot of its lane.
 pub fn RainPlot.track(self, date: Date, lane: Int) -> List<Point> {
   ring = @point(date)
-  y = panel.top - track_rise
+  y = rain_panel.top - track_rise
   [ring, Point { x: ring.x, y }, Point { x: lane, y }]
 }
 
@@ -82,9 +82,9 @@ pub fn RainPlot.track(self, date: Date, lane: Int) -> List<Point> {
 pub fn band(first: Slot, last: Slot) -> Rect {
   Rect {
     left: left_of(first),
-    top: panel.top - track_rise,
+    top: rain_panel.top - track_rise,
     right: left_of(last + 1),
-    bottom: panel.bottom + band_drop,
+    bottom: rain_panel.bottom + band_drop,
   }
 }
 
@@ -111,14 +111,15 @@ fn label_width(month: Month, units: Units) -> Int {
 
 pub fn draw(view: RainPlot) -> Html {
   var parts = view.months.map(month => draw_month(month, view.deepest, view.units))
-  parts.push(svg.rect("ground", Rect { ..panel, top: panel.bottom, bottom: panel.bottom + 2 }))
-  parts.push(svg.text("tick", panel.left - 14, panel.bottom - 50, "Rain"))
-  parts.push(svg.text("tick", panel.left - 14, panel.bottom - 22, "({view.units.depth})"))
+  ground = Rect { ..rain_panel, top: rain_panel.bottom, bottom: rain_panel.bottom + 2 }
+  parts.push(svg.rect("ground", ground))
+  parts.push(svg.text("tick", rain_panel.left - 14, rain_panel.bottom - 50, "Rain"))
+  parts.push(svg.text("tick", rain_panel.left - 14, rain_panel.bottom - 22, "({view.units.depth})"))
   "{parts}"
 }
 
 fn y_of(depth: Depth, deepest: Depth) -> Int {
-  panel.bottom - pixel(F64(depth) / F64(deepest) * F64(panel.height()))
+  rain_panel.bottom - pixel(F64(depth) / F64(deepest) * F64(rain_panel.height()))
 }
 
 fn draw_month(month: Month, deepest: Depth, units: Units) -> Html {
@@ -130,17 +131,19 @@ fn draw_month(month: Month, deepest: Depth, units: Units) -> Html {
     top = y_of(rainfall.measured(month.readings[..index + 1]), deepest)
     x = left + index * slot_width
     class = if reading is none { "rain-missing" } else { "rain" }
-    parts.push(svg.rect(class, Rect { left: x, top, right: x + slot_width, bottom: panel.bottom }))
+    parts.push(svg.rect(class, Rect { ..rain_panel, left: x, top, right: x + slot_width }))
   }
 
   if not month.readings.is_empty() {
-    parts.push(svg.text("rain-total", middle, panel.top - 40, total_text(month.readings, units)))
+    parts.push(
+      svg.text("rain-total", middle, rain_panel.top - 40, total_text(month.readings, units))
+    )
   }
 
   if month.normal is some(normal) {
     y = y_of(normal.depth, deepest)
     parts.push(svg.line("rain-normal", Point { x: left + 3, y }, Point { x: right - 3, y }))
-    parts.push(svg.text("rain-key", middle, panel.top - 15, normal_text(normal, units)))
+    parts.push(svg.text("rain-key", middle, rain_panel.top - 15, normal_text(normal, units)))
   }
 
   "{parts}"
