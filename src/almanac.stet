@@ -40,13 +40,13 @@ pub fn Almanac.of(
   through: Date? = none,
   baseline: Years? = none,
 ) -> Almanac {
-  last = (through else station.last_date()) else fail Problem.no_readings
+  last = (through else station.last_date_to_show()) else fail Problem.no_readings
   if not new_year(last).through(last).any(date => station.on(date).has_temperature()) {
     fail Problem.no_readings
   }
 
   // Years with only rain, before any temperature, aren't among the years that the picture names.
-  first = station.first_date() else panic("this year has a temperature")
+  first = station.first_temperature_date() else panic("this year has a temperature")
   years = baseline_for(station, first.year, last.year, baseline)
   normals = Normals.of(station, years)
   history = trimmed(station, Years { first: first.year, last: last.year - 1 })

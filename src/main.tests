@@ -11,7 +11,7 @@ test "the sample is a complete station file that its seed repeats" with scenario
   with_tool(() => {
     text = run_command("sample").stdout
     station = station_file.parse(text, :us)
-    expect station.last_date() == date("2026-12-31")
+    expect station.last_date_to_show() == date("2026-12-31")
     expect station.days.size == 21_915
     expect station.days.all(day => day.high is not none and day.low is not none)
     expect run_command("sample --seed 1").stdout == text

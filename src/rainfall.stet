@@ -171,7 +171,7 @@ pub spec fn measured_total(almanac: Almanac, year: Int, month: time.Month) -> In
 // Says that the record is the most that was measured in this month of a year before `year`, that
 // none has matched it since, and that the complete months were all counted.
 spec fn is_wettest(almanac: Almanac, month: time.Month, year: Int, record: Record) -> Bool {
-  first_year = almanac.station.first_year()
+  first_year = almanac.station.first_row_year()
   record.date.month == month
     and record.date.day == 1
     and first_year <= record.date.year < year
@@ -185,13 +185,13 @@ spec fn is_wettest(almanac: Almanac, month: time.Month, year: Int, record: Recor
 }
 
 spec fn complete_years(almanac: Almanac, month: time.Month, year: Int) -> Int {
-  range_list(almanac.station.first_year(), year)
+  range_list(almanac.station.first_row_year(), year)
     .count(past => complete_total(almanac, past, month) is not none)
 }
 
 // Says that no month that holds the record has a missing day.
 spec fn is_certain(almanac: Almanac, month: time.Month, year: Int, record: Record) -> Bool {
-  every past in almanac.station.first_year()..year {
+  every past in almanac.station.first_row_year()..year {
     if measured_total(almanac, past, month) == record.value.units {
       complete_total(almanac, past, month) is not none
     }
@@ -212,12 +212,12 @@ pub fn monthly_record(almanac: Almanac, month: time.Month) -> Record? {
   }
 
   var record: Record? = none, is_in_doubt = false
-  for year in almanac.station.first_year()..almanac.through.year {
+  for year in almanac.station.first_row_year()..almanac.through.year {
     invariant if record is some(held) {
       is_wettest(almanac, month, year, held)
         and is_in_doubt == not is_certain(almanac, month, year, held)
     } else {
-      every past in almanac.station.first_year()..year {
+      every past in almanac.station.first_row_year()..year {
         measured_total(almanac, past, month) is none
       } and complete_years(almanac, month, year) == 0
     }

@@ -108,7 +108,7 @@ pub spec fn is_daily_record(
 
 // Counts the years before `year` that have a reading for the month and day of `date`.
 pub spec fn years_on_file(station: Station, extreme: Extreme, date: Date, year: Int) -> Int {
-  range_list(station.first_year(), year).count(
+  range_list(station.first_row_year(), year).count(
     past_year => Date.of(past_year, date.month, date.day) is some(past)
       and extreme.reading(station.on(past)) is not none
   )
@@ -137,7 +137,7 @@ pub fn daily_record(station: Station, extreme: Extreme, date: Date, year: Int) -
   }
 
   var record: Record? = none
-  for past_year in station.first_year()..year {
+  for past_year in station.first_row_year()..year {
     invariant if record is some(held) {
       is_daily_record(station, extreme, date, past_year, held)
     } else {

@@ -63,7 +63,7 @@ pub fn Station.on(self, date: Date) -> Day { @day(date.day_number()) }
 
 // Returns the first date that has a high or a low. Many stations measured only rain for decades
 // before that.
-pub fn Station.first_date(self) -> Date? {
+pub fn Station.first_temperature_date(self) -> Date? {
   index = try @days.find_where(day => day.has_temperature())
   Date.from_day_number(@start + index)
 }
@@ -75,13 +75,14 @@ pub fn Station.first_rain_date(self) -> Date? {
 }
 
 // Returns the last date with any reading, in the last year that has a high or a low.
-pub fn Station.last_date(self) -> Date? {
+pub fn Station.last_date_to_show(self) -> Date? {
   index = try @days.find_last_where(day => day.has_temperature())
   last = Date.from_day_number(@start + index)
   last.through(Date { year: last.year, month: 12, day: 31 }).last_where(date => @on(date) != Day {})
 }
 
-pub fn Station.first_year(self) -> Int {
+// Returns the year of the file's first row, which needn't have any reading.
+pub fn Station.first_row_year(self) -> Int {
   claim every date: Date {
     if date.year < result { date.day_number() < @start }
   }

@@ -17,7 +17,7 @@ test "a blank or M is missing, and a trace is no measurable rain" {
   expect station.on(date("2024-01-01")) == Day { high: 40, rain: 0 }
   expect station.on(date("2024-01-02")) == Day { rain: 1 }
   expect station.on(date("2024-01-03")) == Day {}
-  expect station.last_date() == date("2024-01-02")
+  expect station.last_date_to_show() == date("2024-01-02")
 }
 
 test "NOAA's headings are understood, and rain is optional" {
@@ -91,8 +91,10 @@ expect parse("date,high,low,rain,{each("date", "TMAX", "Low", "PRCP")}\n", :us) 
   problem: :repeated_column,
 }
 
-expect parse("\u{feff}date,high,low\n\n2024-01-01,9,2\n\n", :us).last_date() == date("2024-01-01")
-expect parse_rows("").last_date() is none
+expect parse("\u{feff}date,high,low\n\n2024-01-01,9,2\n\n", :us).last_date_to_show()
+  == date("2024-01-01")
+
+expect parse_rows("").last_date_to_show() is none
 
 test "headings are recognized in a file that would need mending to be read" {
   expect has_headings(
@@ -107,5 +109,5 @@ test "headings are recognized in a file that would need mending to be read" {
 test "rain from before the first temperature is kept" {
   station = parse_rows("1890-01-01,,,1\n1950-01-01,9,2,0")
   expect station.on(date("1890-01-01")) == Day { rain: 1 }
-  expect station.first_date() == date("1950-01-01")
+  expect station.first_temperature_date() == date("1950-01-01")
 }
