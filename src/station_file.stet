@@ -1,4 +1,5 @@
 // Reads a station's CSV file.
+import arrays
 import csv
 import time { Date }
 import ./station { Day, Degrees, Depth, Rain, Station, Temperature }
@@ -33,6 +34,8 @@ fn column_name(heading: Str) -> Text {
   }
 }
 
+const required_columns = ["date", "high", "low"]
+
 // Says where each reading is in a row of `count` cells.
 data Columns { count: Size, date: Size, high: Size, low: Size, rain: Size? }
 
@@ -43,20 +46,17 @@ fn find_column(headings: [Text], name: Str) -> Size? {
 }
 
 fn Columns.of(headings: [Text]) -> Columns {
-  Columns {
-    count: headings.size,
-    date: find_column(headings, "date") else fail Problem.missing_column,
-    high: find_column(headings, "high") else fail Problem.missing_column,
-    low: find_column(headings, "low") else fail Problem.missing_column,
-    rain: find_column(headings, "rain"),
-  }
+  [date, high, low] = arrays.map(
+    required_columns,
+    name => find_column(headings, name) else fail Problem.missing_column,
+  )
+  Columns { count: headings.size, date, high, low, rain: find_column(headings, "rain") }
 }
 
 fn opens_with_headings(text: Str) -> Bool {
   var reader = csv.reader(text, ',')
   has_row = reader.next() catch csv.ParseError(_) { false }
-  has_row
-    and ["date", "high", "low"].all(name => reader.row.any(heading => column_name(heading) == name))
+  has_row and required_columns.all(name => reader.row.any(heading => column_name(heading) == name))
 }
 
 const line_ends = ascii_set("\r\n")
