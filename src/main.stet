@@ -7,8 +7,9 @@ import ./chart
 import ./normals { Years }
 import ./recent { Days }
 import ./records { Topic }
-import ./remarks
+import ./remarks { Remark }
 import ./sample
+import ./station { Station }
 import ./station_file
 import ./units { Units }
 import ./wording
@@ -49,9 +50,9 @@ ChartOptions is cli.Cli {
 
 SampleOptions is cli.Cli
 
-type OutputIsInput {}
+type OutputIsStationFile {}
 
-OutputIsInput is Shown {
+OutputIsStationFile is Shown {
   fn text(self) -> LogLine { "--out names the station's file" }
 }
 
@@ -61,31 +62,45 @@ fn is_station_file(path: Path) -> Bool {
     and station_file.has_headings(io.read(path).utf8_lossy())
 }
 
-fn draw_chart(file: cli.FileOrDash, options: ChartOptions) {
+// Reads the station, and refuses an --out that would replace its file or another station's.
+fn read_station(file: cli.FileOrDash, options: ChartOptions) -> Station {
+  // The input is protected whatever is in it, so this comes before any complaint about its rows.
   if file.path() is some(input)
       and options.out is some(out)
       and io.is_same_file(input, out.path()) {
-    fail OutputIsInput {}
+    fail OutputIsStationFile {}
   }
 
   // Only dates and numbers are read, so a station's name in another encoding does no harm.
   contents = io.reader_or_stdin(file.path()).read_all()
   station = station_file.parse(contents.utf8_lossy(), options.units)
 
-  // A file that came through a pipe can only be recognized by what's in it.
-  if options.out is some(out) and is_station_file(out.path()) { fail OutputIsInput {} }
+  // Any other station's file, or one that came through a pipe, is recognized by its headings.
+  if options.out is some(out) and is_station_file(out.path()) { fail OutputIsStationFile {} }
+  station
+}
 
-  year = Almanac.of(station, options.units, options.through, options.normals)
-  best = recent.choose(year, remarks.find(year, options.about), options.callouts, options.recent)
+fn script_text(year: Almanac, chosen: [Remark]) -> Text {
+  chosen.map(remark => "{wording.describe(remark, year.through, year.units).line()}\n").join("")
+}
+
+// Returns the SVG, and warns of any callouts that it has no room for.
+fn picture_text(year: Almanac, title: Str, chosen: [Remark]) -> Text {
+  picture = chart.draw(year, title, chosen)
+  if picture.left_out > 0 {
+    io.print_error("thisyear: no room for {picture.left_out} of the callouts")
+  }
+
+  picture.source
+}
+
+fn run_chart(file: cli.FileOrDash, options: ChartOptions) {
+  year = Almanac.of(read_station(file, options), options.units, options.through, options.normals)
+  chosen = recent.choose(year, remarks.find(year, options.about), options.callouts, options.recent)
   output = if options.script {
-    best.map(remark => "{wording.describe(remark, year.through, year.units).line()}\n").join("")
+    script_text(year, chosen)
   } else {
-    picture = chart.draw(year, options.title, best)
-    if picture.left_out > 0 {
-      io.print_error("thisyear: no room for {picture.left_out} of the callouts")
-    }
-
-    picture.source
+    picture_text(year, options.title, chosen)
   }
 
   io.save_or_print(options.out?.path(), add => add(output))
@@ -93,7 +108,7 @@ fn draw_chart(file: cli.FileOrDash, options: ChartOptions) {
 
 fn run(command: Command) {
   match command {
-    :chart(file, options) => draw_chart(file, options)
+    :chart(file, options) => run_chart(file, options)
     :sample(options) => io.with_stdout(add => add(sample.weather(options.seed)))
   }
 }
