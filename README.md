@@ -146,8 +146,8 @@ including the rain's labels and the note "Rain readings from".
   least N years" against the readings with none lost.
 - src/shortlist.tests checks spells and the choice of remarks for random years, and
   src/rain_chart.tests checks the rain panel's figures for random stations.
-- test/rain_share.sh checks that rain takes a sixth to a third of the callouts in samples 1 to 100,
-  and that all their cards find room. test/recent_share.sh checks that 71 of them lead with a remark
+- test/samples.sh checks that rain takes a sixth to a third of the callouts in samples 1 to 100,
+  and that all their cards find room. It also checks that 71 of them lead with a remark
   from the week through October 15, and that those pictures' cards find room too.
 - test/overwrite.sh checks that `--out` can't replace the station's file, however either is named.
   src/main.tests checks which files it refuses, for random headings among other lines.

@@ -102,6 +102,12 @@ fn layers_at_bars(shapes: [Shape]) -> List<Text> {
   layers
 }
 
+fn check_only_rings_cover_bars(shapes: [Shape]) {
+  layers = layers_at_bars(shapes)
+  first = layers.find("bar") else panic("the year has bars")
+  expect layers[first..].all(layer => layer is "bar" | "ring")
+}
+
 test "the bars lie over both bands, the streak's shading and the dotted lines" {
   expect layers_at_bars(seen(streak_and_cold_night()))
     == ["sky", "record-range", "normal-range", "grid", "leader", "streak", "leader", "bar", "ring"]
@@ -113,9 +119,7 @@ test "the bars are solid, and nothing but a ring is drawn over them" (seed: Int)
   expect shapes.all(
     shape => not is_bar(shape) or (shape.is_opaque() and shape.stroke_width() == 0.0)
   )
-  layers = layers_at_bars(shapes)
-  first = layers.find("bar") else panic("the year has bars")
-  expect layers[first..].all(layer => layer is "bar" | "ring")
+  check_only_rings_cover_bars(shapes)
 }
 
 // Returns each callout's ring, card and words.
@@ -329,9 +333,7 @@ test "in any rainy year, callouts cross no label and hide no bar, and cards hold
   shapes = seen(fixtures.drawn_rainy_almanac(seed))
   check_labels_are_clear(shapes)
   check_callouts_hide_little(shapes)
-  layers = layers_at_bars(shapes)
-  first = layers.find("bar") else panic("the year has bars")
-  expect layers[first..].all(layer => layer is "bar" | "ring")
+  check_only_rings_cover_bars(shapes)
 }
 
 test "rain that starts in a later year than the records is owned up to, in the clear" (seed: Int) {
