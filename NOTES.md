@@ -34,7 +34,7 @@ These are the ones that neither SPEC.md nor README.md gives.
 - It's refused for a reading outside −98 to 150 °F, −95 to 65 °C, or 0 to 80 in (2,000 mm). That
   keeps codes such as -99 from becoming records.
 - Temperatures may have two decimal places and rain three. More is refused, since rounding could
-  make or unmake a tie. A trace counts as no rain.
+  make or unmake a tie.
 - Without `--through`, the year is that of the file's last temperature, and not the clock's. The
   last date shown is that year's last with any reading, even one of no rain. Rain in a later year
   is neither shown nor called out.
@@ -78,9 +78,6 @@ These are the ones that neither SPEC.md nor README.md gives.
   week, a day goes by the reading that it has.
 - The remarks dated within a wet spell, including a month's, share one callout. Wet, dry, warm and
   cold spells are separate, even where they overlap.
-- A spell's callout is its best-scoring remark. A daily record or a streak then loses 12% of its
-  score for each better one of the same kind, such as another record high, so that other stories get
-  a turn. There are six callouts by default.
 - Scores are compared to twelve decimal places, and daily rain records by the same share, with as
   many earlier readings, tie.
 - All-time rain records, and "in N years" for a wet day or a dry spell, score as they do for highs.
@@ -89,8 +86,7 @@ These are the ones that neither SPEC.md nor README.md gives.
 **The picture**
 - The record band shows the records as they stood when the year began.
 - February 29 has its own column, which is left without a bar in a common year.
-- A rain card is green, or tan for a dry spell. Its ring marks its date in the rain panel, where a
-  dry spell's days are shaded.
+- A rain callout's ring is in the rain panel, where a dry spell's days are shaded.
 - A month with no rain normal has no dashed line. One with missing rain is labeled "at least", and
   its total is rounded down.
 - If the first rain reading is in a later year than the legend's records begin, the picture says

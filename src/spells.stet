@@ -9,8 +9,8 @@ import ./station { Gauge }
 // A thermometer that has given no reading for longer than this is taken to be out of service.
 const max_gap_days = 7
 
-// These five say what claims mean by a spell. They follow NOTES.md, and are kept apart from the
-// code below, which they check.
+// These five say what claims mean by a spell. They follow README.md and NOTES.md, and are kept
+// apart from the code below, which they check.
 spec fn is_in_gap(almanac: Almanac, gauge: Gauge, date: Date) -> Bool {
   almanac.station.on(date).temperature(gauge) is none
     and any number in date.day_number() - 7..date.day_number() {

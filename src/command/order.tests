@@ -29,6 +29,25 @@ test "the script has the best remarks in order" with scenarios {
   })
 }
 
+test "README.md's examples print what it shows" with scenarios {
+  with_tool(() => {
+    file = run_command("sample --seed 14").stdout
+    usual = [
+      "Wettest day in 16 years. Sep 11: 2.79 inches. Last as wet on Apr 11, 2010.",
+      "25 warm days in a row. Dec 25, 2025 to Jan 18. Highs averaged 11.2° above normal.",
+      "Wettest day in 6 years. Aug 12: 2.43 inches. Last as wet on Sep 3, 2019.",
+      "Daily record high broken. Mar 22: high of 71°. Beats 64° in 1985.",
+      "Coldest day in 14 years. Feb 2: high of 16°. Last as cold on Jan 11, 2012.",
+      "Daily rain record broken. Mar 2: 1.08 inches. Beats 0.55 inches in 2025.",
+    ]
+    expect script_of(file).lines() == usual
+
+    lead = "Daily record warm low broken. Oct 13: low of 62°. Beats 58° in 2008."
+    expect script_of(file, "--through 2026-10-15 --recent 7 --callouts 3").lines()
+      == [lead, usual[0], usual[1]]
+  })
+}
+
 test "rain and temperature share a spell's days, but not one date" with scenarios {
   rain = showers("2021-01-01", "2021-01-03", "2027-01-10", "0.01")
     + span("2027-01-05", "2027-01-07", "0.10")
