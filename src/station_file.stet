@@ -1,5 +1,4 @@
 // Reads a station's CSV file.
-import arrays
 import csv
 import time { Date }
 import ./station { Day, Degrees, Depth, Rain, Station, Temperature }
@@ -46,10 +45,9 @@ fn find_column(headings: [Text], name: Str) -> Size? {
 }
 
 fn Columns.of(headings: [Text]) -> Columns {
-  [date, high, low] = arrays.map(
-    required_columns,
-    name => find_column(headings, name) else fail Problem.missing_column,
-  )
+  places =
+    required_columns.map(name => find_column(headings, name) else fail Problem.missing_column)
+  [date, high, low] = places else panic("three columns are required")
   Columns { count: headings.size, date, high, low, rain: find_column(headings, "rain") }
 }
 
