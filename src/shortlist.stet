@@ -139,6 +139,11 @@ fn varied(almanac: Almanac, ranked: [Remark]) -> List<Remark> {
     }
   }
 
+  prove every place in 0..sorted.size {
+    rank(sorted[place].0, sorted[place].1)
+      == (-sorted[place].0, -order[place].date.day_number(), is_about_rain(order[place]))
+  }
+
   prove every later in 0..sorted.size {
     every earlier in 0..=later {
       not (sorted[later].0 > sorted[earlier].0
